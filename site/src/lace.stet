@@ -1,0 +1,108 @@
+// A piece of lace: its pins, its threads, and the ledger of their crossings. Only the newest thread
+// moves, and it's never allowed to slide off a thread that it has crossed. So the nth place where
+// two threads meet is always the nth crossing that's recorded between them.
+import ./course
+import ./ledger { Crossing, Ledger }
+import ./pillow
+import ./point { Point }
+import ./thread { Peg, Thread }
+import ./winding { Side, Wrap }
+
+const thread_width = 3.0
+const knot_radius = 0.1
+
+pub type Lace {
+  pub readonly pins: List<Point>,
+  pub readonly threads: List<Thread>,
+  pub readonly ledger: Ledger,
+
+  // What the newest thread can catch on: the pins, and then the other threads' knots.
+  pub readonly pegs: List<Peg>,
+}
+  claim every method { @ledger.crossings.starts_with(old @ledger.crossings) }
+
+pub fn Lace.new(take pins: List<Point>) -> Lace {
+  Lace { pins, threads: [], ledger: Ledger(), pegs: [] }
+}
+
+// Hangs a new thread from `start`, and leaves the one before where it lies.
+pub fn Lace.hang(edit self, start: Point) {
+  pins = List.filled_by(@pins.size, i => @peg(i, @pins[i], pillow.pin_radius, thread_width))
+  knots = @threads.flat_map(thread => thread.knots)
+  @pegs =
+    pins + List.filled_by(knots.size, i => @peg(pins.size + i, knots[i], knot_radius, knot_radius))
+  @threads.push(Thread(start, start + Point(0.0, 12.0)))
+}
+
+// Each thread that's round a peg makes it thicker, so that the next lies outside it.
+fn Lace.peg(self, index: Int, at: Point, radius: F64, layer: F64) -> Peg {
+  Peg {
+    at,
+    left: radius + layer * @layers(index, :left),
+    right: radius + layer * @layers(index, :right),
+  }
+}
+
+fn Lace.layers(self, peg: Int, side: Side) -> F64 {
+  F64(@threads.count(thread => thread.winding.wraps.has(Wrap { peg, side })))
+}
+
+pub fn Lace.working(self) -> read Thread {
+  require not @threads.is_empty()
+
+  @threads[@threads.size - 1]
+}
+
+// Moves the bobbin a short way, and records any thread that it passes. Turning back over a thread
+// would undo a crossing, so the working thread knots there instead, and crosses it a second time.
+pub fn Lace.lead(edit self, to: Point, is_lifted: Bool) {
+  require not @threads.is_empty()
+  claim @threads.size == old @threads.size
+  claim every i in 0..@threads.size - 1 { identical(@threads[i], old @threads[i]) }
+  claim every i in old @ledger.crossings.size..@ledger.crossings.size {
+    @ledger.crossings[i].level_of(@threads.size - 1) == if is_lifted { :over } else { :under }
+  }
+
+  newest = @threads.size - 1
+  var pulled = copy @threads[newest]
+  pulled.pull(to, @pegs)
+  if @undoes_a_crossing(pulled) {
+    @threads[newest].knot(downhill(to - @threads[newest].end))
+  } else {
+    @threads[newest] = pulled
+  }
+
+  for laid in 0..newest {
+    for _ in 0..@unrecorded(@threads[newest], laid) { @ledger.record(newest, laid, is_lifted) }
+  }
+}
+
+fn Lace.undoes_a_crossing(self, working: Thread) -> Bool {
+  any laid in 0..@threads.size - 1 { @unrecorded(working, laid) < 0 }
+}
+
+// How many more times the working thread meets a laid one than the ledger says.
+fn Lace.unrecorded(self, working: Thread, laid: Int) -> Int {
+  met: Int = course.meetings(working.course(), @threads[laid].course()).size
+  met - @ledger.between(@threads.size - 1, laid).size
+}
+
+// A swinging bobbin may be rising, but a thread has to leave its knot downhill.
+fn downhill(step: Point) -> Point { Point(step.x, max(step.y, 0.1 + step.x.abs() / 3.0)) }
+
+pub data Placed { at: Point, crossing: Crossing }
+
+// Every recorded crossing, with the place where it now lies, from the top down.
+pub fn Lace.placed(self) -> List<Placed> {
+  var placed = List<Placed>()
+  for later, thread in @threads {
+    for earlier in 0..later {
+      places = course.meetings(thread.course(), @threads[earlier].course())
+      for i, crossing in @ledger.between(later, earlier) {
+        placed.push(Placed { at: places[i], crossing })
+      }
+    }
+  }
+
+  placed.sorted_by(each => each.at.y)
+}
