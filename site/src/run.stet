@@ -1,0 +1,108 @@
+// One bobbin's trip down the pillow. It's a pendulum whose thread pays out steadily. It keeps its
+// speed when the thread catches a pin, so the shorter swing turns it faster.
+import ./lace { Lace }
+import ./pillow
+import ./point { Point }
+
+// A run moves in ticks of this many seconds, so that it plays the same at any frame rate.
+pub const tick: F64 = 1.0 / 120.0
+
+// Lengths are in the pillow's units, times are in seconds, and angles are in radians.
+const payout = 92.0
+const launch_time = 0.8
+const gravity = 1300.0
+const friction = 4.2
+const full_lean = 1.02
+const widest_swing = 1.4
+const shortest_swing = 26.0
+const bobbin_radius = 6.0
+const edge_margin = 20.0
+const eyelet_reach: F64 = 2.5 * pillow.spacing
+const settling_speed = 170.0
+
+// A lean runs from -1, which is hard left, to 1.
+pub type Steering = lean(F64) | toward(Point)
+pub data Hand { steering: Steering = :lean(0.0), is_lifted: Bool = false }
+
+pub type Stage = swinging | settling | tied
+
+pub type Run { eyelet: Point, speed: F64, seconds: F64, pub readonly stage: Stage }
+
+pub fn Run.new(eyelet: Point) -> Run { Run { eyelet, speed: 0.0, seconds: 0.0, stage: :swinging } }
+
+// Moves the lace's working thread on by one tick.
+pub fn Run.advance(edit self, edit lace: Lace, hand: Hand) {
+  @seconds += tick
+  match @stage {
+    :swinging => {
+      to = @swing(lace, hand.steering)
+      lace.lead(Point(to.x, min(to.y, pillow.hem)), hand.is_lifted)
+      if lace.working().end.y >= pillow.hem { @stage = :settling }
+    }
+    :settling => if not settle(edit lace, @eyelet) { @stage = :tied }
+    :tied => {}
+  }
+}
+
+// Returns where the bobbin goes next.
+fn Run.swing(edit self, lace: Lace, steering: Steering) -> Point {
+  (pivot, end) = (lace.working().pivot(), lace.working().end)
+  angle = (end - pivot).angle()
+  length = pivot.distance_to(end) + payout * min(@seconds / launch_time, 1.0) * tick
+
+  pull = gravity * (lean(steering, pivot, end) - angle).sin()
+  @speed += (pull - friction * @speed) * tick
+  free = angle + @speed * tick / max(length, shortest_swing)
+  allowed = clear_of_pins(lace, length, on_the_pillow(pivot, length, free))
+  if (allowed - free) * @speed < 0.0 { @speed = 0.0 }
+  pivot + Point.toward(allowed) * length
+}
+
+// Steering tips the pillow, so that the bobbin would come to rest at this angle.
+fn lean(steering: Steering, pivot: Point, end: Point) -> F64 {
+  match steering {
+    :lean(share) => share * full_lean
+    :toward(target) => {
+      // The bobbin can't climb to a target that's above it, but it can get beneath one.
+      wanted = (Point(target.x, max(target.y, end.y + 8.0)) - pivot).angle()
+      (2.0 * wanted - (end - pivot).angle()).clamp(-widest_swing, widest_swing)
+    }
+  }
+}
+
+fn on_the_pillow(pivot: Point, length: F64, angle: F64) -> F64 {
+  left = ((edge_margin - pivot.x) / length).clamp(-1.0, 1.0).asin()
+  right = ((pillow.width - edge_margin - pivot.x) / length).clamp(-1.0, 1.0).asin()
+  angle.clamp(max(left, -widest_swing), min(right, widest_swing))
+}
+
+// A bobbin that runs into a pin slides off it, to the side that it was already on.
+fn clear_of_pins(lace: Lace, length: F64, angle: F64) -> F64 {
+  (pivot, end) = (lace.working().pivot(), lace.working().end)
+  for pin in lace.pegs[..lace.pins.size] {
+    room = max(pin.left, pin.right) + bobbin_radius
+    offset = pin.at - pivot
+    if offset.y <= room or offset.distance_to(Point.toward(angle) * length) >= room { continue }
+
+    // By the law of cosines, this is how far round from the pin the bobbin just touches it.
+    far = offset.length()
+    aside = min((far * far + length * length - room * room) / (2.0 * far * length), 1.0).acos()
+    return offset.angle() + aside.copysign((end - pivot).angle() - offset.angle())
+  }
+
+  angle
+}
+
+// Slides the bobbin along the hem toward its eyelet, to finish the thread neatly. Returns false
+// once it's there, or if it's too far off, or if another thread is in the way.
+fn settle(edit lace: Lace, eyelet: Point) -> Bool {
+  end = lace.working().end
+  gap = eyelet.x - end.x
+  if not (0.01 < gap.abs() < eyelet_reach) { return false }
+
+  var trial = copy lace
+  trial.lead(end + Point(gap.clamp(-settling_speed * tick, settling_speed * tick), 0.0), false)
+  if trial.ledger != lace.ledger or trial.working().knots != lace.working().knots { return false }
+  lace = trial
+  true
+}
