@@ -38,7 +38,9 @@ pub fn Thread.pull(edit self, to: Point, pegs: [Peg]) {
   @end = to
 
   while @winding.loosest() is some(wrap) {
-    if pressure(@corners[@corners.size - 2], to, pegs[wrap.peg], wrap.side) > 0.0 { break }
+    // The same move may catch a lower peg, which then keeps the thread against this one.
+    next = @next_catch(trail, pegs).map(lower => pegs[lower.peg].edge(lower.side)) else to
+    if pressure(@corners[@corners.size - 2], next, pegs[wrap.peg], wrap.side) > 0.0 { break }
     @winding.unwrap()
     _ = @corners.pop()
   }

@@ -38,6 +38,14 @@ test "a peg below the end isn't caught" {
   expect thread.winding.turns.is_empty()
 }
 
+test "a wrap stays on if the move that would free it catches a lower peg first" {
+  close = [peg_at(0.0, 100.0), peg_at(14.0, 200.0)]
+  var thread = Thread(Point(0.0, 0.0), Point(10.0, 150.0))
+  thread.pull(Point(0.0, 400.0), close)
+  thread.pull(Point(22.0, 400.0), close)
+  expect thread.course()[1..3] == [Point(5.0, 100.0), Point(9.0, 200.0)]
+}
+
 test "nothing above a knot moves again" {
   var thread = hanging()
   sweep(edit thread, 300.0)
