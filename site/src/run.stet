@@ -16,7 +16,7 @@ const full_lean = 1.02
 const widest_swing = 1.4
 const shortest_swing = 26.0
 const bobbin_radius = 6.0
-const edge_margin = 20.0
+const edge_margin = 12.0
 const eyelet_reach: F64 = 2.5 * pillow.spacing
 const settling_speed = 170.0
 
@@ -53,7 +53,7 @@ fn Run.swing(edit self, lace: Lace, steering: Steering) -> Point {
   pull = gravity * (lean(steering, pivot, end) - angle).sin()
   @speed += (pull - friction * @speed) * tick
   free = angle + @speed * tick / max(length, shortest_swing)
-  allowed = clear_of_pins(lace, length, on_the_pillow(pivot, length, free))
+  allowed = clear_of_pins(lace, length, on_the_pillow(lace, length, free))
   if (allowed - free) * @speed < 0.0 { @speed = 0.0 }
   pivot + Point.toward(allowed) * length
 }
@@ -70,9 +70,11 @@ fn lean(steering: Steering, pivot: Point, end: Point) -> F64 {
   }
 }
 
-fn on_the_pillow(pivot: Point, length: F64, angle: F64) -> F64 {
-  left = ((edge_margin - pivot.x) / length).clamp(-1.0, 1.0).asin()
-  right = ((pillow.width - edge_margin - pivot.x) / length).clamp(-1.0, 1.0).asin()
+// Each thread stops a little short of the one before, so that two can't end in the same corner.
+fn on_the_pillow(lace: Lace, length: F64, angle: F64) -> F64 {
+  (pivot, margin) = (lace.working().pivot(), edge_margin + 3.0 * F64(lace.threads.size))
+  left = ((margin - pivot.x) / length).clamp(-1.0, 1.0).asin()
+  right = ((pillow.width - margin - pivot.x) / length).clamp(-1.0, 1.0).asin()
   angle.clamp(max(left, -widest_swing), min(right, widest_swing))
 }
 

@@ -29,6 +29,15 @@ test "sliding to the eyelet never makes a crossing that the player didn't" {
   expect lace.ledger.crossings.is_empty()
 }
 
+test "two threads that are steered into one corner end side by side" {
+  var lace = hung()
+  finish(edit lace, pillow.spot(0.0, 12.0), hand: Hand { steering: :lean(-1.0) })
+  lace.hang(pillow.spot(1.0, 0.0))
+  finish(edit lace, pillow.spot(1.0, 12.0), hand: Hand { steering: :lean(-1.0) })
+  expect lace.threads[1].end.x - lace.threads[0].end.x > 2.0
+  expect_sound(lace)
+}
+
 test "a bobbin that lands square on a pin slides off it" {
   var lace = hung(pins: [pillow.spot(0.0, 3.0)])
   finish(edit lace, pillow.spot(0.0, 12.0))
