@@ -1,0 +1,69 @@
+// Compares the crossings that were made with the ones that a pattern asks for.
+import ./lace { Placed }
+import ./pillow
+
+// How far above or below its mark a crossing may lie, and still count.
+const leeway: F64 = 2.0 * pillow.spacing
+
+pub data Tally {
+  // These were made as asked, made with the wrong thread on top, and not asked for at all.
+  right: List<Placed> = [],
+  flipped: List<Placed> = [],
+  stray: List<Placed> = [],
+
+  // These were asked for, and haven't been made.
+  unmade: List<Placed> = [],
+}
+
+// Both lists run from the top down.
+pub fn Tally.of(requests: [Placed], made: [Placed]) -> Tally {
+  // No request and no crossing is lost, or counted twice.
+  claim result.right.size + result.flipped.size + result.unmade.size == requests.size
+  claim result.right.size + result.flipped.size + result.stray.size == made.size
+
+  var tally = Tally {}
+  var unclaimed = List.filled_by(made.size, i => (made[i], is_outward(made, i)))
+  for i, request in requests {
+    index = unclaimed.find_where(
+      ((each, outward)) => outward == is_outward(requests, i) and is_near(each, request)
+    ) else {
+      tally.unmade.push(request)
+      continue
+    }
+
+    (found, _) = unclaimed.remove(index)
+    if found.crossing == request.crossing {
+      tally.right.push(found)
+    } else {
+      tally.flipped.push(found)
+    }
+  }
+
+  tally.stray = unclaimed.map(each => each.0)
+  tally
+}
+
+fn is_near(made: Placed, request: Placed) -> Bool {
+  has_same_threads(made, request) and (made.at.y - request.at.y).abs() < leeway
+}
+
+fn has_same_threads(one: Placed, other: Placed) -> Bool {
+  one.crossing.joins(other.crossing.above, other.crossing.below)
+}
+
+// Two threads swap sides, and swap back, by turns. That tells apart the two crossings that lie just
+// above and just below a shared pin.
+fn is_outward(crossings: [Placed], index: Int) -> Bool {
+  crossings[..index].count(each => has_same_threads(each, crossings[index])) % 2 == 0
+}
+
+pub type Stars = Int where 0 <= it <= 3
+
+// There's a star for each third of the crossings that's right. Strays count as wrong ones.
+pub fn Tally.stars(self) -> Stars {
+  claim (result == 3) == (@right.size > 0 and @flipped.size + @stray.size + @unmade.size == 0)
+  claim if @right.is_empty() { result == 0 }
+
+  if @right.is_empty() { return 0 }
+  3 * @right.size / (@right.size + @flipped.size + @stray.size + @unmade.size)
+}
