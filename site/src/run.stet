@@ -10,15 +10,17 @@ pub const tick: F64 = 1.0 / 120.0
 // Lengths are in the pillow's units, times are in seconds, and angles are in radians.
 const payout = 92.0
 const launch_time = 0.8
-const gravity = 1300.0
-const friction = 4.2
-const full_lean = 1.02
+const gravity = 950.0
+const friction = 3.2
 const widest_swing = 1.4
 const shortest_swing = 26.0
 const bobbin_radius = 6.0
 const edge_margin = 12.0
 const eyelet_reach: F64 = 2.5 * pillow.spacing
 const settling_speed = 170.0
+
+// A held key leads the bobbin just outside a pattern's diagonals, so it needn't be tapped on those.
+const full_lean = 0.94
 
 // A lean runs from -1, which is hard left, to 1.
 pub type Steering = lean(F64) | toward(Point)

@@ -48,7 +48,7 @@ fn fishnet() -> Pattern {
 
 fn spider() -> Pattern {
   routes = mirrored([
-    route([(-1, 0), (4, 5), (4.5, 6), (4, 7), (-1, 12)]),
+    route([(-1, 0), (5, 6), (-1, 12)]),
     route([(-3, 0), (3, 6), (-3, 12)]),
     route([(-5, 0), (1, 6), (-5, 12)]),
   ])

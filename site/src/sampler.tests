@@ -2,7 +2,7 @@ import ./course
 import ./grip
 
 expect patterns.map(pattern => pattern.routes.size) == [2, 3, 4, 6, 4, 6]
-expect patterns.map(pattern => pattern.pins.size) == [4, 5, 6, 34, 7, 10]
+expect patterns.map(pattern => pattern.pins.size) == [4, 5, 6, 34, 7, 6]
 expect patterns.map(pattern => pattern.requests.size) == [3, 5, 9, 10, 10, 18]
 
 test "the twist's second thread goes over, under and over, round the outside of two pins" {

@@ -1,0 +1,33 @@
+// What a pattern wants next of the working thread, and a hand that does just that.
+import ./lace { Lace, Placed }
+import ./pattern { Gate, Pattern }
+import ./pillow
+import ./run { Hand }
+import ./tally { Tally }
+
+// A bobbin that passes this far from a pin is comfortably clear of it.
+pub const berth = 28.0
+
+// A gate stays open until the thread is long enough to catch its pin.
+pub fn next_gate(pattern: Pattern, lace: Lace) -> Gate? {
+  gates = pattern.routes[lace.threads.size - 1].gates()
+  (pivot, end) = (lace.working().pivot(), lace.working().end)
+  gates.first_where(
+    gate => gate.pin.y > pivot.y and pivot.distance_to(gate.pin) > pivot.distance_to(end)
+  )
+}
+
+// The crossings that this run can still make, from the top down. One is given up when the bobbin is
+// well past it.
+pub fn upcoming(pattern: Pattern, lace: Lace) -> List<Placed> {
+  unmade = Tally.of(pattern.requests_for(lace.threads.size - 1), lace.placed()).unmade
+  unmade.filter(request => request.at.y + pillow.spacing > lace.working().end.y)
+}
+
+pub fn hand(pattern: Pattern, lace: Lace) -> Hand {
+  working = lace.threads.size - 1
+  target =
+    next_gate(pattern, lace).map(gate => gate.beside(berth)) else pattern.routes[working].finish()
+  is_lifted = upcoming(pattern, lace).first() is some(next) and next.crossing.above == working
+  Hand { steering: :toward(target), is_lifted }
+}
