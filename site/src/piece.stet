@@ -1,0 +1,48 @@
+// One attempt at a pattern, from hanging the first bobbin to pulling the pins.
+import ./lace { Lace }
+import ./pattern { Pattern, Route }
+import ./run { Hand, Run }
+
+pub type Phase = ready | running(Run) | laid | unpinned
+
+pub type Piece { pub readonly pattern: Pattern, pub readonly lace: Lace, pub readonly phase: Phase }
+  // Nothing that a player does to a piece changes or removes a crossing.
+  claim every method {
+    @lace.ledger.crossings.starts_with(old @lace.ledger.crossings)
+  }
+
+pub fn Piece.new(take pattern: Pattern) -> Piece {
+  var lace = Lace(pattern.pins)
+  lace.hang(pattern.routes[0].start())
+  Piece { pattern, lace, phase: :ready }
+}
+
+// The number of the newest thread.
+pub fn Piece.working(self) -> Int { @lace.threads.size - 1 }
+pub fn Piece.route(self) -> read Route { @pattern.routes[@working()] }
+pub fn Piece.has_thread_to_lay(self) -> Bool { @phase is :ready | :running(_) }
+
+pub fn Piece.release(edit self) {
+  if @phase is :ready { @phase = :running(Run(@route().finish())) }
+}
+
+// Moves a running bobbin on by one tick. Once it's tied off, the next is hung.
+pub fn Piece.advance(edit self, hand: Hand) {
+  if edit @phase is :running(run) {
+    run.advance(edit @lace, hand)
+    if run.stage == :tied { @hang_next() }
+  }
+}
+
+fn Piece.hang_next(edit self) {
+  if @pattern.routes.get(@lace.threads.size) is some(route) {
+    @lace.hang(route.start())
+    @phase = :ready
+  } else {
+    @phase = :laid
+  }
+}
+
+pub fn Piece.pull_pins(edit self) {
+  if @phase is :laid { @phase = :unpinned }
+}
