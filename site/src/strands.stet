@@ -1,0 +1,34 @@
+// Cuts the threads into strands at their recorded crossings, and asks the third rule which hold.
+import ./course
+import ./grip
+import ./lace { Lace, Placed }
+import ./ledger { Level }
+import ./point { Point }
+
+// `upper` and `lower` say how the thread lies at each end. They're none at the top and at the hem.
+pub data Strand { thread: Int, points: List<Point>, upper: Level?, lower: Level?, holds: Bool }
+
+// Each thread's strands in turn, from the top down.
+pub fn of(lace: Lace) -> List<Strand> {
+  placed = lace.placed()
+  var strands = List<Strand>()
+  for number, thread in lace.threads {
+    own = placed.filter(each => each.crossing.level_of(number) is not none)
+    strands.append(cut(number, thread.course(), own))
+  }
+
+  strands
+}
+
+fn cut(thread: Int, line: [Point], crossings: [Placed]) -> List<Strand> {
+  levels = crossings.filter_map(each => each.crossing.level_of(thread))
+  heights = [line[0].y] + crossings.map(each => each.at.y) + [line[line.size - 1].y]
+  holding = grip.holding(levels)
+  List.filled_by(holding.size, i => Strand {
+    thread,
+    points: course.between(line, heights[i], heights[i + 1]),
+    upper: levels.get(i - 1),
+    lower: levels.get(i),
+    holds: holding[i],
+  })
+}
