@@ -1,0 +1,44 @@
+// The pillow, with the pattern marked on it and the lace so far.
+import ./game
+import ./pattern { Pattern }
+import ./pillow
+import ./strokes
+import ./things { Bobbin, Cushion, Knots, Layer, Pin }
+
+pub view Board() {
+  <svg
+    id="pillow"
+    viewBox="0 0 {pillow.width} {pillow.height}"
+    role="img"
+    aria-label="The lace pillow"
+  >
+    <Cushion/>
+    <Routes pattern={game.piece.pattern} working={game.piece.working()}/>
+    <Bobbins/>
+    <Layer strands={game.woven} level={:under}/>
+    <Layer strands={game.woven} level={:over}/>
+    for number, thread in game.piece.lace.threads key number {
+      <Knots thread={thread} number={number}/>
+    }
+    for i, at in game.piece.pattern.pins key i { <Pin at={at}/> }
+  </svg>
+}
+
+// The chalk lines of the threads that are still to be laid, and the eyelets at their ends.
+view Routes(pattern: Pattern, working: Int) {
+  for number, route in pattern.routes key number {
+    if number >= working {
+      <path class="route" class.current={number == working} d={strokes.path(route.course())}/>
+    }
+    <g class="eyelets" stroke={strokes.dye(number)}>
+      <circle cx={route.start().x} cy={route.start().y - 5.0} r="5"/>
+      <circle cx={route.finish().x} cy={route.finish().y + 5.0} r="5"/>
+    </g>
+  }
+}
+
+view Bobbins() {
+  for number, thread in game.piece.lace.threads key number {
+    <Bobbin number={number} at={thread.end}/>
+  }
+}

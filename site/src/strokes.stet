@@ -1,0 +1,44 @@
+// Turns strands into SVG paths. Each strand is cut in half, and each half lies at the level of the
+// crossing that it touches. Painting all that's under, and then all that's over, shows the weave.
+import ./ledger { Level }
+import ./point { Point }
+import ./strands { Strand }
+
+const dyes: [Literal] = ["#fff6e3", "#f6bcc4", "#c4e6cf", "#d9c8f5", "#fbd3ae", "#c3d9f7"]
+
+pub fn dye(thread: Int) -> Literal { dyes[thread % dyes.size] }
+
+pub data Stroke { thread: Int, holds: Bool, path: Text }
+
+pub fn at_level(strands: [Strand], level: Level) -> List<Stroke> {
+  var paths = Map<(Int, Bool), Text>()
+  for strand in strands {
+    (upper, lower) = halves(strand.points)
+    for (half, lies) in [(upper, strand.upper), (lower, strand.lower)] {
+      if (lies else :under) == level {
+        paths.get_or_insert((strand.thread, strand.holds), "").add(path(half))
+      }
+    }
+  }
+
+  paths.map((kind, text) => Stroke { thread: kind.0, holds: kind.1, path: text })
+}
+
+fn halves(points: [Point]) -> (List<Point>, List<Point>) {
+  half = points.size / 2
+  middle = points[half - 1].blend(points[half], 0.5)
+  (points[..half] + [middle], [middle] + points[half..])
+}
+
+pub fn path(points: [Point]) -> Text {
+  "M" + points.map(at => "{at.x.round_to(1)} {at.y.round_to(1)}").join("L")
+}
+
+pub fn moved_to(at: Point) -> Text { "translate({at.x.round_to(1)} {at.y.round_to(1)})" }
+
+test "each half of a strand is drawn at the level of its own crossing" {
+  points = [Point(0.0, 0.0), Point(10.0, 21.0)]
+  strand = Strand { thread: 2, points, upper: :over, lower: :under, holds: true }
+  expect at_level([strand], :over) == [Stroke { thread: 2, holds: true, path: "M0 0L5 10.5" }]
+  expect at_level([strand], :under) == [Stroke { thread: 2, holds: true, path: "M5 10.5L10 21" }]
+}

@@ -1,0 +1,15 @@
+.linen { stroke: #fff; stroke-opacity: 0.045; stroke-width: 1.4; }
+.tape { stroke: #0d1630; stroke-opacity: 0.55; stroke-width: 14; }
+.stitches { stroke: #8fa3d4; stroke-opacity: 0.5; stroke-dasharray: 7 6; }
+.shadow { fill: #060b1c; fill-opacity: 0.33; }
+
+.layer { fill: none; stroke-linejoin: round; }
+.edge { stroke: #15224a; stroke-width: 10; }
+.thread { stroke-width: 5; stroke-linecap: round; }
+.knot { stroke: #15224a; stroke-width: 1.5; }
+
+.pin-shadow { stroke: #060b1c; stroke-opacity: 0.33; stroke-width: 2; }
+
+.body .shadow { translate: 3px 3px; }
+.wire { fill: none; stroke: #d9ae55; }
+.grooves { stroke: #4d2a10; stroke-opacity: 0.4; stroke-width: 0.8; }
