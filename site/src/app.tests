@@ -1,9 +1,80 @@
-import test_tabs { css, open_tab }
+import test_tabs { BrowserTab, css, wait }
+import ./playing { bobbin, hold, lay_twist, open_game, points_of, wait_for_the_hem, zigzag }
+import ./point { Point }
 
 with test_tabs
 
 test "the pillow opens with the twist's pins in, and the first route marked" {
-  tab = open_tab("/")
+  tab = open_game()
   expect tab.count(css(".pin")) == 4 and tab.count(css(".bobbin")) == 1
   expect tab.attribute(css(".route.current"), "d") == "M498 58L273 274L507 490L282 706"
+}
+
+test "the bobbin waits to be let go, and then the keys steer it" {
+  tab = open_game()
+  hold(tab, ["left"], 1s)
+  expect bobbin(tab) == Point(498.0, 70.0)
+  tab.press("enter")
+  hold(tab, [each("left", "a")], 1500ms)
+  expect bobbin(tab).x < 440.0
+  hold(tab, ["right"], 1s)
+  expect bobbin(tab).x > 540.0
+}
+
+test "the later of two arrow keys wins" {
+  tab = open_game()
+  tab.click("Let go")
+  hold(tab, ["left", "right"], 1500ms)
+  expect bobbin(tab).x > 540.0
+}
+
+test "a thread is drawn round the pins that it caught" {
+  tab = open_game()
+  zigzag(tab, "left", "right", "uuu")
+  drawn = points_of(tab, "#pillow .thread-0")
+  expect drawn.has(Point(273.0, 274.0)) and drawn.has(Point(507.0, 490.0))
+  expect drawn.last() == Point(282.0, 706.0)
+}
+
+// The heights at which a thread is painted on top, where it crosses the middle of the pillow.
+fn heights_on_top(tab: BrowserTab, thread: Int) -> List<F64> {
+  drawn = points_of(tab, "#pillow .layer-over .thread-{thread}")
+  drawn.filter(at => at.x == 390.0).map(at => at.y.round()).chunks(2).map(twice => twice[0])
+}
+
+test "a thread is painted above where Space was held, and below where it wasn't" {
+  tab = open_game()
+  lay_twist(tab, "ouo")
+  expect heights_on_top(tab, 1) == [162.0, 602.0]
+  expect heights_on_top(tab, 0) == [382.0]
+}
+
+test "a run stops for Escape or another window, and carries on from the same place" {
+  tab = open_game()
+  tab.click("Let go")
+  wait(1s)
+  if each(true, false) {
+    tab.press("escape")
+  } else {
+    tab.hide()
+    tab.show()
+  }
+
+  stopped = bobbin(tab)
+  wait(5s)
+  expect bobbin(tab) == stopped
+  tab.click("Carry on")
+  wait(1s)
+  expect (bobbin(tab).y - stopped.y).is_near(88.0, 10.0)
+}
+
+test "Space that's held past the end of a run doesn't let the next bobbin go" {
+  tab = open_game()
+  tab.click("Let go")
+  tab.key_down("space")
+  expect tab.is_visible(css(".lifted"))
+  wait_for_the_hem(tab)
+  tab.key_repeat("space")
+  tab.key_up("space")
+  expect tab.is_visible("Let go") and not tab.is_visible(css(".lifted"))
 }

@@ -2,7 +2,10 @@
   display: block;
   width: 100%;
   border-radius: 5%;
-  box-shadow: 0 0 0 4px #1a2750, 0 0 0 6px #c9a45c, 0 18px 36px -8px #3a2a1680;
+  background: #1a2750;
+  outline: 4px solid #1a2750;
+  outline-offset: -1px;
+  box-shadow: 0 0 0 5px #c9a45c, 0 18px 36px -8px #3a2a1680;
 }
 
 .route { fill: none; stroke: #b9c8f0; stroke-opacity: 0.2; stroke-width: 2; stroke-dasharray: 0 8; stroke-linecap: round; }

@@ -1,4 +1,5 @@
 // The pillow, with the pattern marked on it and the lace so far.
+import ./controls
 import ./game
 import ./pattern { Pattern }
 import ./pillow
@@ -14,13 +15,15 @@ pub view Board() {
   >
     <Cushion/>
     <Routes pattern={game.piece.pattern} working={game.piece.working()}/>
-    <Bobbins/>
+    <RestingBobbins/>
+    if not controls.hand.is_lifted { <WorkingBobbin/> }
     <Layer strands={game.woven} level={:under}/>
     <Layer strands={game.woven} level={:over}/>
     for number, thread in game.piece.lace.threads key number {
       <Knots thread={thread} number={number}/>
     }
     for i, at in game.piece.pattern.pins key i { <Pin at={at}/> }
+    if controls.hand.is_lifted { <WorkingBobbin/> }
   </svg>
 }
 
@@ -37,8 +40,24 @@ view Routes(pattern: Pattern, working: Int) {
   }
 }
 
-view Bobbins() {
+view RestingBobbins() {
   for number, thread in game.piece.lace.threads key number {
-    <Bobbin number={number} at={thread.end}/>
+    if number < game.piece.working() or not game.piece.has_thread_to_lay() {
+      <Bobbin number={number} at={thread.end}/>
+    }
+  }
+}
+
+view WorkingBobbin() {
+  if game.piece.has_thread_to_lay() {
+    thread = game.piece.lace.working()
+    <g id="working">
+      <Bobbin
+        number={game.piece.working()}
+        at={thread.end}
+        angle={(thread.end - thread.pivot()).angle()}
+        is_lifted={controls.hand.is_lifted}
+      />
+    </g>
   }
 }

@@ -1,7 +1,49 @@
-// The piece that's on the pillow.
+// The piece that's on the pillow, and the clock that moves it.
+import ./controls
 import ./piece { Piece }
+import ./run { tick }
 import ./sampler
 import ./strands
 
 pub var piece = Piece(sampler.patterns[0])
+pub var is_paused = false
+
+pub live is_moving = @piece.phase is :running(_) and not @is_paused
 pub live woven = strands.of(@piece.lace)
+
+// Lets a waiting bobbin go, or a paused one go on.
+pub fn go() {
+  @piece.release()
+  @is_paused = false
+}
+
+pub fn pause() {
+  if @is_moving { @is_paused = true }
+}
+
+task swing {
+  run while @is_moving
+
+  var last_frame = await Window.next_frame(), seconds_due = 0.0
+  loop {
+    now = await Window.next_frame()
+
+    // A hidden tab gets no frames, and the bobbin shouldn't leap when it's shown again.
+    seconds_due += min(now - last_frame, 100.0) / 1000.0
+    last_frame = now
+    while seconds_due >= tick {
+      @piece.advance(controls.hand)
+      seconds_due -= tick
+    }
+  }
+}
+
+// A crossing can't be undone, so the bobbin stops when the player goes to another window. Keys that
+// are let go there are never reported.
+task pause_when_away {
+  loop {
+    await Window.wait_for(["blur"])
+    controls.release_all()
+    pause()
+  }
+}

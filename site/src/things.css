@@ -11,5 +11,9 @@
 .pin-shadow { stroke: #060b1c; stroke-opacity: 0.33; stroke-width: 2; }
 
 .body .shadow { translate: 3px 3px; }
+.lifted { scale: 1.3; animation: rise 0.12s ease-out; }
+.lifted .shadow { translate: 10px 9px; }
 .wire { fill: none; stroke: #d9ae55; }
 .grooves { stroke: #4d2a10; stroke-opacity: 0.4; stroke-width: 0.8; }
+
+@keyframes rise { from { scale: 1; } }

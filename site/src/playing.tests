@@ -1,0 +1,53 @@
+// Steps and readings that the page tests share.
+import test_tabs { BrowserTab, becomes_true, css, open_tab, wait }
+import ./point { Point }
+
+pub fn open_game() -> BrowserTab {
+  tab = open_tab("/")
+  tab.set_frame_rate(15)
+  tab
+}
+
+// Reads an element's place back from its transform.
+pub fn place_of(tab: BrowserTab, selector: Str) -> Point {
+  transform = tab.attribute(css(selector), "transform") else panic("it has no transform")
+  read_point(transform.cut(')').0.replace("translate(", ""))
+}
+
+// Reads back every point of a path.
+pub fn points_of(tab: BrowserTab, selector: Str) -> List<Point> {
+  path = tab.attribute(css(selector), "d") else panic("it isn't a path")
+  path.replace("M", "L").split('L').list()[1..].map(pair => read_point(pair))
+}
+
+fn read_point(pair: Str) -> Point {
+  numbers = pair.words().list().filter_map(word => word.to_float())
+  Point(numbers[0], numbers[1])
+}
+
+pub fn bobbin(tab: BrowserTab) -> Point { place_of(tab, "#working .bobbin") }
+
+pub fn hold(tab: BrowserTab, keys: [Str], time: Duration) {
+  for key in keys { tab.key_down(key) }
+  wait(time)
+  for key in keys { tab.key_up(key) }
+}
+
+pub fn wait_for_the_hem(tab: BrowserTab) {
+  expect becomes_true(30s, () => tab.is_visible("Let go") or tab.count(css("#working")) == 0)
+}
+
+// Lays one thread of the twist. `lifts` has an 'o' or a 'u' for each of its three diagonals.
+pub fn zigzag(tab: BrowserTab, out: Str, back: Str, lifts: Str) {
+  tab.press("down")
+  for i, (key, time) in [(out, 4100ms), (back, 3450ms), (out, 2900ms)] {
+    if lifts[i] == 'o' { hold(tab, [key, "space"], time) } else { hold(tab, [key], time) }
+  }
+
+  wait_for_the_hem(tab)
+}
+
+pub fn lay_twist(tab: BrowserTab, lifts: Str) {
+  zigzag(tab, "left", "right", "uuu")
+  zigzag(tab, "right", "left", lifts)
+}
