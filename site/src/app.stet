@@ -2,6 +2,7 @@
 import ./board { Board }
 import ./controls
 import ./game
+import ./panel { Panel }
 import ./prompt { Prompt }
 
 view Page() {
@@ -13,6 +14,7 @@ view Page() {
       <Board/>
       <Prompt/>
     </div>
+    <Panel/>
   </main>
 }
 

@@ -13,11 +13,11 @@ test "the pillow opens with the twist's pins in, and the first route marked" {
 test "the bobbin waits to be let go, and then the keys steer it" {
   tab = open_game()
   hold(tab, ["left"], 1s)
-  expect bobbin(tab) == Point(498.0, 70.0)
+  expect bobbin(tab) == Point(498.0, 86.0)
   tab.press("enter")
-  hold(tab, [each("left", "a")], 1500ms)
-  expect bobbin(tab).x < 440.0
-  hold(tab, ["right"], 1s)
+  hold(tab, [each("left", "a")], 1s)
+  expect bobbin(tab).x < 450.0
+  hold(tab, ["right"], 1200ms)
   expect bobbin(tab).x > 540.0
 }
 

@@ -11,3 +11,6 @@
 .route { fill: none; stroke: #b9c8f0; stroke-opacity: 0.2; stroke-width: 2; stroke-dasharray: 0 8; stroke-linecap: round; }
 .route.current { stroke: #fff; stroke-opacity: 0.75; stroke-width: 3.5; stroke-dasharray: 0 11; }
 .eyelets { fill: #0d1630; stroke-width: 2.5; }
+
+.ring { fill: none; stroke: var(--under); stroke-width: 2; }
+.ring.raised { fill: var(--over); fill-opacity: 0.45; stroke: var(--over); stroke-width: 3; }

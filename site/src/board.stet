@@ -1,5 +1,6 @@
 // The pillow, with the pattern marked on it and the lace so far.
 import ./controls
+import ./cues
 import ./game
 import ./pattern { Pattern }
 import ./pillow
@@ -15,6 +16,7 @@ pub view Board() {
   >
     <Cushion/>
     <Routes pattern={game.piece.pattern} working={game.piece.working()}/>
+    <cues.Chalk/>
     <RestingBobbins/>
     if not controls.hand.is_lifted { <WorkingBobbin/> }
     <Layer strands={game.woven} level={:under}/>
@@ -23,6 +25,7 @@ pub view Board() {
       <Knots thread={thread} number={number}/>
     }
     for i, at in game.piece.pattern.pins key i { <Pin at={at}/> }
+    <cues.Marks/>
     if controls.hand.is_lifted { <WorkingBobbin/> }
   </svg>
 }
@@ -57,6 +60,14 @@ view WorkingBobbin() {
         at={thread.end}
         angle={(thread.end - thread.pivot()).angle()}
         is_lifted={controls.hand.is_lifted}
+      />
+
+      // The ring marks the part of the bobbin that makes a crossing.
+      <circle
+        class="ring"
+        class.raised={controls.hand.is_lifted}
+        transform={strokes.moved_to(thread.end)}
+        r="15"
       />
     </g>
   }

@@ -1,15 +1,30 @@
 // The piece that's on the pillow, and the clock that moves it.
 import ./controls
+import ./guide
 import ./piece { Piece }
 import ./run { tick }
 import ./sampler
 import ./strands
+import ./tally { Tally }
 
 pub var piece = Piece(sampler.patterns[0])
 pub var is_paused = false
 
 pub live is_moving = @piece.phase is :running(_) and not @is_paused
 pub live woven = strands.of(@piece.lace)
+pub live score = Tally.of(@piece.pattern.requests, @piece.lace.placed())
+
+pub live upcoming = if @piece.has_thread_to_lay() {
+  guide.upcoming(@piece.pattern, @piece.lace)
+} else {
+  []
+}
+
+pub live next_gate = if @piece.has_thread_to_lay() {
+  guide.next_gate(@piece.pattern, @piece.lace)
+} else {
+  none
+}
 
 // Lets a waiting bobbin go, or a paused one go on.
 pub fn go() {

@@ -9,6 +9,7 @@ import ./thread { Peg, Thread }
 import ./winding { Side, Wrap }
 
 const thread_width = 3.0
+const first_length = 28.0
 const knot_radius = 0.1
 
 pub type Lace {
@@ -31,7 +32,7 @@ pub fn Lace.hang(edit self, start: Point) {
   knots = @threads.flat_map(thread => thread.knots)
   @pegs =
     pins + List.filled_by(knots.size, i => @peg(pins.size + i, knots[i], knot_radius, knot_radius))
-  @threads.push(Thread(start, start + Point(0.0, 12.0)))
+  @threads.push(Thread(start, start + Point(0.0, first_length)))
 }
 
 // Each thread that's round a peg makes it thicker, so that the next lies outside it.

@@ -17,6 +17,16 @@ pub fn Crossing.level_of(self, thread: Int) -> Level? {
   if @above == thread { :over } else if @below == thread { :under } else { none }
 }
 
+// The thread that was there first.
+pub fn Crossing.earlier(self) -> Int { min(@above, @below) }
+
+// The thread whose bobbin makes the crossing, and how that bobbin passes.
+pub fn Crossing.later(self) -> Int { max(@above, @below) }
+
+pub fn Crossing.pass(self) -> Level {
+  if @above > @below { :over } else { :under }
+}
+
 // The crossings of one piece of lace, oldest first.
 pub type Ledger { pub readonly crossings: List<Crossing> }
   // No method changes or removes a crossing, including any that's added later.

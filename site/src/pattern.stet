@@ -71,5 +71,5 @@ fn weave(courses: [List<Point>]) -> List<Placed> {
 
 // The crossings that are to be made during this thread's run, from the top down.
 pub fn Pattern.requests_for(self, thread: Int) -> List<Placed> {
-  @requests.filter(request => max(request.crossing.above, request.crossing.below) == thread)
+  @requests.filter(request => request.crossing.later() == thread)
 }

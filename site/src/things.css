@@ -10,6 +10,7 @@
 
 .pin-shadow { stroke: #060b1c; stroke-opacity: 0.33; stroke-width: 2; }
 
+.body { translate: 0 -15px; transform-origin: 0 15px; }
 .body .shadow { translate: 3px 3px; }
 .lifted { scale: 1.3; animation: rise 0.12s ease-out; }
 .lifted .shadow { translate: 10px 9px; }

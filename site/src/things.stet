@@ -64,7 +64,7 @@ pub view Knots(thread: Thread, number: Int) {
 
 const turned_wood = "M0-3c5 0 5 7 2 8v20c5 2 4 5 2 6c3 8 4 18 2 25c-1 5-11 5-12 0c-2-7-1-17 2-25c-2-1-3-4 2-6v-20c-3-1-3-8 2-8z"
 
-// A bobbin hangs from its head, which is at the end of its thread.
+// A thread ends at its bobbin's neck, where the rest of it is wound.
 pub view Bobbin(number: Int, at: Point, angle: F64 = 0.0, is_lifted: Bool = false) {
   <g class="bobbin" transform="{moved_to(at)} rotate({(-angle).to_degrees().round_to(1)})">
     <g class="body" class.lifted={is_lifted}>

@@ -1,0 +1,18 @@
+.wants-over { color: var(--over); }
+.wants-under { color: var(--under); }
+
+.glow, .gate path { fill: none; stroke-linecap: round; stroke-linejoin: round; }
+.glow { stroke: currentColor; stroke-opacity: 0.5; stroke-width: 20; }
+
+.gate path { stroke: #fff; stroke-width: 3; }
+.gate circle { fill: #fff; fill-opacity: 0.16; }
+
+/* Over is filled and under is hollow, so that they differ by more than their color. */
+.request rect { fill: #111b3b; stroke: currentColor; stroke-width: 2; }
+.request text { fill: currentColor; font: 700 15px system-ui, sans-serif; text-anchor: middle; }
+.request.wants-over rect { fill: currentColor; }
+.request.wants-over text { fill: #111b3b; }
+.request:not(.next) > * { scale: 0.82; }
+
+.right { fill: none; stroke: #a9f0bd; stroke-opacity: 0.55; stroke-width: 1.5; }
+.fault { fill: none; stroke: var(--fault); stroke-width: 3; stroke-dasharray: 7 4; }

@@ -1,0 +1,51 @@
+// The marks on the pillow that say what the pattern wants, and how each crossing turned out.
+import ./course
+import ./game
+import ./guide
+import ./lace { Placed }
+import ./ledger { Level }
+import ./pillow
+import ./point { Point }
+import ./strokes { moved_to }
+
+// These lie on the cloth, beneath the threads.
+pub view Chalk() {
+  if game.upcoming.first() is some(next) {
+    line = game.piece.lace.threads[next.crossing.earlier()].course()
+    (top, bottom) = (next.at.y - 0.8 * pillow.spacing, next.at.y + 0.8 * pillow.spacing)
+    <path
+      class="glow wants-{next.crossing.pass().name}"
+      d={strokes.path(course.between(line, top, bottom))}
+    />
+  }
+  if game.next_gate is some(gate) {
+    <g class="gate" transform="{moved_to(gate.pin)} scale({gate.side.sign} 1)">
+      <circle r="17"/>
+      <path d="M2 -28A{guide.berth} {guide.berth} 0 0 1 10 26m6 -10l-6 10l11 3"/>
+    </g>
+  }
+}
+
+// These lie on top of everything.
+pub view Marks() {
+  for i, request in game.upcoming key "{request.at.y}" {
+    <Request at={request.at} level={request.crossing.pass()} is_next={i == 0}/>
+  }
+  for i, made in game.score.right key i {
+    <circle class="right" transform={moved_to(made.at)} r="12"/>
+  }
+  <Faults crossings={game.score.flipped + game.score.stray}/>
+}
+
+view Request(at: Point, level: Level, is_next: Bool) {
+  <g class="request wants-{level.name}" class.next={is_next} transform={moved_to(at)}>
+    <rect x="-32" y="-12" width="64" height="24" rx="12"/>
+    <text y="5">{level.name}</text>
+  </g>
+}
+
+view Faults(crossings: [Placed]) {
+  for i, made in crossings key i {
+    <circle class="fault" transform={moved_to(made.at)} r="14"/>
+  }
+}

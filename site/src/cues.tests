@@ -1,0 +1,49 @@
+import test_tabs { css, role }
+import ./playing { hold, lay_twist, open_game, place_of, wait_for_the_hem, zigzag }
+import ./point { Point }
+
+with test_tabs
+
+test "the arrow goes round the outside of the next pin" {
+  tab = open_game()
+  expect tab.attribute(css(".gate"), "transform") == "translate(282 274) scale(-1 1)"
+  tab.click("Let go")
+  hold(tab, ["left"], 4100ms)
+  expect tab.attribute(css(".gate"), "transform") == "translate(498 490) scale(1 1)"
+}
+
+test "a run's crossings are listed and marked, and each mark goes once it's made" {
+  tab = open_game()
+  expect tab.texts(role(:status)) == ["Thread 1 of 2. Follow the dots round the pins."]
+  expect tab.count(css(".request")) == 0
+  zigzag(tab, "left", "right", "uuu")
+  expect tab.texts(role(:status)) == ["Thread 2 of 2. Go over, under, over."]
+  expect tab.texts(css(".request")) == ["over", "under", "over"]
+  tab.click("Let go")
+  hold(tab, ["right", "space"], 3s)
+  expect tab.texts(css(".request")) == ["under", "over"]
+  expect place_of(tab, ".request.next") == Point(390.0, 382.0)
+  expect tab.is_visible(css(".glow.wants-under"))
+  expect tab.texts(css(".figures div")) == ["Crossed as asked 1 of 3"]
+}
+
+test "a crossing that's the wrong way up is ringed and counted" {
+  tab = open_game()
+  lay_twist(tab, "ooo")
+  expect tab.texts(css(".figures div")) == ["Crossed as asked 2 of 3", "Wrong way up 1"]
+  expect place_of(tab, ".fault") == Point(390.0, 382.0) and tab.count(css(".right")) == 2
+}
+
+test "swinging back doesn't undo a crossing, but ties a knot and makes another" {
+  tab = open_game()
+  tab.click("Let go")
+  hold(tab, ["right"], 10s)
+  tab.click("Let go")
+  hold(tab, ["right"], 4800ms)
+  expect tab.count(css(".fault")) == 1 and tab.count(css(".knot")) == 0
+  tab.key_down("left")
+  tab.key_down("space")
+  wait_for_the_hem(tab)
+  expect tab.count(css(".fault")) == 2 and tab.count(css(".knot")) == 1
+  expect tab.texts(css(".figures .bad")) == ["Wrong way up 1", "Not asked for 1", "Missed 2"]
+}
