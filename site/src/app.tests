@@ -78,3 +78,11 @@ test "Space that's held past the end of a run doesn't let the next bobbin go" {
   tab.key_up("space")
   expect tab.is_visible("Let go") and not tab.is_visible(css(".lifted"))
 }
+
+test "Space can be held before the bobbin is let go" {
+  tab = open_game()
+  tab.key_down("space")
+  tab.press("down")
+  wait(500ms)
+  expect tab.is_visible(css(".lifted")) and not tab.is_visible("Let go")
+}

@@ -29,11 +29,6 @@ pub fn hold_key(code: Str) {
   if not @held_keys.has(code) { @held_keys.push(code) }
 }
 
-// Returns whether the key was being held.
-pub fn release_key(code: Str) -> Bool {
-  index = @held_keys.find(code) else return false
-  _ = @held_keys.remove(index)
-  true
-}
+pub fn release_key(code: Str) { @held_keys.retain(other => other != code) }
 
 pub fn release_all() { @held_keys.clear() }
