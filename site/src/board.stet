@@ -2,7 +2,7 @@
 import ./controls
 import ./cues
 import ./game
-import ./pattern { Pattern }
+import ./piece { Piece }
 import ./pillow
 import ./strokes
 import ./things { Bobbin, Cushion, Knots, Layer, Pin }
@@ -15,26 +15,32 @@ pub view Board() {
     aria-label="The lace pillow"
   >
     <Cushion/>
-    <Routes pattern={game.piece.pattern} working={game.piece.working()}/>
+    <Routes piece={game.piece}/>
     <cues.Chalk/>
     <RestingBobbins/>
     if not controls.hand.is_lifted { <WorkingBobbin/> }
-    <Layer strands={game.woven} level={:under}/>
-    <Layer strands={game.woven} level={:over}/>
-    for number, thread in game.piece.lace.threads key number {
-      <Knots thread={thread} number={number}/>
+    <Layer strands={game.shown} level={:under}/>
+    <Layer strands={game.shown} level={:over}/>
+    for i, at in game.piece.pattern.pins key i { <Pin at={at} is_pulled={game.is_unpinned}/> }
+    if not game.is_unpinned {
+      for number, thread in game.piece.lace.threads key number {
+        <Knots thread={thread} number={number}/>
+      }
+      <cues.Marks/>
     }
-    for i, at in game.piece.pattern.pins key i { <Pin at={at}/> }
-    <cues.Marks/>
     if controls.hand.is_lifted { <WorkingBobbin/> }
   </svg>
 }
 
 // The chalk lines of the threads that are still to be laid, and the eyelets at their ends.
-view Routes(pattern: Pattern, working: Int) {
-  for number, route in pattern.routes key number {
-    if number >= working {
-      <path class="route" class.current={number == working} d={strokes.path(route.course())}/>
+view Routes(piece: Piece) {
+  for number, route in piece.pattern.routes key number {
+    if number >= piece.working() and piece.has_thread_to_lay() {
+      <path
+        class="route"
+        class.current={number == piece.working()}
+        d={strokes.path(route.course())}
+      />
     }
     <g class="eyelets" stroke={strokes.dye(number)}>
       <circle cx={route.start().x} cy={route.start().y - 5.0} r="5"/>

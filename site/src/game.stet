@@ -3,15 +3,29 @@ import ./controls
 import ./guide
 import ./piece { Piece }
 import ./run { tick }
+import ./sag
 import ./sampler
 import ./strands
 import ./tally { Tally }
 
+// The seconds that the pins take to come out, and that the lace then takes to come to rest.
+const pulling_time = 1.1
+const settling_time = 2.0
+
 pub var piece = Piece(sampler.patterns[0])
 pub var is_paused = false
+var seconds_unpinned = 0.0
 
 pub live is_moving = @piece.phase is :running(_) and not @is_paused
 pub live woven = strands.of(@piece.lace)
+pub live is_unpinned = @piece.phase == :unpinned
+
+pub live shown = if @is_unpinned {
+  sag.hang(@woven, sag.progress_at(@seconds_unpinned - pulling_time))
+} else {
+  @woven
+}
+
 pub live score = Tally.of(@piece.pattern.requests, @piece.lace.placed())
 
 pub live upcoming = if @piece.has_thread_to_lay() {
@@ -34,6 +48,18 @@ pub fn go() {
 
 pub fn pause() {
   if @is_moving { @is_paused = true }
+}
+
+pub fn pull_pins() { @piece.pull_pins() }
+
+task let_it_hang {
+  run while @is_unpinned
+
+  start = await Window.next_frame()
+  while @seconds_unpinned < pulling_time + settling_time {
+    now = await Window.next_frame()
+    @seconds_unpinned = (now - start) / 1000.0
+  }
 }
 
 task swing {

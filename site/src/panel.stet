@@ -1,6 +1,7 @@
 // What's beside the pillow: where the piece has got to, and what to do now.
 import ./game
 import ./piece { Piece }
+import ./strands { Strand }
 import ./strokes
 
 pub view Panel() {
@@ -17,7 +18,8 @@ pub view Panel() {
 }
 
 fn advice(piece: Piece) -> Text {
-  if not piece.has_thread_to_lay() { return "Every thread is laid. Will it hold?" }
+  if piece.phase == :unpinned { return verdict(strands.of(piece.lace)) }
+  if piece.phase == :laid { return "Every thread is laid. Will it hold?" }
   passes = piece.pattern.requests_for(piece.working()).map(each => each.crossing.pass().name)
   plan = if passes.is_empty() {
     "Follow the dots round the pins."
@@ -26,6 +28,17 @@ fn advice(piece: Piece) -> Text {
   }
 
   "Thread {piece.working() + 1} of {piece.pattern.routes.size}. {plan}"
+}
+
+fn verdict(woven: [Strand]) -> Text {
+  if woven.all(strand => strand.holds) { return "It holds! Every strand is woven in." }
+  outcome = if woven.any(strand => strand.holds) {
+    "It sags in places."
+  } else {
+    "It all falls loose."
+  }
+
+  "{outcome} To hold, a strand has to be over at one end and under at the other."
 }
 
 view Spools(piece: Piece) {
@@ -48,6 +61,12 @@ view Figures() {
     <Fault label="Wrong way up" count={game.score.flipped.size}/>
     <Fault label="Not asked for" count={game.score.stray.size}/>
     if not game.piece.has_thread_to_lay() { <Fault label="Missed" count={game.score.unmade.size}/> }
+    if game.is_unpinned {
+      <div>
+        <dt>"Strands that hold"</dt>
+        <dd>"{game.woven.count(strand => strand.holds)} of {game.woven.size}"</dd>
+      </div>
+    }
   </dl>
 }
 

@@ -34,7 +34,7 @@ pub fn hold(tab: BrowserTab, keys: [Str], time: Duration) {
 }
 
 pub fn wait_for_the_hem(tab: BrowserTab) {
-  expect becomes_true(30s, () => tab.is_visible("Let go") or tab.count(css("#working")) == 0)
+  expect becomes_true(30s, () => tab.is_visible(css("#next-step")))
 }
 
 // Lays one thread of the twist. `lifts` has an 'o' or a 'u' for each of its three diagonals.

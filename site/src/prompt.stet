@@ -3,6 +3,8 @@ import ./game
 import ./pillow
 import ./point { Point }
 
+const below_the_hem: Point = pillow.spot(0.0, 12.9)
+
 pub view Prompt() {
   match game.piece.phase {
     :ready => <Step
@@ -11,9 +13,10 @@ pub view Prompt() {
       on.press={game.go()}
     />
     :running(_) => if game.is_paused {
-      <Step label="Carry on" at={pillow.spot(0.0, 12.9)} on.press={game.go()}/>
+      <Step label="Carry on" at={below_the_hem} on.press={game.go()}/>
     }
-    :laid | :unpinned => {}
+    :laid => <Step label="Pull the pins" at={below_the_hem} on.press={game.pull_pins()}/>
+    :unpinned => {}
   }
 }
 

@@ -8,6 +8,9 @@ import ./point { Point }
 // `upper` and `lower` say how the thread lies at each end. They're none at the top and at the hem.
 pub data Strand { thread: Int, points: List<Point>, upper: Level?, lower: Level?, holds: Bool }
 
+pub fn Strand.top(self) -> Point { @points[0] }
+pub fn Strand.bottom(self) -> Point { @points[@points.size - 1] }
+
 // Each thread's strands in turn, from the top down.
 pub fn of(lace: Lace) -> List<Strand> {
   placed = lace.placed()

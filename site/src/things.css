@@ -9,6 +9,7 @@
 .knot { stroke: #15224a; stroke-width: 1.5; }
 
 .pin-shadow { stroke: #060b1c; stroke-opacity: 0.33; stroke-width: 2; }
+.pulled { animation: pull 0.45s ease-in forwards; }
 
 .body { translate: 0 -15px; transform-origin: 0 15px; }
 .body .shadow { translate: 3px 3px; }
@@ -18,3 +19,4 @@
 .grooves { stroke: #4d2a10; stroke-opacity: 0.4; stroke-width: 0.8; }
 
 @keyframes rise { from { scale: 1; } }
+@keyframes pull { to { translate: -22px -60px; scale: 2; opacity: 0; } }

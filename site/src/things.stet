@@ -43,16 +43,25 @@ pub view Layer(strands: [Strand], level: Level) {
   <g class="layer layer-{level.name}">
     <path class="edge" d={@lengths.map(length => length.path).join("")}/>
     for length in @lengths key "{length.thread} {length.holds}" {
-      <path class="thread thread-{length.thread}" stroke={dye(length.thread)} d={length.path}/>
+      <path
+        class="thread thread-{length.thread}"
+        class.loose={not length.holds}
+        stroke={dye(length.thread)}
+        d={length.path}
+      />
     }
   </g>
 }
 
-pub view Pin(at: Point) {
-  <g class="pin" transform={moved_to(at)}>
-    <path class="pin-shadow" d="M0 0l9 12"/>
-    <circle class="shadow" cx="10" cy="13" r="5"/>
-    <circle r="7" fill="url(#brass)"/>
+// Pins are pulled from the top down.
+pub view Pin(at: Point, is_pulled: Bool) {
+  <g transform={moved_to(at)}>
+    <circle class="shadow" r="2"/>
+    <g class="pin" class.pulled={is_pulled} style.animation-delay="{at.y}ms">
+      <path class="pin-shadow" d="M0 0l9 12"/>
+      <circle class="shadow" cx="10" cy="13" r="5"/>
+      <circle r="7" fill="url(#brass)"/>
+    </g>
   </g>
 }
 

@@ -1,0 +1,39 @@
+import test_tabs { css, role, wait }
+import ./playing { lay_twist, open_game, points_of }
+
+with test_tabs
+
+test "a faultless twist keeps its shape when the pins are pulled" {
+  tab = open_game()
+  expect not tab.is_visible("Pull the pins")
+  lay_twist(tab, "ouo")
+  tab.click("Pull the pins")
+  wait(4s)
+  expect tab.count(css(".pin.pulled")) == 4 and tab.count(css("#pillow .loose")) == 0
+  expect tab.texts(role(:status)) == ["It holds! Every strand is woven in."]
+  expect tab.texts(css(".figures div")) == ["Crossed as asked 3 of 3", "Strands that hold 8 of 8"]
+  expect points_of(tab, "#pillow .layer-under .thread-0").any(at => at.x < 290.0 and at.y < 400.0)
+}
+
+test "one wrong crossing lets down the strands on either side of it" {
+  tab = open_game()
+  lay_twist(tab, "ouu")
+  tab.click("Pull the pins")
+  expect tab.has_text(role(:status), "It sags in places.")
+  expect tab.texts(css(".figures div")).last() == "Strands that hold 4 of 8"
+
+  // The second thread is loose from its middle crossing down, and falls away from its pin at x
+  // = 282.
+  loose = "#pillow .layer-under .thread-1.loose"
+  expect points_of(tab, loose).any(at => at.x < 282.0)
+  wait(4s)
+  expect points_of(tab, loose).all(at => at.x > 330.0 and at.y >= 382.0)
+}
+
+test "a bobbin that's never lifted makes lace that all falls loose" {
+  tab = open_game()
+  lay_twist(tab, "uuu")
+  tab.click("Pull the pins")
+  expect tab.has_text(role(:status), "It all falls loose.")
+  expect tab.texts(css(".figures div")).last() == "Strands that hold 0 of 8"
+}
