@@ -20,6 +20,8 @@ pub live is_moving = @piece.phase is :running(_) and not @is_paused
 pub live woven = strands.of(@piece.lace)
 pub live is_unpinned = @piece.phase == :unpinned
 
+pub live is_at_rest = @seconds_unpinned >= pulling_time + settling_time
+
 pub live shown = if @is_unpinned {
   sag.hang(@woven, sag.progress_at(@seconds_unpinned - pulling_time))
 } else {
@@ -56,7 +58,7 @@ task let_it_hang {
   run while @is_unpinned
 
   start = await Window.next_frame()
-  while @seconds_unpinned < pulling_time + settling_time {
+  while not @is_at_rest {
     now = await Window.next_frame()
     @seconds_unpinned = (now - start) / 1000.0
   }

@@ -51,3 +51,9 @@ pub fn lay_twist(tab: BrowserTab, lifts: Str) {
   zigzag(tab, "left", "right", "uuu")
   zigzag(tab, "right", "left", lifts)
 }
+
+pub fn open_doily(tab: BrowserTab) {
+  tab.click("Pull the pins")
+  wait(4s)
+  tab.click("Make it a doily")
+}

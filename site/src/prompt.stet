@@ -1,5 +1,6 @@
 // The one thing to do next, as a button on the pillow.
 import ./game
+import ./keepsake { Keepsake }
 import ./pillow
 import ./point { Point }
 
@@ -16,8 +17,15 @@ pub view Prompt() {
       <Step label="Carry on" at={below_the_hem} on.press={game.go()}/>
     }
     :laid => <Step label="Pull the pins" at={below_the_hem} on.press={game.pull_pins()}/>
-    :unpinned => {}
+    :unpinned => if game.is_at_rest { <Finish/> }
   }
+}
+
+view Finish() {
+  var is_open = false
+
+  <Step label="Make it a doily" at={below_the_hem} on.press={@is_open = true}/>
+  if @is_open { <Keepsake on.close={@is_open = false}/> }
 }
 
 view Step(label: Str, at: Point, on.press) {

@@ -1,0 +1,32 @@
+// The finished piece, worked round into a doily to keep.
+import browser
+import widgets/dialog
+import ./doily { Doily }
+import ./game
+import ./tally { Stars }
+
+pub view Keepsake(on.close) {
+  <dialog.Dialog class="keepsake" aria-label="Your doily" on.close={on.close()}>
+    <h2>"Your {game.piece.pattern.name} " <Rating stars={game.score.stars()}/></h2>
+    <p>"Your own lace, repeated in rings, just as it hung."</p>
+    <div class="mount">
+      <Doily name="yours" woven={game.shown} weight={10.0} label="Your lace as a doily"/>
+    </div>
+    <footer>
+      <button on.click={on.close()}>"Back"</button>
+      <button on.click={save()}>"Save picture"</button>
+    </footer>
+  </dialog.Dialog>
+}
+
+pub view Rating(stars: Stars) {
+  <span class="stars" role="img" aria-label="{stars} of 3 stars">
+    "{"★".repeat(stars)}{"☆".repeat(3 - stars)}"
+  </span>
+}
+
+fn save() {
+  drawing = document.get_element_by_id("doily-yours") else return
+  text = XMLSerializer().serialize_to_string(drawing)
+  Files.download(File([text], "{game.piece.pattern.name.lower_ascii()}-doily.svg"))
+}

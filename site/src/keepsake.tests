@@ -1,0 +1,29 @@
+import test_tabs { css }
+import ./playing { lay_twist, open_doily, open_game }
+
+with test_tabs
+
+test "the doily has the piece's stars, and its loose strands are thin" {
+  (lifts, title, firm, thin) =
+    each(("ouo", "★★★", true, false), ("ouu", "★★☆", true, true), ("uuu", "★☆☆", false, true))
+  tab = open_game()
+  lay_twist(tab, lifts)
+  open_doily(tab)
+  expect tab.texts(css("dialog h2")) == ["Your Twist {title}"]
+  expect (tab.count(css("#wedge-yours [stroke-width='10']")) > 0) == firm
+  expect (tab.count(css("#wedge-yours [stroke-width='5']")) > 0) == thin
+  tab.click("Back")
+  expect tab.count(css("dialog")) == 0
+}
+
+test "the doily is saved as a picture that stands by itself" {
+  set_time_limit(120s)
+  tab = open_game()
+  lay_twist(tab, "ouo")
+  open_doily(tab)
+  tab.click("Save picture")
+  saved = tab.downloads()[0]
+  expect saved.name == "twist-doily.svg"
+  expect saved.text().starts_with(`<svg xmlns="http://www.w3.org/2000/svg"`)
+  expect saved.text().contains(`id="wedge-yours"`) and saved.text().contains(`href="#wedge-yours"`)
+}

@@ -1,0 +1,63 @@
+// Bends a strip of lace into a wedge, and repeats that in rings to make a doily. The bend keeps
+// every angle, so each ring is just a smaller copy of the one outside it.
+import math { tau }
+import ./pillow
+import ./point { Point }
+import ./strands { Strand }
+
+pub const radius = 450.0
+const repeats = 8
+const smallest_ring = 0.26
+
+// The radians that the wedge turns through, for each unit down the strip.
+const curl: F64 = tau / F64(repeats) / (pillow.hem - pillow.top)
+
+pub data Repeat { degrees: F64, scale: F64 }
+
+// `hole` is the radius that's left empty in the middle.
+pub data Rosette { wedge: List<Strand>, repeats: List<Repeat>, hole: F64 }
+
+// The strands have to be cut into short links already, or they won't curve.
+pub fn Rosette.of(woven: [Strand]) -> Rosette {
+  xs = woven.flat_map(strand => strand.points.map(at => at.x))
+  (left, right) = (xs.min() else 0.0, xs.max() else 0.0)
+  wedge = woven.map(strand => Strand { ..strand, points: strand.points.map(at => bent(at, right)) })
+
+  shrink = (-curl * max(right - left, 2.0 * pillow.spacing)).exp()
+  var placings = List<Repeat>(), scale = 1.0, stagger = 0.0
+  while scale > smallest_ring {
+    for i in 0..repeats {
+      placings.push(Repeat { degrees: (F64(i) + stagger) * 360.0 / F64(repeats), scale })
+    }
+
+    scale *= shrink
+    stagger = 0.5 - stagger
+  }
+
+  Rosette { wedge, repeats: placings, hole: radius * scale }
+}
+
+// The strip's right edge becomes the rim.
+fn bent(at: Point, right: F64) -> Point {
+  Point.toward(curl * (at.y - pillow.top)) * (radius * (curl * (at.x - right)).exp())
+}
+
+// The path of a ring of loops that stand on a circle. Each spans this many of the `count` steps
+// round it.
+pub fn scallops(circle: F64, count: Int, span: Int) -> Text {
+  loops = List.filled_by(count, i => {
+    from = Point.toward(tau * F64(i) / F64(count)) * circle
+    to = Point.toward(tau * F64(i + span) / F64(count)) * circle
+    "M{from.x.round_to(1)} {from.y.round_to(1)}A1 1 0 0 0 {to.x.round_to(1)} {to.y.round_to(1)}"
+  })
+
+  loops.join("")
+}
+
+test "a thread down the strip's right edge becomes an eighth of the rim" {
+  points = [pillow.spot(3.0, 0.0), pillow.spot(3.0, 12.0)]
+  made = Rosette.of([Strand { thread: 0, points, upper: none, lower: none, holds: false }])
+  expect made.wedge[0].top() == Point(0.0, 450.0)
+  expect made.wedge[0].bottom().distance_to(Point(318.2, 318.2)) < 0.1
+  expect made.repeats[7] == Repeat { degrees: 315.0, scale: 1.0 }
+}
