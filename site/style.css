@@ -26,7 +26,11 @@ body { min-height: 100dvh; background: radial-gradient(circle at 50% 30%, #fbf6e
 }
 
 .table > header { grid-area: title; }
+.table > header p { margin-top: 0.6rem; }
 h1 { font-size: 2.2rem; font-weight: 600; line-height: 1; }
 h1 em { font-size: 0.68em; font-weight: 400; white-space: nowrap; color: #855c1c; }
 
 .stage { grid-area: stage; position: relative; align-self: start; }
+
+:where(button:not(.plain, .primary)) { background: #fffcf4; box-shadow: inset 0 0 0 1px var(--rule); color: var(--ink); }
+:where(button:not(.plain, .primary):hover) { background: #fff; }

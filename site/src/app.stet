@@ -1,8 +1,10 @@
 // Bobbin Among the Pins: a game of making lace, one swinging bobbin at a time.
+import widgets/dialog
 import ./board { Board }
 import ./controls
 import ./game
 import ./panel { Panel }
+import ./picker { Picker }
 import ./prompt { Prompt }
 
 view Page() {
@@ -13,12 +15,15 @@ view Page() {
   >
     <header>
       <h1>"Bobbin " <em>"among the"</em> " Pins"</h1>
+      <p>"Swing round the pins, weave over and under, and see if your lace holds."</p>
     </header>
+    <Picker/>
     <div class="stage">
       <Board/>
       <Prompt/>
     </div>
     <Panel/>
+    <dialog.ConfirmDialog/>
   </main>
 }
 

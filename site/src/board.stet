@@ -21,7 +21,7 @@ pub view Board() {
     if not controls.hand.is_lifted { <WorkingBobbin/> }
     <Layer strands={game.shown} level={:under}/>
     <Layer strands={game.shown} level={:over}/>
-    for i, at in game.piece.pattern.pins key i { <Pin at={at} is_pulled={game.is_unpinned}/> }
+    for i, at in game.chosen.pins key i { <Pin at={at} is_pulled={game.is_unpinned}/> }
     if not game.is_unpinned {
       for number, thread in game.piece.lace.threads key number {
         <Knots thread={thread} number={number}/>

@@ -1,6 +1,8 @@
 // The piece that's on the pillow, and the clock that moves it.
 import ./controls
 import ./guide
+import ./memory
+import ./pattern { Pattern }
 import ./piece { Piece }
 import ./run { tick }
 import ./sag
@@ -16,6 +18,7 @@ pub var piece = Piece(sampler.patterns[0])
 pub var is_paused = false
 var seconds_unpinned = 0.0
 
+pub live chosen = @piece.pattern
 pub live is_moving = @piece.phase is :running(_) and not @is_paused
 pub live woven = strands.of(@piece.lace)
 pub live is_unpinned = @piece.phase == :unpinned
@@ -42,6 +45,14 @@ pub live next_gate = if @piece.has_thread_to_lay() {
   none
 }
 
+// Clears the pillow for a new piece.
+pub fn begin(pattern: Pattern) {
+  @piece = Piece(pattern)
+  @is_paused = false
+  @seconds_unpinned = 0.0
+  Window.focus("next-step")
+}
+
 // Lets a waiting bobbin go, or a paused one go on.
 pub fn go() {
   @piece.release()
@@ -52,7 +63,10 @@ pub fn pause() {
   if @is_moving { @is_paused = true }
 }
 
-pub fn pull_pins() { @piece.pull_pins() }
+pub fn pull_pins() {
+  @piece.pull_pins()
+  memory.record(@chosen.name, @score.stars())
+}
 
 task let_it_hang {
   run while @is_unpinned

@@ -3,11 +3,12 @@ import browser
 import widgets/dialog
 import ./doily { Doily }
 import ./game
+import ./sampler
 import ./tally { Stars }
 
 pub view Keepsake(on.close) {
   <dialog.Dialog class="keepsake" aria-label="Your doily" on.close={on.close()}>
-    <h2>"Your {game.piece.pattern.name} " <Rating stars={game.score.stars()}/></h2>
+    <h2>"Your {game.chosen.name} " <Rating stars={game.score.stars()}/></h2>
     <p>"Your own lace, repeated in rings, just as it hung."</p>
     <div class="mount">
       <Doily name="yours" woven={game.shown} weight={10.0} label="Your lace as a doily"/>
@@ -15,6 +16,10 @@ pub view Keepsake(on.close) {
     <footer>
       <button on.click={on.close()}>"Back"</button>
       <button on.click={save()}>"Save picture"</button>
+      <button on.click={game.begin(game.chosen)}>"Try again"</button>
+      if sampler.after(game.chosen.name) is some(next) {
+        <button class="primary" autofocus on.click={game.begin(next)}>"On to {next.name}"</button>
+      }
     </footer>
   </dialog.Dialog>
 }
@@ -28,5 +33,5 @@ pub view Rating(stars: Stars) {
 fn save() {
   drawing = document.get_element_by_id("doily-yours") else return
   text = XMLSerializer().serialize_to_string(drawing)
-  Files.download(File([text], "{game.piece.pattern.name.lower_ascii()}-doily.svg"))
+  Files.download(File([text], "{game.chosen.name.lower_ascii()}-doily.svg"))
 }

@@ -7,12 +7,15 @@ import ./strokes
 pub view Panel() {
   <aside>
     <hgroup>
-      <h2>{game.piece.pattern.name}</h2>
-      <p>{game.piece.pattern.hint}</p>
+      <h2>{game.chosen.name}</h2>
+      <p>{game.chosen.hint}</p>
     </hgroup>
     <Spools piece={game.piece}/>
     <p role="status">{advice(game.piece)}</p>
     <Figures/>
+    <div class="row">
+      <button on.click={game.begin(game.chosen)}>"Start again"</button>
+    </div>
     <Keys/>
   </aside>
 }
@@ -56,7 +59,7 @@ view Figures() {
   <dl class="figures">
     <div>
       <dt>"Crossed as asked"</dt>
-      <dd>"{game.score.right.size} of {game.piece.pattern.requests.size}"</dd>
+      <dd>"{game.score.right.size} of {game.chosen.requests.size}"</dd>
     </div>
     <Fault label="Wrong way up" count={game.score.flipped.size}/>
     <Fault label="Not asked for" count={game.score.stray.size}/>

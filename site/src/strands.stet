@@ -3,6 +3,7 @@ import ./course
 import ./grip
 import ./lace { Lace, Placed }
 import ./ledger { Level }
+import ./pattern { Pattern }
 import ./point { Point }
 
 // `upper` and `lower` say how the thread lies at each end. They're none at the top and at the hem.
@@ -13,11 +14,19 @@ pub fn Strand.bottom(self) -> Point { @points[@points.size - 1] }
 
 // Each thread's strands in turn, from the top down.
 pub fn of(lace: Lace) -> List<Strand> {
-  placed = lace.placed()
+  cut_all(lace.threads.map(thread => thread.course()), lace.placed())
+}
+
+// The strands of a pattern that's worked without a fault.
+pub fn planned(pattern: Pattern) -> List<Strand> {
+  cut_all(pattern.routes.map(route => route.course()), pattern.requests)
+}
+
+fn cut_all(lines: [List<Point>], crossings: [Placed]) -> List<Strand> {
   var strands = List<Strand>()
-  for number, thread in lace.threads {
-    own = placed.filter(each => each.crossing.level_of(number) is not none)
-    strands.append(cut(number, thread.course(), own))
+  for thread, line in lines {
+    own = crossings.filter(each => each.crossing.level_of(thread) is not none)
+    strands.append(cut(thread, line, own))
   }
 
   strands
