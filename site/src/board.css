@@ -1,6 +1,8 @@
 #pillow {
   display: block;
   width: 100%;
+  user-select: none;
+  -webkit-user-select: none;
   border-radius: 5%;
   background: #1a2750;
   outline: 4px solid #1a2750;
@@ -14,3 +16,21 @@
 
 .ring { fill: none; stroke: var(--under); stroke-width: 2; }
 .ring.raised { fill: var(--over); fill-opacity: 0.45; stroke: var(--over); stroke-width: 3; }
+
+.steerable { touch-action: none; cursor: crosshair; }
+
+#lift-pad {
+  display: none;
+  padding: 1.2rem;
+  border: 2px solid #c9a45c;
+  border-radius: 1.2rem;
+  background: #fff1c9;
+  font-weight: 600;
+  text-align: center;
+  touch-action: none;
+  user-select: none;
+  -webkit-user-select: none;
+}
+
+#lift-pad.raised { background: var(--over); }
+@media (pointer: coarse) { #lift-pad { display: block; } }

@@ -13,6 +13,19 @@ pub view Board() {
     viewBox="0 0 {pillow.width} {pillow.height}"
     role="img"
     aria-label="The lace pillow"
+    class.steerable={game.piece.has_thread_to_lay()}
+    on.pointerdown={
+      controls.press_pillow(event)
+
+      // A finger would take too long to get here from the button.
+      if event.touch { game.go() }
+    }
+    on.pointermove={controls.move_pointer(event)}
+    on.pointerup={controls.release_pointer(event)}
+    on.pointercancel={
+      controls.release_pointer(event)
+      game.pause()
+    }
   >
     <Cushion/>
     <Routes piece={game.piece}/>
@@ -77,4 +90,18 @@ view WorkingBobbin() {
       />
     </g>
   }
+}
+
+// For the other thumb, on a touch screen.
+pub view LiftPad() {
+  <div
+    id="lift-pad"
+    class.raised={controls.hand.is_lifted}
+    on.pointerdown={controls.lift(event)}
+    on.pointermove={}
+    on.pointerup={controls.release_pointer(event)}
+    on.pointercancel={controls.release_pointer(event)}
+  >
+    "Hold here to go over"
+  </div>
 }

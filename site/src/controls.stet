@@ -1,5 +1,7 @@
 // What the player's hands are doing.
-import ./run { Hand }
+import ./pillow
+import ./point { Point }
+import ./run { Hand, Steering }
 
 pub type Control = left | right | lift
 
@@ -14,21 +16,61 @@ pub table control_for(code: Str) -> Control? {
 // These are in the order that they were pressed.
 var held_keys = List<Text>()
 
+// Where the mouse or the leading finger is on the pillow.
+var target: Point? = none
+var leading_finger: Int? = none
+var lifting_pointers = Set<Int>()
+
 live held = @held_keys.filter_map(code => control_for(code))
 
 // If left and right are both down, the later one wins, so that a quick change of fingers works.
-live lean = match @held.last_where(control => control != :lift) {
-  some(:left) => -1.0
-  some(:right) => 1.0
-  else => 0.0
+live steering: Steering = match (@held.last_where(control => control != :lift), @target) {
+  (some(:left), _) => :lean(-1.0)
+  (some(:right), _) => :lean(1.0)
+  (_, some(at)) => :toward(at)
+  else => :lean(0.0)
 }
 
-pub live hand = Hand { steering: :lean(@lean), is_lifted: @held.has(:lift) }
+pub live hand = Hand {
+  steering: @steering,
+  is_lifted: @held.has(:lift) or @lifting_pointers.size > 0,
+}
 
 pub fn hold_key(code: Str) {
   if not @held_keys.has(code) { @held_keys.push(code) }
+
+  // A mouse that's been left on the pillow mustn't take over between presses.
+  if control_for(code) != :lift { @target = none }
 }
 
 pub fn release_key(code: Str) { @held_keys.retain(other => other != code) }
 
-pub fn release_all() { @held_keys.clear() }
+// The first finger leads the bobbin. A second finger lifts it, and so does a mouse's button.
+pub fn press_pillow(event: PointerEvent) {
+  if event.touch and @leading_finger is none { @leading_finger = event.id } else { lift(event) }
+  move_pointer(event)
+}
+
+pub fn lift(event: PointerEvent) {
+  if event.button == 0 { @lifting_pointers.add(event.id) }
+}
+
+pub fn move_pointer(event: PointerEvent) {
+  if event.touch and @leading_finger != event.id { return }
+  @target = Point(event.x, event.y) * (pillow.width / event.width)
+}
+
+pub fn release_pointer(event: PointerEvent) {
+  @lifting_pointers.swap_remove(event.id)
+  if @leading_finger == event.id {
+    @leading_finger = none
+    @target = none
+  }
+}
+
+pub fn release_all() {
+  @held_keys.clear()
+  @lifting_pointers.clear()
+  @leading_finger = none
+  @target = none
+}

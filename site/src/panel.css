@@ -17,3 +17,11 @@ dt, dd { margin: 0; color: inherit; font-size: inherit; }
 .keys { display: grid; grid-template-columns: auto 1fr; gap: 0.35rem 0.7rem; margin-top: auto; }
 .keys dt { display: flex; gap: 3px; justify-content: end; }
 kbd { padding: 0.15rem 0.5rem; border: 1px solid #bba984; border-bottom-width: 3px; background: #fffcf4; color: inherit; font: 600 0.8rem system-ui, sans-serif; }
+
+.for-mouse, .for-touch { font-size: 0.95rem; color: #665a45; }
+.for-touch { display: none; }
+
+@media (pointer: coarse) {
+  .keys, .for-mouse { display: none; }
+  .for-touch { display: block; order: -1; text-align: center; }
+}

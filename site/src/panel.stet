@@ -1,4 +1,5 @@
 // What's beside the pillow: where the piece has got to, and what to do now.
+import ./board { LiftPad }
 import ./game
 import ./piece { Piece }
 import ./strands { Strand }
@@ -6,6 +7,7 @@ import ./strokes
 
 pub view Panel() {
   <aside>
+    if game.piece.has_thread_to_lay() { <LiftPad/> }
     <hgroup>
       <h2>{game.chosen.name}</h2>
       <p>{game.chosen.hint}</p>
@@ -84,4 +86,6 @@ view Keys() {
     <dt><kbd>"Space"</kbd></dt><dd>"Hold to go over"</dd>
     <dt><kbd>"Esc"</kbd></dt><dd>"Pause it"</dd>
   </dl>
+  <p class="for-mouse">"Or lead with the mouse, and hold its button to go over."</p>
+  <p class="for-touch">"Keep a finger on the pillow, and the bobbin swings toward it."</p>
 }

@@ -5,3 +5,7 @@ button:hover { background: #1c285012; }
 button[aria-pressed="true"] { background: #fffcf4; box-shadow: 0 0 0 1px #c9a45c; }
 button :global(svg) { flex: none; width: 3.9rem; height: auto; }
 strong { display: block; font-size: 1.05rem; line-height: 1.2; }
+
+@media (max-width: 68rem) {
+  nav { display: grid; grid-template-columns: repeat(auto-fit, minmax(10.5rem, 1fr)); }
+}

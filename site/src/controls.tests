@@ -1,0 +1,60 @@
+import test_tabs { BrowserTab, css, open_blank_tab, wait }
+import ./playing { bobbin, hold, open_game }
+
+with test_tabs
+
+test "the bobbin heads for the mouse, and is lifted while its button is down" {
+  tab = open_game()
+  tab.click("Let go")
+  tab.point_at(css("#pillow"), 648.0, 208.0)
+  tab.pointer_down()
+  wait(1500ms)
+  at = bobbin(tab)
+  expect at.y > 130.0 and (at.x - 498.0).is_near(at.y - 58.0, 10.0)
+  expect tab.is_visible(css(".lifted"))
+
+  // The button is let go off the edge of the pillow.
+  tab.point_at(css("#pillow"), 900.0, 208.0)
+  tab.pointer_up()
+  expect not tab.is_visible(css(".lifted"))
+}
+
+test "a resting mouse stops steering once an arrow key has been used" {
+  tab = open_game()
+  tab.click("Let go")
+  tab.point_at(css("#pillow"), 700.0, 100.0)
+  hold(tab, ["left"], 100ms)
+  wait(1900ms)
+  expect bobbin(tab).x.is_near(498.0, 10.0)
+}
+
+fn open_on_a_phone() -> BrowserTab {
+  tab = open_blank_tab()
+  tab.add_touch_screen()
+  tab.resize(390, 760)
+  tab.visit("/")
+  tab.set_frame_rate(15)
+  tab
+}
+
+test "on a phone, one finger leads and another lifts" {
+  tab = open_on_a_phone()
+  tab.finger_down(css("#pillow"), 700.0, 260.0)
+  tab.finger_down(css(each("#lift-pad", "#pillow")), 60.0, 30.0, finger: 2)
+  wait(1500ms)
+  expect bobbin(tab).x > 560.0 and tab.is_visible(css(".lifted"))
+  tab.finger_up(finger: 2)
+  expect not tab.is_visible(css(".lifted"))
+  tab.cancel_touch()
+  expect tab.is_visible("Carry on")
+}
+
+test "a phone shows the whole pillow and the lift pad at once, either way up" {
+  tab = open_on_a_phone()
+  (width, height) = each((390, 760), (360, 640), (760, 360))
+  tab.resize(width, height)
+  expect not tab.overflows_horizontally(css("html"))
+  for box in tab.bounding_boxes(css("#pillow, #lift-pad")) {
+    expect box.y + box.height <= F64(height)
+  }
+}
