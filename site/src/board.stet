@@ -31,7 +31,7 @@ pub view Board() {
     <Routes piece={game.piece}/>
     <cues.Chalk/>
     <RestingBobbins/>
-    if not controls.hand.is_lifted { <WorkingBobbin/> }
+    if not game.hand.is_lifted { <WorkingBobbin/> }
     <Layer strands={game.shown} level={:under}/>
     <Layer strands={game.shown} level={:over}/>
     for i, at in game.chosen.pins key i { <Pin at={at} is_pulled={game.is_unpinned}/> }
@@ -41,7 +41,7 @@ pub view Board() {
       }
       <cues.Marks/>
     }
-    if controls.hand.is_lifted { <WorkingBobbin/> }
+    if game.hand.is_lifted { <WorkingBobbin/> }
   </svg>
 }
 
@@ -78,13 +78,13 @@ view WorkingBobbin() {
         number={game.piece.working()}
         at={thread.end}
         angle={(thread.end - thread.pivot()).angle()}
-        is_lifted={controls.hand.is_lifted}
+        is_lifted={game.hand.is_lifted}
       />
 
       // The ring marks the part of the bobbin that makes a crossing.
       <circle
         class="ring"
-        class.raised={controls.hand.is_lifted}
+        class.raised={game.hand.is_lifted}
         transform={strokes.moved_to(thread.end)}
         r="15"
       />
@@ -96,7 +96,7 @@ view WorkingBobbin() {
 pub view LiftPad() {
   <div
     id="lift-pad"
-    class.raised={controls.hand.is_lifted}
+    class.raised={game.hand.is_lifted}
     on.pointerdown={controls.lift(event)}
     on.pointermove={}
     on.pointerup={controls.release_pointer(event)}

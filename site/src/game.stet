@@ -18,8 +18,14 @@ pub var piece = Piece(sampler.patterns[0])
 pub var is_paused = false
 var seconds_unpinned = 0.0
 
+// The latest thread of this piece that was handed to the guide.
+var guided_thread: Int? = none
+
 pub live chosen = @piece.pattern
 pub live is_moving = @piece.phase is :running(_) and not @is_paused
+pub live was_helped = @guided_thread is not none
+pub live is_guided = @guided_thread == @piece.working() and @piece.has_thread_to_lay()
+pub live hand = if @is_guided { guide.hand(@chosen, @piece.lace) } else { controls.hand }
 pub live woven = strands.of(@piece.lace)
 pub live is_unpinned = @piece.phase == :unpinned
 
@@ -50,6 +56,7 @@ pub fn begin(pattern: Pattern) {
   @piece = Piece(pattern)
   @is_paused = false
   @seconds_unpinned = 0.0
+  @guided_thread = none
   Window.focus("next-step")
 }
 
@@ -59,13 +66,19 @@ pub fn go() {
   @is_paused = false
 }
 
+// Has the guide lay the rest of the working thread.
+pub fn show_me() {
+  @guided_thread = @piece.working()
+  go()
+}
+
 pub fn pause() {
   if @is_moving { @is_paused = true }
 }
 
 pub fn pull_pins() {
   @piece.pull_pins()
-  memory.record(@chosen.name, @score.stars())
+  if not @was_helped { memory.record(@chosen.name, @score.stars()) }
 }
 
 task let_it_hang {
@@ -89,7 +102,7 @@ task swing {
     seconds_due += min(now - last_frame, 100.0) / 1000.0
     last_frame = now
     while seconds_due >= tick {
-      @piece.advance(controls.hand)
+      @piece.advance(@hand)
       seconds_due -= tick
     }
   }

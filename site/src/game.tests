@@ -1,5 +1,5 @@
 import test_tabs { css, role, wait }
-import ./playing { lay_twist, open_game, points_of }
+import ./playing { lay_twist, open_game, points_of, wait_for_the_hem, zigzag }
 
 with test_tabs
 
@@ -36,4 +36,30 @@ test "a bobbin that's never lifted makes lace that all falls loose" {
   tab.click("Pull the pins")
   expect tab.has_text(role(:status), "It all falls loose.")
   expect tab.texts(css(".figures div")).last() == "Strands that hold 0 of 8"
+}
+
+test "the guide lays a thread whatever keys are held, and that piece's stars aren't kept" {
+  tab = open_game()
+  zigzag(tab, "left", "right", "uuu")
+  tab.click("Show me")
+  tab.key_down("left")
+  wait_for_the_hem(tab)
+  tab.key_up("left")
+  expect tab.is_disabled("Show me")
+  tab.click("Pull the pins")
+  expect tab.texts(css(".figures dd")) == ["3 of 3", "8 of 8"]
+  expect tab.texts(css("nav .stars"))[0] == "☆☆☆" and tab.is_visible(css(".note"))
+
+  tab.click("Start again")
+  lay_twist(tab, "ouo")
+  tab.click("Pull the pins")
+  expect tab.texts(css("nav .stars"))[0] == "★★★" and not tab.is_visible(css(".note"))
+}
+
+test "the thread after a guided one is the player's again" {
+  tab = open_game()
+  tab.click("Show me")
+  wait_for_the_hem(tab)
+  zigzag(tab, "right", "left", "uou")
+  expect tab.texts(css(".figures div")) == ["Crossed as asked 0 of 3", "Wrong way up 3"]
 }

@@ -3,6 +3,9 @@ h2 { font-size: 1.6rem; }
 hgroup p { font-style: italic; color: #665a45; }
 [role="status"] { min-height: 3em; font-weight: 600; }
 
+.row { --gap: 0.4rem; }
+.row button { flex: 1; }
+
 .spools { display: flex; gap: 5px; padding: 6px; border-radius: 1rem; background: var(--ink); }
 .spools span { flex: 1; height: 8px; border-radius: 4px; background-image: repeating-linear-gradient(110deg, #0000 0 4px, #0002 4px 5px); }
 .spools .waiting { opacity: 0.22; }
@@ -18,7 +21,7 @@ dt, dd { margin: 0; color: inherit; font-size: inherit; }
 .keys dt { display: flex; gap: 3px; justify-content: end; }
 kbd { padding: 0.15rem 0.5rem; border: 1px solid #bba984; border-bottom-width: 3px; background: #fffcf4; color: inherit; font: 600 0.8rem system-ui, sans-serif; }
 
-.for-mouse, .for-touch { font-size: 0.95rem; color: #665a45; }
+.note, .for-mouse, .for-touch { font-size: 0.95rem; color: #665a45; }
 .for-touch { display: none; }
 
 @media (pointer: coarse) {

@@ -16,8 +16,17 @@ pub view Panel() {
     <p role="status">{advice(game.piece)}</p>
     <Figures/>
     <div class="row">
+      <button
+        disabled={game.is_guided or not game.piece.has_thread_to_lay()}
+        on.click={game.show_me()}
+      >
+        "Show me"
+      </button>
       <button on.click={game.begin(game.chosen)}>"Start again"</button>
     </div>
+    if game.was_helped {
+      <p class="note">"You had help, so this piece's stars won't be kept."</p>
+    }
     <Keys/>
   </aside>
 }
