@@ -99,7 +99,7 @@ task swing {
     now = await Window.next_frame()
 
     // A hidden tab gets no frames, and the bobbin shouldn't leap when it's shown again.
-    seconds_due += min(now - last_frame, 100.0) / 1000.0
+    seconds_due += min(now - last_frame, 100.0) / 1000.0 * memory.pace.rate
     last_frame = now
     while seconds_due >= tick {
       @piece.advance(@hand)

@@ -1,5 +1,5 @@
 import test_tabs { css, role, wait }
-import ./playing { lay_twist, open_game, points_of, wait_for_the_hem, zigzag }
+import ./playing { bobbin, lay_twist, open_game, points_of, wait_for_the_hem, zigzag }
 
 with test_tabs
 
@@ -62,4 +62,16 @@ test "the thread after a guided one is the player's again" {
   wait_for_the_hem(tab)
   zigzag(tab, "right", "left", "uou")
   expect tab.texts(css(".figures div")) == ["Crossed as asked 0 of 3", "Wrong way up 3"]
+}
+
+test "the pace sets how fast the thread pays out, and is remembered" {
+  // The thread starts 28 long, and grows by 92 a second, less 0.4 seconds for getting going.
+  (pace, length) = each(("Gentle", 230.0), ("Steady", 359.0), ("Brisk", 543.0))
+  tab = open_game()
+  tab.click(pace)
+  tab.reload()
+  tab.set_frame_rate(60)
+  tab.click("Let go")
+  wait(4s)
+  expect (bobbin(tab).y - 58.0).is_near(length, 6.0)
 }

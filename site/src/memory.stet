@@ -14,3 +14,17 @@ pub fn best(pattern: Str) -> Stars { @progress.value.best.get(pattern) else 0 }
 pub fn record(pattern: Str, stars: Stars) {
   @progress.change(it => it.best[pattern] = max(stars, it.best.get(pattern) else 0))
 }
+
+// `rate` scales the whole game's clock, so a swing keeps its shape at any pace.
+pub table Pace | label: Str | rate: F64 {
+  gentle       | "Gentle"   | 0.65
+  steady       | "Steady"   | 1.0
+  brisk        | "Brisk"    | 1.5
+}
+
+pub Pace is Json
+
+live saved_pace = storage.slot("pace", Pace.steady)
+pub live pace = @saved_pace.value
+
+pub fn set_pace(to: Pace) { @saved_pace.set(to) }

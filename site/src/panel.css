@@ -5,6 +5,8 @@ hgroup p { font-style: italic; color: #665a45; }
 
 .row { --gap: 0.4rem; }
 .row button { flex: 1; }
+.segmented { display: flex; width: 100%; background: #1c285014; }
+.segmented button { flex: 1; justify-content: center; text-align: center; }
 
 .spools { display: flex; gap: 5px; padding: 6px; border-radius: 1rem; background: var(--ink); }
 .spools span { flex: 1; height: 8px; border-radius: 4px; background-image: repeating-linear-gradient(110deg, #0000 0 4px, #0002 4px 5px); }

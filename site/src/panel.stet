@@ -1,6 +1,7 @@
 // What's beside the pillow: where the piece has got to, and what to do now.
 import ./board { LiftPad }
 import ./game
+import ./memory { Pace }
 import ./piece { Piece }
 import ./strands { Strand }
 import ./strokes
@@ -24,6 +25,7 @@ pub view Panel() {
       </button>
       <button on.click={game.begin(game.chosen)}>"Start again"</button>
     </div>
+    <Settings/>
     if game.was_helped {
       <p class="note">"You had help, so this piece's stars won't be kept."</p>
     }
@@ -86,6 +88,16 @@ view Figures() {
 
 view Fault(label: Str, count: Int) {
   if count > 0 { <div class="bad"><dt>{label}</dt><dd>"{count}"</dd></div> }
+}
+
+view Settings() {
+  <div class="segmented" role="group" aria-label="Pace">
+    for pace in Pace.all {
+      <button class="plain" aria-pressed={pace == memory.pace} on.click={memory.set_pace(pace)}>
+        {pace.label}
+      </button>
+    }
+  </div>
 }
 
 view Keys() {
