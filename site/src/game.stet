@@ -7,8 +7,10 @@ import ./piece { Piece }
 import ./run { tick }
 import ./sag
 import ./sampler
+import ./speaker
 import ./strands
 import ./tally { Tally }
+import ./tune { Sounding }
 
 // The seconds that the pins take to come out, and that the lace then takes to come to rest.
 const pulling_time = 1.1
@@ -62,6 +64,7 @@ pub fn begin(pattern: Pattern) {
 
 // Lets a waiting bobbin go, or a paused one go on.
 pub fn go() {
+  speaker.wake()
   @piece.release()
   @is_paused = false
 }
@@ -78,6 +81,7 @@ pub fn pause() {
 
 pub fn pull_pins() {
   @piece.pull_pins()
+  speaker.play(tune.flourish(@piece, pulling_time))
   if not @was_helped { memory.record(@chosen.name, @score.stars()) }
 }
 
@@ -102,7 +106,9 @@ task swing {
     seconds_due += min(now - last_frame, 100.0) / 1000.0 * memory.pace.rate
     last_frame = now
     while seconds_due >= tick {
+      before = Sounding.of(@piece)
       @piece.advance(@hand)
+      speaker.play(tune.since(before, @piece))
       seconds_due -= tick
     }
   }

@@ -75,3 +75,11 @@ test "the pace sets how fast the thread pays out, and is remembered" {
   wait(4s)
   expect (bobbin(tab).y - 58.0).is_near(length, 6.0)
 }
+
+test "sound stays off once it's been turned off" {
+  tab = open_game()
+  expect tab.is_checked("Sound")
+  tab.click("Sound")
+  tab.reload()
+  expect not tab.is_checked("Sound")
+}

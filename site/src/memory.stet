@@ -28,3 +28,8 @@ live saved_pace = storage.slot("pace", Pace.steady)
 pub live pace = @saved_pace.value
 
 pub fn set_pace(to: Pace) { @saved_pace.set(to) }
+
+live saved_sound = storage.slot("sound", true)
+pub live has_sound = @saved_sound.value
+
+pub fn set_sound(is_on: Bool) { @saved_sound.set(is_on) }

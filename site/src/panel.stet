@@ -98,6 +98,15 @@ view Settings() {
       </button>
     }
   </div>
+  <label>
+    <input
+      type="checkbox"
+      role="switch"
+      checked={memory.has_sound}
+      on.change={memory.set_sound(checked)}
+    />
+    "Sound"
+  </label>
 }
 
 view Keys() {
