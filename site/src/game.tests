@@ -1,4 +1,4 @@
-import test_tabs { css, role, wait }
+import test_tabs { css, open_tab, role, wait }
 import ./playing { bobbin, lay_twist, open_game, points_of, wait_for_the_hem, zigzag }
 
 with test_tabs
@@ -77,9 +77,18 @@ test "the pace sets how fast the thread pays out, and is remembered" {
 }
 
 test "sound stays off once it's been turned off" {
-  tab = open_game()
+  tab = open_tab("/")
   expect tab.is_checked("Sound")
   tab.click("Sound")
   tab.reload()
   expect not tab.is_checked("Sound")
+}
+
+test "a whole piece can be played with the sound on" {
+  set_time_limit(120s)
+  tab = open_game()
+  tab.click("Sound")
+  lay_twist(tab, "ouo")
+  tab.click("Pull the pins")
+  expect tab.is_checked("Sound") and tab.has_text(role(:status), "It holds!")
 }

@@ -2,9 +2,11 @@
 import test_tabs { BrowserTab, becomes_true, css, open_tab, wait }
 import ./point { Point }
 
+// The simulated browser has no sound, and is far quicker than Chromium.
 pub fn open_game() -> BrowserTab {
   tab = open_tab("/")
   tab.set_frame_rate(15)
+  tab.store(:local, "sound", "false")
   tab
 }
 
