@@ -1,6 +1,7 @@
 // Bobbin Among the Pins: a game of making lace, one swinging bobbin at a time.
 import widgets/dialog
 import ./board { Board }
+import ./coach { Coach }
 import ./controls
 import ./game
 import ./panel { Panel }
@@ -20,6 +21,7 @@ view Page() {
     <Picker/>
     <div class="stage">
       <Board/>
+      <Coach/>
       <Prompt/>
     </div>
     <Panel/>

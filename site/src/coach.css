@@ -1,0 +1,18 @@
+.coach {
+  position: absolute;
+  inset: 90% 0 0;
+  display: flex;
+  gap: 1.6em;
+  align-items: center;
+  justify-content: center;
+  color: #fff6e3;
+  font-size: clamp(0.8rem, 2.7vmin, 1.3rem);
+  font-weight: 600;
+  pointer-events: none;
+}
+
+.over { color: var(--over); }
+.under { color: var(--under); }
+kbd { padding: 0.15em 0.6em; border: 1px solid; border-bottom-width: 3px; background: none; color: inherit; font: 600 0.8em system-ui, sans-serif; }
+
+@media (pointer: coarse) { kbd { display: none; } }
