@@ -8,8 +8,8 @@ import ./strokes { dye }
 const cloth = "#1d2c58"
 
 // `name` has to be unique on the page. `weight` is the width of a thread at the rim.
-pub view Doily(name: Str, woven: [Strand], weight: F64, label: Str) {
-  live shape = Rosette.of(woven)
+pub view Doily(name: Str, woven: [Strand], repeats: Int, weight: F64, label: Str) {
+  live shape = Rosette.of(woven, repeats)
 
   <svg
     id="doily-{name}"
@@ -26,11 +26,11 @@ pub view Doily(name: Str, woven: [Strand], weight: F64, label: Str) {
       </g>
     </defs>
     <circle r="540" fill={cloth}/>
-    <g stroke={dye(0)} stroke-width={weight * 0.3}>
+    <g stroke={dye(0)} stroke-width="3">
       <circle r={radius}/>
       <path d={scallops(radius, 96, 3)}/>
     </g>
-    <g stroke={dye(0)} stroke-width={weight * 0.2}>
+    <g stroke={dye(0)} stroke-width="1.8">
       <circle r={@shape.hole}/>
       <path d={scallops(@shape.hole * 0.707, 16, 4)}/>
       <path d={scallops(@shape.hole * 0.5, 8, 2)}/>

@@ -11,7 +11,13 @@ pub view Keepsake(on.close) {
     <h2>"Your {game.chosen.name} " <Rating stars={game.score.stars()}/></h2>
     <p>"Your own lace, repeated in rings, just as it hung."</p>
     <div class="mount">
-      <Doily name="yours" woven={game.shown} weight={10.0} label="Your lace as a doily"/>
+      <Doily
+        name="yours"
+        woven={game.shown}
+        repeats={12}
+        weight={7.0}
+        label="Your lace as a doily"
+      />
     </div>
     <footer>
       <button on.click={on.close()}>"Back"</button>

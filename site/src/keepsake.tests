@@ -10,8 +10,8 @@ test "the doily has the piece's stars, and its loose strands are thin" {
   lay_twist(tab, lifts)
   open_doily(tab)
   expect tab.texts(css("dialog h2")) == ["Your Twist {title}"]
-  expect (tab.count(css("#wedge-yours [stroke-width='10']")) > 0) == firm
-  expect (tab.count(css("#wedge-yours [stroke-width='5']")) > 0) == thin
+  expect (tab.count(css("#wedge-yours [stroke-width='7']")) > 0) == firm
+  expect (tab.count(css("#wedge-yours [stroke-width='3.5']")) > 0) == thin
   tab.click("Back")
   expect tab.count(css("dialog")) == 0
 }

@@ -22,7 +22,8 @@ pub view Picker() {
         <Doily
           name={each.name}
           woven={sag.hang(strands.planned(each), 1.0)}
-          weight={18.0}
+          repeats={4}
+          weight={34.0}
           label={each.name}
         />
         <span>

@@ -6,11 +6,7 @@ import ./point { Point }
 import ./strands { Strand }
 
 pub const radius = 450.0
-const repeats = 8
 const smallest_ring = 0.26
-
-// The radians that the wedge turns through, for each unit down the strip.
-const curl: F64 = tau / F64(repeats) / (pillow.hem - pillow.top)
 
 pub data Repeat { degrees: F64, scale: F64 }
 
@@ -18,10 +14,15 @@ pub data Repeat { degrees: F64, scale: F64 }
 pub data Rosette { wedge: List<Strand>, repeats: List<Repeat>, hole: F64 }
 
 // The strands have to be cut into short links already, or they won't curve.
-pub fn Rosette.of(woven: [Strand]) -> Rosette {
+pub fn Rosette.of(woven: [Strand], repeats: Int) -> Rosette {
+  require repeats > 0
+
+  // The wedge turns through this many radians for each unit down the strip.
+  curl = tau / F64(repeats) / (pillow.hem - pillow.top)
   xs = woven.flat_map(strand => strand.points.map(at => at.x))
   (left, right) = (xs.min() else 0.0, xs.max() else 0.0)
-  wedge = woven.map(strand => Strand { ..strand, points: strand.points.map(at => bent(at, right)) })
+  wedge =
+    woven.map(strand => Strand { ..strand, points: strand.points.map(at => bent(at, right, curl)) })
 
   shrink = (-curl * max(right - left, 2.0 * pillow.spacing)).exp()
   var placings = List<Repeat>(), scale = 1.0, stagger = 0.0
@@ -38,7 +39,7 @@ pub fn Rosette.of(woven: [Strand]) -> Rosette {
 }
 
 // The strip's right edge becomes the rim.
-fn bent(at: Point, right: F64) -> Point {
+fn bent(at: Point, right: F64, curl: F64) -> Point {
   Point.toward(curl * (at.y - pillow.top)) * (radius * (curl * (at.x - right)).exp())
 }
 
@@ -56,7 +57,7 @@ pub fn scallops(circle: F64, count: Int, span: Int) -> Text {
 
 test "a thread down the strip's right edge becomes an eighth of the rim" {
   points = [pillow.spot(3.0, 0.0), pillow.spot(3.0, 12.0)]
-  made = Rosette.of([Strand { thread: 0, points, upper: none, lower: none, holds: false }])
+  made = Rosette.of([Strand { thread: 0, points, upper: none, lower: none, holds: false }], 8)
   expect made.wedge[0].top() == Point(0.0, 450.0)
   expect made.wedge[0].bottom().distance_to(Point(318.2, 318.2)) < 0.1
   expect made.repeats[7] == Repeat { degrees: 315.0, scale: 1.0 }
