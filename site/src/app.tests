@@ -36,6 +36,18 @@ test "a thread is drawn round the pins that it caught" {
   expect drawn.last() == Point(282.0, 706.0)
 }
 
+test "a thread comes off a pin when the bobbin swings back" {
+  tab = open_game()
+  tab.click("Let go")
+  hold(tab, ["left"], 4100ms)
+  hold(tab, ["right"], 700ms)
+  expect tab.count(css(".ping")) == 1
+  expect points_of(tab, "#pillow .thread-0").has(Point(273.0, 274.0))
+  hold(tab, ["left"], 2s)
+  expect tab.count(css(".ping")) == 0
+  expect not points_of(tab, "#pillow .thread-0").has(Point(273.0, 274.0))
+}
+
 // The heights at which a thread is painted on top, where it crosses the middle of the pillow.
 fn heights_on_top(tab: BrowserTab, thread: Int) -> List<F64> {
   drawn = points_of(tab, "#pillow .layer-over .thread-{thread}")

@@ -12,6 +12,7 @@
 
 .route { fill: none; stroke: #b9c8f0; stroke-opacity: 0.2; stroke-width: 2; stroke-dasharray: 0 8; stroke-linecap: round; }
 .route.current { stroke: #fff; stroke-opacity: 0.75; stroke-width: 3.5; stroke-dasharray: 0 11; }
+.pinhole { fill: #0d1630; }
 .eyelets { fill: #0d1630; stroke-width: 2.5; }
 
 .ring { fill: none; stroke: var(--under); stroke-width: 2; }
@@ -34,3 +35,5 @@
 
 #lift-pad.raised { background: var(--over); }
 @media (pointer: coarse) { #lift-pad { display: block; } }
+
+.unpinned :global(.loose) { stroke-width: 3; stroke-opacity: 0.7; transition: 0.6s 1.1s; }

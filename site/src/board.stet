@@ -13,6 +13,7 @@ pub view Board() {
     viewBox="0 0 {pillow.width} {pillow.height}"
     role="img"
     aria-label="The lace pillow"
+    class.unpinned={game.is_unpinned}
     class.steerable={game.piece.has_thread_to_lay()}
     on.pointerdown={
       controls.press_pillow(event)
@@ -28,13 +29,14 @@ pub view Board() {
     }
   >
     <Cushion/>
+    for i, at in game.chosen.pins key i { <circle class="pinhole" cx={at.x} cy={at.y} r="2.5"/> }
     <Routes piece={game.piece}/>
     <cues.Chalk/>
     <RestingBobbins/>
     if not game.hand.is_lifted { <WorkingBobbin/> }
     <Layer strands={game.shown} level={:under}/>
     <Layer strands={game.shown} level={:over}/>
-    for i, at in game.chosen.pins key i { <Pin at={at} is_pulled={game.is_unpinned}/> }
+    <Pins/>
     if not game.is_unpinned {
       for number, thread in game.piece.lace.threads key number {
         <Knots thread={thread} number={number}/>
@@ -43,6 +45,14 @@ pub view Board() {
     }
     if game.hand.is_lifted { <WorkingBobbin/> }
   </svg>
+}
+
+view Pins() {
+  live wrapped = game.piece.lace.working().winding.wraps.map(wrap => wrap.peg)
+
+  for i, at in game.chosen.pins key i {
+    <Pin at={at} is_wrapped={@wrapped.has(i)} is_pulled={game.is_unpinned}/>
+  }
 }
 
 // The chalk lines of the threads that are still to be laid, and the eyelets at their ends.

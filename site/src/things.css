@@ -9,6 +9,7 @@
 .knot { stroke: #15224a; stroke-width: 1.5; }
 
 .pin-shadow { stroke: #060b1c; stroke-opacity: 0.33; stroke-width: 2; }
+.ping { fill: none; stroke: #fff1c9; animation: ping 0.5s ease-out forwards; }
 .pulled { animation: pull 0.45s ease-in forwards; }
 
 .body { translate: 0 -15px; transform-origin: 0 15px; }
@@ -20,3 +21,4 @@
 
 @keyframes rise { from { scale: 1; } }
 @keyframes pull { to { translate: -22px -60px; scale: 2; opacity: 0; } }
+@keyframes ping { to { scale: 3.5; opacity: 0; } }

@@ -54,9 +54,9 @@ pub view Layer(strands: [Strand], level: Level) {
 }
 
 // Pins are pulled from the top down.
-pub view Pin(at: Point, is_pulled: Bool) {
+pub view Pin(at: Point, is_wrapped: Bool, is_pulled: Bool) {
   <g transform={moved_to(at)}>
-    <circle class="shadow" r="2"/>
+    if is_wrapped { <circle class="ping" r="9"/> }
     <g class="pin" class.pulled={is_pulled} style.animation-delay="{at.y}ms">
       <path class="pin-shadow" d="M0 0l9 12"/>
       <circle class="shadow" cx="10" cy="13" r="5"/>
