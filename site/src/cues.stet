@@ -1,22 +1,15 @@
 // The marks on the pillow that say what the pattern wants, and how each crossing turned out.
-import ./course
 import ./game
 import ./guide
 import ./lace { Placed }
 import ./ledger { Level }
-import ./pillow
 import ./point { Point }
 import ./strokes { moved_to }
 
 // These lie on the cloth, beneath the threads.
 pub view Chalk() {
   if game.upcoming.first() is some(next) {
-    line = game.piece.lace.threads[next.crossing.earlier()].course()
-    (top, bottom) = (next.at.y - 0.8 * pillow.spacing, next.at.y + 0.8 * pillow.spacing)
-    <path
-      class="glow wants-{next.crossing.pass().name}"
-      d={strokes.path(course.between(line, top, bottom))}
-    />
+    <path class="glow wants-{next.crossing.pass().name}" d={strokes.path(aim(next).stretch)}/>
   }
   if game.next_gate is some(gate) {
     <g class="gate" transform="{moved_to(gate.pin)} scale({gate.side.sign} 1)">
@@ -29,13 +22,15 @@ pub view Chalk() {
 // These lie on top of everything.
 pub view Marks() {
   for i, request in game.upcoming key "{request.at.y}" {
-    <Request at={request.at} level={request.crossing.pass()} is_next={i == 0}/>
+    <Request at={aim(request).middle} level={request.crossing.pass()} is_next={i == 0}/>
   }
   for i, made in game.score.right key i {
     <circle class="right" transform={moved_to(made.at)} r="12"/>
   }
   <Faults crossings={game.score.flipped + game.score.stray}/>
 }
+
+fn aim(request: Placed) -> guide.Aim { guide.aim(game.chosen, game.piece.lace, request) }
 
 view Request(at: Point, level: Level, is_next: Bool) {
   <g class="request wants-{level.name}" class.next={is_next} transform={moved_to(at)}>

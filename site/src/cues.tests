@@ -47,3 +47,16 @@ test "swinging back doesn't undo a crossing, but ties a knot and makes another" 
   expect tab.count(css(".fault")) == 2 and tab.count(css(".knot")) == 1
   expect tab.texts(css(".figures .bad")) == ["Wrong way up 1", "Not asked for 1", "Missed 2"]
 }
+
+test "the two marks at a shared pin leave it, and each other, in sight" {
+  tab = open_game()
+  tab.click("Fishnet")
+  for _ in 0..2 {
+    tab.click("Show me")
+    wait_for_the_hem(tab)
+  }
+
+  // The first shared pin is at y = 220.
+  expect place_of(tab, ".request.next").y.round() == 177.0
+  expect place_of(tab, ".request.next + .request").y.round() == 263.0
+}

@@ -1,7 +1,9 @@
 // What a pattern wants next of the working thread, and a hand that does just that.
+import ./course
 import ./lace { Lace, Placed }
 import ./pattern { Gate, Pattern }
 import ./pillow
+import ./point { Point }
 import ./run { Hand }
 import ./tally { Tally }
 
@@ -22,6 +24,24 @@ pub fn next_gate(pattern: Pattern, lace: Lace) -> Gate? {
 pub fn upcoming(pattern: Pattern, lace: Lace) -> List<Placed> {
   unmade = Tally.of(pattern.requests_for(lace.threads.size - 1), lace.placed()).unmade
   unmade.filter(request => request.at.y + pillow.spacing > lace.working().end.y)
+}
+
+// The stretch of a laid thread to aim for, and its middle.
+pub data Aim { stretch: List<Point>, middle: Point }
+
+// The stretch is round the crossing, unless a pin is in the way. Then it's moved along the thread.
+pub fn aim(pattern: Pattern, lace: Lace, request: Placed) -> Aim {
+  (laid, reach) = (request.crossing.earlier(), 0.8 * pillow.spacing)
+  var y = request.at.y
+  for gate in pattern.routes[laid].gates() {
+    if (y - gate.pin.y).abs() < reach { y = gate.pin.y + reach.copysign(y - gate.pin.y) }
+  }
+
+  line = lace.threads[laid].course()
+  Aim {
+    stretch: course.between(line, y - reach, y + reach),
+    middle: Point(course.x_at(line, y), y),
+  }
 }
 
 pub fn hand(pattern: Pattern, lace: Lace) -> Hand {
