@@ -16,10 +16,9 @@ pub view Board() {
     class.unpinned={game.is_unpinned}
     class.steerable={game.piece.has_thread_to_lay()}
     on.pointerdown={
-      controls.press_pillow(event)
-
       // A finger would take too long to get here from the button.
       if event.touch { game.go() }
+      controls.press_pillow(event)
     }
     on.pointermove={controls.move_pointer(event)}
     on.pointerup={controls.release_pointer(event)}

@@ -68,6 +68,8 @@ pub fn release_pointer(event: PointerEvent) {
   }
 }
 
+pub fn forget_target() { @target = none }
+
 pub fn release_all() {
   @held_keys.clear()
   @lifting_pointers.clear()

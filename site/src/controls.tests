@@ -28,6 +28,14 @@ test "a resting mouse stops steering once an arrow key has been used" {
   expect bobbin(tab).x.is_near(498.0, 10.0)
 }
 
+test "a mouse that was left on the pillow doesn't steer a run that a key starts" {
+  tab = open_game()
+  tab.point_at(css("#pillow"), 700.0, 100.0)
+  tab.press("down")
+  wait(1s)
+  expect bobbin(tab).x == 498.0 and bobbin(tab).y > 100.0
+}
+
 fn open_on_a_phone() -> BrowserTab {
   tab = open_blank_tab()
   tab.add_touch_screen()
@@ -54,6 +62,7 @@ test "a phone shows the whole pillow and the lift pad at once, either way up" {
   (width, height) = each((390, 760), (360, 640), (760, 360))
   tab.resize(width, height)
   expect not tab.overflows_horizontally(css("html"))
+  expect tab.is_visible(css("#lift-pad"))
   for box in tab.bounding_boxes(css("#pillow, #lift-pad")) {
     expect box.y + box.height <= F64(height)
   }

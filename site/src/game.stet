@@ -64,6 +64,10 @@ pub fn begin(pattern: Pattern) {
 
 // Lets a waiting bobbin go, or a paused one go on.
 pub fn go() {
+  if @is_moving { return }
+
+  // The mouse may have been left anywhere, so it steers only once it moves again.
+  controls.forget_target()
   speaker.wake()
   @piece.release()
   @is_paused = false
