@@ -13,7 +13,7 @@
   --fault: #ff7d75;
 }
 
-body { min-height: 100dvh; background: radial-gradient(circle at 50% 30%, #fbf6ea, #eee2c9) fixed; }
+body { min-height: 100dvh; background: radial-gradient(circle at 50% 30%, #fbf6ea, #eee2c9); }
 
 .table {
   display: grid;

@@ -2,7 +2,7 @@
   position: absolute;
   inset: 90% 0 0;
   display: flex;
-  gap: 1.6em;
+  gap: 0.5em;
   align-items: center;
   justify-content: center;
   color: #fff6e3;
@@ -11,6 +11,7 @@
   pointer-events: none;
 }
 
+span { padding: 0.45em 0.8em; border-radius: 2em; background: #111b3be6; }
 .over { color: var(--over); }
 .under { color: var(--under); }
 kbd { padding: 0.15em 0.6em; border: 1px solid; border-bottom-width: 3px; background: none; color: inherit; font: 600 0.8em system-ui, sans-serif; }

@@ -59,6 +59,7 @@ pub fn begin(pattern: Pattern) {
   @is_paused = false
   @seconds_unpinned = 0.0
   @guided_thread = none
+  Window.scroll("html", 0, 0)
   Window.focus("next-step")
 }
 

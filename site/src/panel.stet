@@ -29,7 +29,7 @@ pub view Panel() {
     if game.was_helped {
       <p class="note">"You had help, so this piece's stars won't be kept."</p>
     }
-    <Keys/>
+    if game.piece.has_thread_to_lay() { <Keys/> }
   </aside>
 }
 

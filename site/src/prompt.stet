@@ -10,7 +10,7 @@ pub view Prompt() {
   match game.piece.phase {
     :ready => <Step
       label="Let go"
-      at={game.piece.route().start() + Point(0.0, 128.0)}
+      at={game.piece.route().start() - Point(0.0, 38.0)}
       on.press={game.go()}
     />
     :running(_) => if game.is_paused {

@@ -1,4 +1,5 @@
 .linen { stroke: #fff; stroke-opacity: 0.045; stroke-width: 1.4; }
+.edging { fill: none; stroke: #fff6e3; stroke-width: 1.1; opacity: 0.8; }
 .tape { stroke: #0d1630; stroke-opacity: 0.55; stroke-width: 14; }
 .stitches { stroke: #8fa3d4; stroke-opacity: 0.5; stroke-dasharray: 7 6; }
 .shadow { fill: #060b1c; fill-opacity: 0.33; }

@@ -26,9 +26,18 @@ pub view Cushion() {
       <stop offset="0.35" stop-color="#edb878"/>
       <stop offset="1" stop-color="#74401d"/>
     </linearGradient>
+    <pattern id="edging" width="39" height="44" patternUnits="userSpaceOnUse">
+      <g class="edging">
+        <path d="M0 4h39M0 17h39M0 4l13 13l13-13l13 13M0 17l13-13l13 13l13-13"/>
+        <path d="M0 17a19.5 19.5 0 0 0 39 0M9 17a10.5 10.5 0 0 0 21 0"/>
+        <path d="M3 27l16.5-10l16.5 10M10 34l9.5-17l9.5 17M19.5 17v19.5"/>
+        <circle cx="19.5" cy="39" r="2.4"/>
+      </g>
+    </pattern>
   </defs>
   <rect width={pillow.width} height={pillow.height} fill="url(#plump)"/>
   <rect width={pillow.width} height={pillow.height} fill="url(#linen)"/>
+  <rect width={pillow.width} height="44" fill="url(#edging)"/>
   for y in [pillow.top - 6.0, pillow.hem + 6.0] key "{y}" {
     <path class="tape" d="M0 {y}H{pillow.width}"/>
     <path class="stitches" d="M0 {y}H{pillow.width}"/>
