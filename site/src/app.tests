@@ -98,3 +98,8 @@ test "Space can be held before the bobbin is let go" {
   wait(500ms)
   expect tab.is_visible(css(".lifted")) and not tab.is_visible("Let go")
 }
+
+test "clicking and typing at random never breaks the page" {
+  set_time_limit(180s)
+  open_game().run_random_steps(40)
+}

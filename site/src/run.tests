@@ -1,6 +1,8 @@
 import random
 import ./course
+import ./sag
 import ./sampler
+import ./strands
 
 fn hung(take pins: List<Point> = []) -> Lace {
   var lace = Lace(pins)
@@ -95,6 +97,9 @@ test "wild steering breaks no rule" (seed: u32) {
   }
 
   expect_sound(lace)
+  hung = sag.hang(strands.of(lace), 1.0)
+  expect hung.size == lace.threads.size + 2 * lace.ledger.crossings.size
+  expect every strand in hung { strand.points.all(at => at.length().is_finite()) }
 }
 
 // The working thread runs downhill, passes through no pin, and meets the others just as recorded.

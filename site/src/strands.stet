@@ -33,6 +33,13 @@ fn cut_all(lines: [List<Point>], crossings: [Placed]) -> List<Strand> {
 }
 
 fn cut(thread: Int, line: [Point], crossings: [Placed]) -> List<Strand> {
+  // A strand holds by the same two levels that it's drawn at.
+  claim every strand in result {
+    if strand.upper is some(upper) and strand.lower is some(lower) {
+      strand.holds == (upper != lower)
+    }
+  }
+
   levels = crossings.filter_map(each => each.crossing.level_of(thread))
   heights = [line[0].y] + crossings.map(each => each.at.y) + [line[line.size - 1].y]
   holding = grip.holding(levels)

@@ -28,6 +28,7 @@ pub type Winding {
   pub readonly locked: Int,
 }
   claim replay(@turns) == some(@wraps)
+  claim every method { @turns.starts_with(old @turns) }
   claim 0 <= @locked <= @wraps.size
 
 pub fn Winding.new() -> Winding { Winding { wraps: [], turns: [], locked: 0 } }
