@@ -59,6 +59,8 @@ test "a thread is painted above where Space was held, and below where it wasn't"
   lay_twist(tab, "ouo")
   expect heights_on_top(tab, 1) == [162.0, 602.0]
   expect heights_on_top(tab, 0) == [382.0]
+  expect tab.count(css("#pillow .layer-under + .layer-over")) == 1
+  expect tab.attribute(css("#pillow .layer-over .thread-1"), "stroke") == "#f6bcc4"
 }
 
 test "a run stops for Escape or another window, and carries on from the same place" {
@@ -78,6 +80,15 @@ test "a run stops for Escape or another window, and carries on from the same pla
   tab.click("Carry on")
   wait(1s)
   expect (bobbin(tab).y - stopped.y).is_near(88.0, 10.0)
+}
+
+test "keys that were down are forgotten on leaving the window" {
+  tab = open_game()
+  tab.key_down("up")
+  expect tab.is_visible(css(".lifted"))
+  tab.hide()
+  tab.show()
+  expect not tab.is_visible(css(".lifted"))
 }
 
 test "Space that's held past the end of a run doesn't let the next bobbin go" {

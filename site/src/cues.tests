@@ -18,6 +18,7 @@ test "a run's crossings are listed and marked, and each mark goes once it's made
   expect tab.count(css(".request")) == 0
   zigzag(tab, "left", "right", "uuu")
   expect tab.texts(role(:status)) == ["Thread 2 of 2. Go over, under, over."]
+  expect tab.attribute(css(".route.current"), "d") == "M282 58L507 274L273 490L498 706"
   expect tab.texts(css(".request")) == ["over", "under", "over"]
   tab.click("Let go")
   hold(tab, ["right", "space"], 3s)
@@ -59,4 +60,17 @@ test "the two marks at a shared pin leave it, and each other, in sight" {
   // The first shared pin is at y = 220.
   expect place_of(tab, ".request.next").y.round() == 177.0
   expect place_of(tab, ".request.next + .request").y.round() == 263.0
+}
+
+test "each mark lies on the thread that's to be crossed" {
+  tab = open_game()
+  tab.click("Plait")
+  for _ in 0..2 {
+    tab.click("Show me")
+    wait_for_the_hem(tab)
+  }
+
+  // The third thread crosses the first at column 1 of row 4, and the second at column -1 of row 6.
+  expect place_of(tab, ".request.next").distance_to(Point(444.0, 274.0)) < 8.0
+  expect place_of(tab, ".request.next + .request").distance_to(Point(336.0, 382.0)) < 8.0
 }

@@ -1,5 +1,5 @@
 import test_tabs { css }
-import ./playing { lay_twist, open_doily, open_game }
+import ./playing { lay_twist, open_doily, open_game, points_of }
 
 with test_tabs
 
@@ -14,6 +14,16 @@ test "the doily has the piece's stars, and its loose strands are thin" {
   expect (tab.count(css("#wedge-yours [stroke-width='3.5']")) > 0) == thin
   tab.click("Back")
   expect tab.count(css("dialog")) == 0
+}
+
+test "the doily shows the lace as it hung, with the same thread on top" {
+  tab = open_game()
+  lay_twist(tab, "ooo")
+  open_doily(tab)
+  top = "#wedge-yours path:last-child"
+  expect tab.attribute(css(top), "stroke") == "#f6bcc4"
+  expect points_of(tab, top).size == points_of(tab, "#pillow .layer-over .thread-1").size
+  expect tab.attribute(css("#wedge-yours path:nth-last-child(2)"), "stroke") == "#1d2c58"
 }
 
 test "the doily is saved as a picture that stands by itself" {

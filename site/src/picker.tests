@@ -29,8 +29,10 @@ test "starting again stops a run, and clears the pillow" {
   tab = open_game()
   tab.click("Let go")
   wait(2s)
+  if each(true, false) { tab.press("escape") }
   tab.click("Start again")
   wait(2s)
+  expect tab.is_visible(css(".coach"))
   expect bobbin(tab) == Point(498.0, 86.0)
 }
 
