@@ -17,7 +17,9 @@ body { min-height: 100dvh; background: radial-gradient(circle at 50% 30%, #fbf6e
 
 .table {
   display: grid;
-  grid-template: "title stage panel" auto "patterns stage panel" 1fr / 13.5rem minmax(0, calc((100dvh - 3rem) * 0.975)) 15rem;
+  grid-template:
+    "title stage panel" auto "patterns stage panel" 1fr
+    / 13.5rem minmax(0, calc((100dvh - 3rem) * 0.975)) 15rem;
   gap: 1.25rem 1.75rem;
   justify-content: center;
   padding: 1.5rem;
@@ -32,16 +34,31 @@ h1 em { font-size: 0.68em; font-weight: 400; white-space: nowrap; color: #855c1c
 
 .stage { grid-area: stage; position: relative; align-self: start; }
 
-:where(button:not(.plain, .primary)) { background: #fffcf4; box-shadow: inset 0 0 0 1px var(--rule); color: var(--ink); }
+:where(button:not(.plain, .primary)) {
+  background: #fffcf4;
+  box-shadow: inset 0 0 0 1px var(--rule);
+  color: var(--ink);
+}
+
 :where(button:not(.plain, .primary):hover) { background: #fff; }
 
 @media (max-width: 68rem) {
-  .table { grid-template: "stage title" auto "stage panel" 1fr "patterns patterns" auto / minmax(0, calc((100dvh - 3rem) * 0.975)) 15rem; }
+  .table {
+    grid-template:
+      "stage title" auto "stage panel" 1fr "patterns patterns" auto
+      / minmax(0, calc((100dvh - 3rem) * 0.975)) 15rem;
+  }
+
   .table > header p { display: none; }
   h1 { font-size: 1.6rem; }
 }
 
 @media (max-width: 68rem) and (orientation: portrait) {
-  .table { grid-template: "title" "stage" "panel" "patterns" / minmax(0, 66dvh); gap: 1rem; padding: 0.9rem; }
+  .table {
+    grid-template: "title" "stage" "panel" "patterns" / minmax(0, 66dvh);
+    gap: 1rem;
+    padding: 0.9rem;
+  }
+
   h1 { text-align: center; }
 }

@@ -10,7 +10,15 @@
   box-shadow: 0 0 0 5px #c9a45c, 0 18px 36px -8px #3a2a1680;
 }
 
-.route { fill: none; stroke: #b9c8f0; stroke-opacity: 0.2; stroke-width: 2; stroke-dasharray: 0 8; stroke-linecap: round; }
+.route {
+  fill: none;
+  stroke: #b9c8f0;
+  stroke-opacity: 0.2;
+  stroke-width: 2;
+  stroke-dasharray: 0 8;
+  stroke-linecap: round;
+}
+
 .route.current { stroke: #fff; stroke-opacity: 0.75; stroke-width: 3.5; stroke-dasharray: 0 11; }
 .pinhole { fill: #0d1630; }
 .eyelets { fill: #0d1630; stroke-width: 2.5; }

@@ -14,6 +14,14 @@
 span { padding: 0.45em 0.8em; border-radius: 2em; background: #111b3be6; }
 .over { color: var(--over); }
 .under { color: var(--under); }
-kbd { padding: 0.15em 0.6em; border: 1px solid; border-bottom-width: 3px; background: none; color: inherit; font: 600 0.8em system-ui, sans-serif; }
+
+kbd {
+  padding: 0.15em 0.6em;
+  border: 1px solid;
+  border-bottom-width: 3px;
+  background: none;
+  color: inherit;
+  font: 600 0.8em system-ui, sans-serif;
+}
 
 @media (pointer: coarse) { kbd { display: none; } }
