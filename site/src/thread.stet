@@ -22,18 +22,56 @@ pub type Thread {
   pub readonly winding: Winding,
 }
   claim @corners.size == 1 + @winding.wraps.size + @knots.size
+  // The fixed part runs down to the newest knot and no further, and has all the others in it.
+  claim if @knots.is_empty() { @fixed().size == 1 }
+  claim if @knots.last() is some(knot) { identical(@fixed().last(), some(knot)) }
+  claim every knot in @knots {
+    any corner in @fixed() { identical(corner, knot) }
+  }
+  claim every method { @continues(old self) }
+
+// The corners from the thread's start down to its newest knot.
+spec fn Thread.fixed(self) -> [Point] { @corners[..1 + @winding.locked + @knots.size] }
+
+// This is what may become of a thread. Its history of turns is only added to, so the first rule
+// holds over its whole life. No knot comes undone, and nothing above a knot moves or unwraps.
+pub spec fn Thread.continues(self, earlier: Thread) -> Bool {
+  earlier.winding.turns.is_prefix_of(@winding.turns)
+    and earlier.knots.is_prefix_of(@knots)
+    and earlier.fixed().is_prefix_of(@fixed())
+    and earlier.winding.wraps[..earlier.winding.locked].is_prefix_of(
+      @winding.wraps[..@winding.locked]
+    )
+}
+
+// Below its newest knot, the thread bends at just the pegs that its winding lists, in that order.
+pub spec fn Thread.lies_against(self, pegs: [Peg]) -> Bool {
+  every i in @winding.locked..@winding.wraps.size {
+    pegs.get(@winding.wraps[i].peg) is some(peg)
+      and identical(@corners[1 + @knots.size + i], peg.edge(@winding.wraps[i].side))
+  }
+}
 
 pub fn Thread.new(start: Point, end: Point) -> Thread {
+  claim identical(result.course(), [start, end]) and result.winding.turns.is_empty()
+
   Thread { corners: [start], end, knots: [], winding: Winding() }
 }
 
-pub fn Thread.course(self) -> List<Point> { @corners + [@end] }
+pub fn Thread.course(self) -> List<Point> {
+  claim identical(result, @corners + [@end])
+
+  @corners + [@end]
+}
 
 // The point that the end swings from.
 pub fn Thread.pivot(self) -> Point { @corners[@corners.size - 1] }
 
 // Moves the end a short way, to a point that's below the pivot.
 pub fn Thread.pull(edit self, to: Point, pegs: [Peg]) {
+  claim if (old self).lies_against(pegs) { @lies_against(pegs) }
+  claim identical(@end, to) and identical(@knots, old @knots)
+
   trail = @course() + [to]
   @end = to
 
@@ -53,6 +91,9 @@ pub fn Thread.pull(edit self, to: Point, pegs: [Peg]) {
 
 // Fixes the thread for good where its end is now, and leads it on by `step`.
 pub fn Thread.knot(edit self, step: Point) {
+  claim identical(@fixed(), old @corners + [old @end])
+  claim @winding.turns == old @winding.turns
+
   @winding.lock()
   @corners.push(@end)
   @knots.push(@end)
