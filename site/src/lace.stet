@@ -20,7 +20,23 @@ pub type Lace {
   // What the newest thread can catch on: the pins, and then the other threads' knots.
   pub readonly pegs: List<Peg>,
 }
-  claim every method { @ledger.crossings.starts_with(old @ledger.crossings) }
+  claim if @threads.last() is some(newest) { newest.lies_against(@pegs) }
+  claim every method { @continues(old self) }
+
+// This is what may become of a lace. Its crossings are only added to, no thread is lost, and none
+// moves but the newest, which keeps its history and its knots.
+pub spec fn Lace.continues(self, earlier: Lace) -> Bool {
+  @ledger.crossings.starts_with(earlier.ledger.crossings)
+    and identical(@pins, earlier.pins)
+    and @threads.size >= earlier.threads.size
+    and every i, thread in earlier.threads {
+      if i == earlier.threads.size - 1 {
+        @threads[i].continues(thread)
+      } else {
+        identical(@threads[i], thread)
+      }
+    }
+}
 
 pub fn Lace.new(take pins: List<Point>) -> Lace {
   Lace { pins, threads: [], ledger: Ledger(), pegs: [] }
@@ -28,6 +44,9 @@ pub fn Lace.new(take pins: List<Point>) -> Lace {
 
 // Hangs a new thread from `start`, and leaves the one before where it lies.
 pub fn Lace.hang(edit self, start: Point) {
+  claim @threads.size == old @threads.size + 1 and (old @threads).is_prefix_of(@threads)
+  claim @ledger == old @ledger
+
   pins = List.filled_by(@pins.size, i => @peg(i, @pins[i], pillow.pin_radius, thread_width))
   knots = @threads.flat_map(thread => thread.knots)
   @pegs =

@@ -6,10 +6,22 @@ import ./run { Hand, Run }
 pub type Phase = ready | running(Run) | laid | unpinned
 
 pub type Piece { pub readonly pattern: Pattern, pub readonly lace: Lace, pub readonly phase: Phase }
-  // Nothing that a player does to a piece changes or removes a crossing.
+  // Nothing that a player does to a piece changes or removes a crossing, moves a laid thread or
+  // anything above a knot, or rewrites a thread's history.
   claim every method {
-    @lace.ledger.crossings.starts_with(old @lace.ledger.crossings)
+    @lace.continues(old @lace) and identical(@pattern, old @pattern)
   }
+  // The last thread is laid too, once it's tied off, and pins that are out stay out.
+  claim every method {
+    if old @phase is :laid | :unpinned {
+      identical(@lace, old @lace) and (@phase == old @phase or @phase is :unpinned)
+    }
+  }
+  // Only a bobbin's run moves a thread or makes a crossing.
+  claim every pub method except [advance] { identical(@lace, old @lace) }
+  // The pins stay in until all of the pattern's threads are there.
+  claim 1 <= @lace.threads.size <= @pattern.routes.size
+  claim if @phase is :laid | :unpinned { @lace.threads.size == @pattern.routes.size }
 
 pub fn Piece.new(take pattern: Pattern) -> Piece {
   var lace = Lace(pattern.pins)
@@ -30,6 +42,14 @@ pub fn Piece.release(edit self) {
 
 // Moves a running bobbin on by one tick. Once it's tied off, the next is hung.
 pub fn Piece.advance(edit self, hand: Hand) {
+  claim if old @phase is not :running(_) { identical(self, old self) }
+
+  // At each new crossing, the moving thread is above just if the hand lifted it.
+  claim every i in old @lace.ledger.crossings.size..@lace.ledger.crossings.size {
+    @lace.ledger.crossings[i].level_of(old @lace.threads.size - 1)
+      == if hand.is_lifted { :over } else { :under }
+  }
+
   if edit @phase is :running(run) {
     run.advance(edit @lace, hand)
     if run.stage == :tied { @hang_next() }
@@ -37,6 +57,8 @@ pub fn Piece.advance(edit self, hand: Hand) {
 }
 
 fn Piece.hang_next(edit self) {
+  proved require @phase is :running(_)
+
   if @pattern.routes.get(@lace.threads.size) is some(route) {
     @lace.hang(route.start())
     @phase = :ready

@@ -34,6 +34,8 @@ pub fn Run.new(eyelet: Point) -> Run { Run { eyelet, speed: 0.0, seconds: 0.0, s
 
 // Moves the lace's working thread on by one tick.
 pub fn Run.advance(edit self, edit lace: Lace, hand: Hand) {
+  claim lace.continues(old lace) and lace.threads.size == old lace.threads.size
+
   @seconds += tick
   match @stage {
     :swinging => {
@@ -100,6 +102,9 @@ fn clear_of_pins(lace: Lace, length: F64, angle: F64) -> F64 {
 // Slides the bobbin along the hem toward its eyelet, to finish the thread neatly. Returns false
 // once it's there, or if it's too far off, or if another thread is in the way.
 fn settle(edit lace: Lace, eyelet: Point) -> Bool {
+  // The player isn't steering, so it mustn't make a crossing for them.
+  claim lace.ledger == old lace.ledger
+
   end = lace.working().end
   gap = eyelet.x - end.x
   if not (0.01 < gap.abs() < eyelet_reach) { return false }
