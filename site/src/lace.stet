@@ -20,6 +20,9 @@ pub type Lace {
   // What the newest thread can catch on: the pins, and then the other threads' knots.
   pub readonly pegs: List<Peg>,
 }
+  claim every crossing in @ledger.crossings {
+    0 <= crossing.earlier() and crossing.later() < @threads.size
+  }
   claim if @threads.last() is some(newest) { newest.lies_against(@pegs) }
   claim every method { @continues(old self) }
 
@@ -114,15 +117,65 @@ pub data Placed { at: Point, crossing: Crossing }
 
 // Every recorded crossing, with the place where it now lies, from the top down.
 pub fn Lace.placed(self) -> List<Placed> {
+  // None is lost, repeated, made up or turned over.
+  claim is_permutation(result.map(each => each.crossing), @ledger.crossings)
+
+  // Nor do two change places.
+  claim every later in 0..@threads.size {
+    every earlier in 0..later { @are_in_place(result, later, earlier) }
+  }
+
+  claim every i in 1..result.size { not (result[i].at.y < result[i - 1].at.y) }
+
   var placed = List<Placed>()
   for later, thread in @threads {
+    invariant @is_placed_up_to(placed, later, 0)
+    invariant every l in 0..later {
+      every e in 0..l { @are_in_place(placed, l, e) }
+    }
+
     for earlier in 0..later {
-      places = course.meetings(thread.course(), @threads[earlier].course())
-      for i, crossing in @ledger.between(later, earlier) {
-        placed.push(Placed { at: places[i], crossing })
+      invariant @is_placed_up_to(placed, later, earlier)
+      invariant every l in 0..later {
+        every e in 0..l { @are_in_place(placed, l, e) }
       }
+
+      invariant every e in 0..earlier { @are_in_place(placed, later, e) }
+
+      places = course.meetings(thread.course(), @threads[earlier].course())
+      placed.append(pair_off(@ledger.between(later, earlier), places))
     }
   }
 
   placed.sorted_by(each => each.at.y)
+}
+
+fn pair_off(crossings: [Crossing], places: [Point]) -> List<Placed> {
+  claim result.map(each => each.crossing) == crossings
+  claim every n, each in result { identical(places.get(n), some(each.at)) }
+
+  List.filled_by(crossings.size, n => Placed { at: places[n], crossing: crossings[n] })
+}
+
+// The nth crossing that's recorded between two threads lies at the nth place where they meet.
+spec fn Lace.are_in_place(self, placed: [Placed], later: Int, earlier: Int) -> Bool {
+  require 0 <= earlier < later < @threads.size
+
+  (one, other) = (@threads[later].course(), @threads[earlier].course())
+  if one.is_empty() or other.is_empty() { return false }
+  places = course.meetings(one, other)
+  every n, crossing in @ledger.between(later, earlier) {
+    any each in placed {
+      each.crossing == crossing and identical(places.get(n), some(each.at))
+    }
+  }
+}
+
+spec fn Lace.is_placed_up_to(self, placed: [Placed], later: Int, earlier: Int) -> Bool {
+  every crossing: Crossing {
+    is_done =
+      crossing.later() < later or (crossing.later() == later and crossing.earlier() < earlier)
+    placed.map(each => each.crossing).count_of(crossing)
+      == if is_done { @ledger.crossings.count_of(crossing) } else { 0 }
+  }
 }

@@ -65,3 +65,17 @@ test "a second thread round a pin lies outside the first, and doesn't cross it" 
   expect lace.threads.map(thread => thread.pivot().x) == [109.0, 112.0]
   expect lace.ledger.crossings.is_empty()
 }
+
+test "two threads that cross many times keep each crossing's level" {
+  var lace = beside_a_thread()
+  for i, is_lifted in [true, false, false, true, true, true, false, true] {
+    drag(
+      edit lace,
+      if i % 2 == 0 { 60.0 } else { -60.0 },
+      100.0 + 60.0 * F64(i),
+      is_lifted: is_lifted,
+    )
+  }
+
+  expect lace.placed().map(each => each.crossing.above) == [1, 0, 0, 1, 1, 1, 0, 1]
+}

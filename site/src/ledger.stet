@@ -7,6 +7,8 @@ pub data Crossing { above: Int, below: Int } where above != below
 pub type Level = over | under
 
 pub fn Crossing.joins(self, one: Int, other: Int) -> Bool {
+  claim result == (one != other and @level_of(one) is not none and @level_of(other) is not none)
+
   (@above == one and @below == other) or (@above == other and @below == one)
 }
 
@@ -47,5 +49,13 @@ pub fn Ledger.record(edit self, working: Int, laid: Int, is_lifted: Bool) {
 
 // The crossings of two threads with each other, oldest first.
 pub fn Ledger.between(self, one: Int, other: Int) -> List<Crossing> {
+  claim result == @crossings.filter(
+    crossing => crossing.earlier() == min(one, other) and crossing.later() == max(one, other)
+  )
+  claim every crossing: Crossing {
+    result.count_of(crossing)
+      == if crossing.joins(one, other) { @crossings.count_of(crossing) } else { 0 }
+  }
+
   @crossings.filter(crossing => crossing.joins(one, other))
 }
