@@ -4,9 +4,22 @@ import ./board { Board }
 import ./coach { Coach }
 import ./controls
 import ./game
+import ./keepsake
 import ./panel { Panel }
 import ./picker { Picker }
+import ./piece { Piece }
 import ./prompt { Prompt }
+
+// Only these controls throw a piece away: a pattern's button, Start again, and the doily's Try
+// again and On to.
+claim never uses game.begin except [picker.switch_to, panel.StartAgain, keepsake.NextPiece]
+claim never uses Piece.new except [game.begin, game.opening_piece]
+claim never uses picker.switch_to except [picker.choose]
+
+// A pattern's button leaves a half-made piece only if the player agrees.
+claim before picker.switch_to(_) {
+  Piece.is_half_made returned false or dialog.confirm returned true
+}
 
 view Page() {
   <main

@@ -16,7 +16,7 @@ import ./tune { Sounding }
 const pulling_time = 1.1
 const settling_time = 2.0
 
-pub var piece = Piece(sampler.patterns[0])
+pub var piece = opening_piece()
 pub var is_paused = false
 var seconds_unpinned = 0.0
 
@@ -53,7 +53,9 @@ pub live next_gate = if @piece.has_thread_to_lay() {
   none
 }
 
-// Clears the pillow for a new piece.
+fn opening_piece() -> Piece { Piece(sampler.patterns[0]) }
+
+// Clears the pillow for a new piece. app.stet says which controls may.
 pub fn begin(pattern: Pattern) {
   @piece = Piece(pattern)
   @is_paused = false

@@ -1,5 +1,8 @@
-import test_tabs { css, open_tab, role, wait }
-import ./playing { bobbin, lay_twist, open_game, points_of, wait_for_the_hem, zigzag }
+import test_tabs { BrowserTab, css, open_tab, role, wait }
+import ./playing {
+  bobbin, hold, lay_twist, open_doily, open_game, points_of, wait_for_the_hem, zigzag,
+}
+import ./point { Point }
 
 with test_tabs
 
@@ -91,4 +94,76 @@ test "a whole piece can be played with the sound on" {
   lay_twist(tab, "ouo")
   tab.click("Pull the pins")
   expect tab.is_checked("Sound") and tab.has_text(role(:status), "It holds!")
+}
+
+// The threads as they're drawn, and the count of crossings.
+fn lace_shown(tab: BrowserTab) -> (List<Point>, List<Point>, List<Text>) {
+  (
+    points_of(tab, "#pillow .layer-under .edge"),
+    points_of(tab, "#pillow .layer-over .edge"),
+    tab.texts(css(".figures div")),
+  )
+}
+
+// The panel's buttons are read from the page, so one that's added later is tried too.
+fn expect_only_starting_again_discards(tab: BrowserTab) {
+  before = lace_shown(tab)
+  labels = tab.texts(css("aside button")).filter(label => label is not "Start again" | "Show me")
+  expect labels.has("Brisk")
+  for label in labels + ["Sound", "Sound"] {
+    tab.click(label)
+    expect (label, lace_shown(tab)) == (label, before)
+  }
+
+  tab.focus("Steady")
+  for key in "left right up space enter escape backspace delete ctrl+z a d w n r u z".words() {
+    tab.press(key)
+  }
+
+  tab.store(:local, "pace", `"gentle"`)
+  tab.hide()
+  tab.show()
+  wait(10m)
+  expect lace_shown(tab) == before
+
+  tab.click("Start again")
+  expect tab.has_text(role(:status), "Thread 1 of") and tab.count(css("#pillow .right")) == 0
+}
+
+test "a piece is kept while a bobbin waits" {
+  tab = open_game()
+  tab.click("Plait")
+  for _ in 0..2 {
+    tab.click("Show me")
+    wait_for_the_hem(tab)
+  }
+
+  expect tab.count(css("#pillow .right")) == 2
+  expect_only_starting_again_discards(tab)
+}
+
+test "a piece is kept during a run, and while that's paused" {
+  tab = open_game()
+  zigzag(tab, "left", "right", "uuu")
+  tab.press("down")
+  hold(tab, ["right", "space"], 3s)
+  for pace in ["Gentle", "Brisk"] { tab.click(pace) }
+  tab.press("down")
+  tab.click("Show me")
+  tab.press("escape")
+  expect tab.count(css("#pillow .right")) == 1
+  expect_only_starting_again_discards(tab)
+}
+
+test "a piece is kept once it's laid, and once its pins are out" {
+  tab = open_game()
+  lay_twist(tab, "ouu")
+  if each(false, true) {
+    open_doily(tab)
+    tab.click("Back")
+  }
+
+  tab.press("down")
+  expect tab.texts(css(".figures dd"))[..2] == ["2 of 3", "1"]
+  expect_only_starting_again_discards(tab)
 }

@@ -22,12 +22,17 @@ pub view Keepsake(on.close) {
     <footer>
       <button on.click={on.close()}>"Back"</button>
       <button on.click={save()}>"Save picture"</button>
-      <button on.click={game.begin(game.chosen)}>"Try again"</button>
-      if sampler.after(game.chosen.name) is some(next) {
-        <button class="primary" autofocus on.click={game.begin(next)}>"On to {next.name}"</button>
-      }
+      <NextPiece/>
     </footer>
   </dialog.Dialog>
+}
+
+// Of the dialog's buttons, app.stet lets only these throw the piece away.
+view NextPiece() {
+  <button on.click={game.begin(game.chosen)}>"Try again"</button>
+  if sampler.after(game.chosen.name) is some(next) {
+    <button class="primary" autofocus on.click={game.begin(next)}>"On to {next.name}"</button>
+  }
 }
 
 pub view Rating(stars: Stars) {

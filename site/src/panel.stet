@@ -23,7 +23,7 @@ pub view Panel() {
       >
         "Show me"
       </button>
-      <button on.click={game.begin(game.chosen)}>"Start again"</button>
+      <StartAgain/>
     </div>
     <Settings/>
     if game.was_helped {
@@ -31,6 +31,12 @@ pub view Panel() {
     }
     if game.piece.has_thread_to_lay() { <Keys/> }
   </aside>
+}
+
+// This is a view of its own so that app.stet can let it, and no other part of the panel, throw the
+// piece away.
+view StartAgain() {
+  <button on.click={game.begin(game.chosen)}>"Start again"</button>
 }
 
 fn advice(piece: Piece) -> Text {

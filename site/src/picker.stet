@@ -51,5 +51,8 @@ action choose(pattern: Pattern) {
     }
   }
 
-  game.begin(pattern)
+  switch_to(pattern)
 }
+
+// This has a name so that app.stet can say when it may happen.
+fn switch_to(pattern: Pattern) { game.begin(pattern) }

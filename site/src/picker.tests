@@ -1,5 +1,5 @@
 import test_tabs { css, role, wait }
-import ./playing { bobbin, lay_twist, open_doily, open_game, zigzag }
+import ./playing { bobbin, hold, lay_twist, open_doily, open_game, zigzag }
 import ./point { Point }
 
 with test_tabs
@@ -23,6 +23,17 @@ test "a half-made piece is left only if the player agrees, and waits meanwhile" 
   tab.click("Plait")
   tab.click("Leave it")
   expect tab.has_text(role(:status), "Thread 1 of 3.") and tab.is_visible("Let go")
+}
+
+test "the keys don't move a piece that's behind the question" {
+  tab = open_game()
+  zigzag(tab, "left", "right", "uuu")
+  waiting = bobbin(tab)
+  tab.click("Plait")
+  tab.press("down")
+  hold(tab, ["right"], 3s)
+  tab.click("Stay")
+  expect bobbin(tab) == waiting and tab.is_visible("Let go")
 }
 
 test "starting again stops a run, and clears the pillow" {

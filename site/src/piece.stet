@@ -34,7 +34,12 @@ pub fn Piece.working(self) -> Int { @lace.threads.size - 1 }
 pub fn Piece.route(self) -> read Route { @pattern.routes[@working()] }
 pub fn Piece.has_thread_to_lay(self) -> Bool { @phase is :ready | :running(_) }
 
-pub fn Piece.is_half_made(self) -> Bool { @working() > 0 and @phase != :unpinned }
+pub fn Piece.is_half_made(self) -> Bool {
+  // A piece that has a crossing to lose is half made until its pins are out.
+  claim result or @lace.ledger.crossings.is_empty() or @phase is :unpinned
+
+  @working() > 0 and @phase != :unpinned
+}
 
 pub fn Piece.release(edit self) {
   if @phase is :ready { @phase = :running(Run(@route().finish())) }
