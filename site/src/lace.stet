@@ -50,11 +50,20 @@ pub fn Lace.hang(edit self, start: Point) {
   claim @threads.size == old @threads.size + 1 and (old @threads).is_prefix_of(@threads)
   claim @ledger == old @ledger
 
+  end = start + Point(0.0, @room_below(start))
   pins = List.filled_by(@pins.size, i => @peg(i, @pins[i], pillow.pin_radius, thread_width))
   knots = @threads.flat_map(thread => thread.knots)
   @pegs =
     pins + List.filled_by(knots.size, i => @peg(pins.size + i, knots[i], knot_radius, knot_radius))
-  @threads.push(Thread(start, start + Point(0.0, first_length)))
+  @threads.push(Thread(start, end))
+}
+
+// A laid thread may pass just below another's start. That bobbin then hangs half way to it, since
+// it would otherwise lie across it with no crossing recorded.
+fn Lace.room_below(self, start: Point) -> F64 {
+  drop = [start, start + Point(0.0, first_length)]
+  met = @threads.flat_map(thread => course.meetings(drop, thread.course()))
+  met.map(at => (at.y - start.y) / 2.0).min() else first_length
 }
 
 // Each thread that's round a peg makes it thicker, so that the next lies outside it.

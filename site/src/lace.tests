@@ -79,3 +79,14 @@ test "two threads that cross many times keep each crossing's level" {
 
   expect lace.placed().map(each => each.crossing.above) == [1, 0, 0, 1, 1, 1, 0, 1]
 }
+
+test "a bobbin hangs short of a thread that's just below its start, and then crosses it as usual" {
+  var lace = Lace([Point(120.0, 22.0)])
+  lace.hang(Point(0.0, 0.0))
+  drag(edit lace, 140.0, 20.0)
+  drag(edit lace, 140.0, 400.0)
+  lace.hang(Point(108.0, 0.0))
+  expect course.meetings(lace.working().course(), lace.threads[0].course()).is_empty()
+  drag(edit lace, 108.0, 100.0, is_lifted: true)
+  expect lace.ledger.crossings == [Crossing { above: 1, below: 0 }]
+}

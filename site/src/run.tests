@@ -31,6 +31,17 @@ test "sliding to the eyelet never makes a crossing that the player didn't" {
   expect lace.ledger.crossings.is_empty()
 }
 
+test "a bobbin stops short of its eyelet if another thread ends there" {
+  (column, eyelet) = (each(-1.0, 1.0), pillow.spot(0.0, 12.0))
+  var lace = hung()
+  finish(edit lace, pillow.spot(4.0, 12.0))
+  lace.hang(pillow.spot(column, 0.0))
+  finish(edit lace, eyelet)
+  expect lace.threads[0].end == eyelet
+  expect 1.0 <= (lace.working().end.x - eyelet.x) * column < 3.0
+  expect_sound(lace)
+}
+
 test "two threads that are steered into one corner end side by side" {
   var lace = hung()
   finish(edit lace, pillow.spot(0.0, 12.0), hand: Hand { steering: :lean(-1.0) })
