@@ -7,12 +7,13 @@ pub fn x_at(course: [Point], y: F64) -> F64 {
   require not course.is_empty()
 
   lower = course.find_where(corner => corner.y >= y) else return course[course.size - 1].x
-  if lower == 0 { return course[0].x }
+  if lower == 0 or course[lower].y == y { return course[lower].x }
   (from, to) = (course[lower - 1], course[lower])
   from.blend(to, (y - from.y) / (to.y - from.y)).x
 }
 
-// Where two courses that begin at the same height cross, from the top down.
+// Where two courses that begin at the same height cross, from the top down. If they touch and go
+// no further, or go back, that isn't a crossing.
 pub fn meetings(one: [Point], other: [Point]) -> List<Point> {
   require not one.is_empty() and not other.is_empty()
 
@@ -20,9 +21,10 @@ pub fn meetings(one: [Point], other: [Point]) -> List<Point> {
   heights = (one + other).map(corner => corner.y).filter(y => y <= bottom).sorted()
   gaps = heights.map(y => x_at(one, y) - x_at(other, y))
 
-  var found = List<Point>()
+  var found = List<Point>(), is_left = one[0].x < other[0].x
   for i in 1..heights.size {
-    if (gaps[i - 1] < 0.0) == (gaps[i] < 0.0) { continue }
+    if gaps[i] == 0.0 or (gaps[i] < 0.0) == is_left { continue }
+    is_left = not is_left
     y = heights[i - 1] + (heights[i] - heights[i - 1]) * gaps[i - 1] / (gaps[i - 1] - gaps[i])
     found.push(Point(x_at(one, y), y))
   }

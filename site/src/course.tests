@@ -20,3 +20,12 @@ test "a crossing at a corner is counted once" {
   expect meetings(zigzag, bent) == [Point(40.0, 40.0)]
   expect meetings(bent, zigzag) == [Point(40.0, 40.0)]
 }
+
+test "a touch isn't a crossing, from either side, at a corner or at an end" {
+  line = upright(40.0, each(40.0, 80.0))
+  expect meetings(zigzag, line).is_empty() and meetings(line, zigzag).is_empty()
+}
+
+test "rounding doesn't move a corner, which would turn a touch into a crossing" {
+  expect x_at([Point(700.1, 0.0), Point(0.3, 9.0)], 9.0) == 0.3
+}

@@ -18,7 +18,6 @@ const bobbin_radius = 6.0
 const edge_margin = 12.0
 const eyelet_reach: F64 = 2.5 * pillow.spacing
 const settling_speed = 170.0
-const closest_ends = 1.0
 
 // A held key leads the bobbin just outside a pattern's diagonals, so it needn't be tapped on those.
 const full_lean = 0.94
@@ -110,13 +109,8 @@ fn settle(edit lace: Lace, eyelet: Point) -> Bool {
   gap = eyelet.x - end.x
   if not (0.01 < gap.abs() < eyelet_reach) { return false }
 
-  // Two threads that ended at one point would meet there without crossing.
-  to = end + Point(gap.clamp(-settling_speed * tick, settling_speed * tick), 0.0)
-  laid = lace.threads[..lace.threads.size - 1]
-  if laid.any(thread => (thread.end.x - to.x).abs() < closest_ends) { return false }
-
   var trial = copy lace
-  trial.lead(to, false)
+  trial.lead(end + Point(gap.clamp(-settling_speed * tick, settling_speed * tick), 0.0), false)
   if trial.ledger != lace.ledger or trial.working().knots != lace.working().knots { return false }
   lace = trial
   true

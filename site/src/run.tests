@@ -31,14 +31,16 @@ test "sliding to the eyelet never makes a crossing that the player didn't" {
   expect lace.ledger.crossings.is_empty()
 }
 
-test "a bobbin stops short of its eyelet if another thread ends there" {
-  (column, eyelet) = (each(-1.0, 1.0), pillow.spot(0.0, 12.0))
-  var lace = hung()
-  finish(edit lace, pillow.spot(4.0, 12.0))
-  lace.hang(pillow.spot(column, 0.0))
-  finish(edit lace, eyelet)
-  expect lace.threads[0].end == eyelet
-  expect 1.0 <= (lace.working().end.x - eyelet.x) * column < 3.0
+test "a bobbin that drops or slides onto the end of another thread doesn't cross it" {
+  (side, column, eyelet) = (each(-1.0, 1.0), each(0.0, 1.0), pillow.spot(0.0, 12.0))
+  var lace = Lace([])
+  for start in [2.0 * side, -column * side] {
+    lace.hang(pillow.spot(start, 0.0))
+    finish(edit lace, eyelet)
+  }
+
+  expect lace.threads.all(thread => thread.end == eyelet)
+  expect lace.ledger.crossings.is_empty()
   expect_sound(lace)
 }
 
@@ -128,8 +130,11 @@ fn expect_sound(lace: Lace) {
   }
 }
 
-// Tries every pair of segments, and so shares nothing with `course.meetings`.
-fn intersections(one: [Point], other: [Point]) -> Int {
+// Tries every pair of segments, and so shares nothing with `course.meetings`. Each corner of `line`
+// is first drawn back by a hair, so that one which only touches stays on the side that it came
+// from.
+fn intersections(line: [Point], other: [Point]) -> Int {
+  one = List.filled_by(line.size, i => line[i].blend(line[max(i - 1, 0)], 1e-9))
   var count = 0
   for i in 1..one.size {
     for j in 1..other.size {
