@@ -1,3 +1,5 @@
+import ./soundness { expect_sound_move }
+
 // Leads the bobbin along a straight line, in small steps.
 pub fn drag(edit lace: Lace, x: F64, y: F64, is_lifted: Bool = false) {
   from = copy lace.working().end
@@ -89,4 +91,18 @@ test "a bobbin hangs short of a thread that's just below its start, and then cro
   expect course.meetings(lace.working().course(), lace.threads[0].course()).is_empty()
   drag(edit lace, 108.0, 100.0, is_lifted: true)
   expect lace.ledger.crossings == [Crossing { above: 1, below: 0 }]
+}
+
+test "a thread that's pushed out round a pin crosses the one that's there twice" {
+  var lace = Lace([Point(200.0, 200.0)])
+  lace.hang(Point(190.0, 0.0))
+  drag(edit lace, 250.0, 210.0)
+  drag(edit lace, 190.0, 400.0)
+  lace.hang(Point(100.0, 0.0))
+  drag(edit lace, 202.0, 199.5)
+  was = copy lace
+  lace.lead(Point(202.5, 200.5), true)
+  expect was.ledger.crossings.is_empty()
+  expect lace.placed().map(each => each.crossing.above) == [1, 1]
+  expect_sound_move(was, lace)
 }

@@ -1,5 +1,13 @@
+import random
+import ./course
+import ./guide
 import ./helpers
+import ./pillow
+import ./point { Point }
+import ./sag
 import ./sampler
+import ./soundness { expect_sound_move }
+import ./strands
 
 test "a bobbin waits until it's released, and so does the next" {
   var piece = Piece(sampler.patterns[0])
@@ -15,4 +23,45 @@ test "the pins stay in until every thread is laid" {
   early.pull_pins()
   late.pull_pins()
   expect (early.phase, late.phase) == (:ready, :unpinned)
+}
+
+test "wild steering breaks no rule at any tick" (seed: u32) {
+  set_time_limit(120s)
+  lace = steered_wildly(seed).lace
+  for each in lace.placed() {
+    for thread in [each.crossing.above, each.crossing.below] {
+      expect course.x_at(lace.threads[thread].course(), each.at.y).is_near(each.at.x, 0.001)
+    }
+  }
+
+  hung = sag.hang(strands.of(lace), 1.0)
+  expect hung.size == lace.threads.size + 2 * lace.ledger.crossings.size
+  expect every strand in hung { strand.points.all(at => at.length().is_finite()) }
+}
+
+// Some players jitter and some hold a course. Some follow the guide for a while, which takes them
+// round the pins that other threads are on.
+fn steered_wildly(seed: u32) -> Piece {
+  var rng = random.new(seed)
+  pattern = sampler.patterns[rng.below(sampler.patterns.size)]
+  (patience, obedience) = ([10, 70, 250][rng.below(3)], rng.below(3))
+  var piece = Piece(pattern), hand = Hand {}, is_following = false, ticks = 0
+  while piece.has_thread_to_lay() {
+    if rng.below(patience) == 0 {
+      target = Point(rng.float() * pillow.width, rng.float() * pillow.height)
+      hand.steering = if rng.below(2) == 0 { :lean(F64(rng.below(3) - 1)) } else { :toward(target) }
+      hand.is_lifted = rng.below(2) == 0
+      is_following = rng.below(3) < obedience
+    }
+
+    ticks = if piece.phase is :ready { 1 } else { ticks + 1 }
+    if is_following and ticks % 10 == 0 { hand.steering = guide.hand(pattern, piece.lace).steering }
+    was = copy piece.lace
+    piece.release()
+    piece.advance(hand)
+    expect_sound_move(was, piece.lace)
+    expect F64(ticks) * run.tick < 60.0
+  }
+
+  piece
 }

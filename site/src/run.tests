@@ -1,8 +1,4 @@
-import random
-import ./course
-import ./sag
-import ./sampler
-import ./strands
+import ./soundness { expect_sound }
 
 fn hung(take pins: List<Point> = []) -> Lace {
   var lace = Lace(pins)
@@ -80,74 +76,4 @@ fn turn_left(edit run: Run, edit lace: Lace) -> F64 {
   before = (lace.working().end - lace.working().pivot()).angle()
   run.advance(edit lace, Hand { steering: :lean(-1.0) })
   before - (lace.working().end - lace.working().pivot()).angle()
-}
-
-test "wild steering breaks no rule" (seed: u32) {
-  set_time_limit(120s)
-  var rng = random.new(seed)
-  pattern = sampler.patterns[rng.below(sampler.patterns.size)]
-  var lace = Lace(pattern.pins), hand = Hand {}
-  for route in pattern.routes {
-    lace.hang(route.start())
-    var run = Run(route.finish())
-    while run.stage != :tied {
-      if rng.below(70) == 0 {
-        target = Point(rng.float() * pillow.width, rng.float() * pillow.height)
-        hand.steering = if rng.below(2) == 0 {
-          :lean(F64(rng.below(3) - 1))
-        } else {
-          :toward(target)
-        }
-
-        hand.is_lifted = rng.below(2) == 0
-        expect_sound(lace)
-      }
-
-      was = copy lace.working().end
-      run.advance(edit lace, hand)
-      expect was.distance_to(lace.working().end) < 12.0 and run.seconds < 60.0
-    }
-  }
-
-  expect_sound(lace)
-  hung = sag.hang(strands.of(lace), 1.0)
-  expect hung.size == lace.threads.size + 2 * lace.ledger.crossings.size
-  expect every strand in hung { strand.points.all(at => at.length().is_finite()) }
-}
-
-// The working thread runs downhill, passes through no pin, and meets the others just as recorded.
-fn expect_sound(lace: Lace) {
-  line = lace.working().course()
-  expect every i in 1..line.size { line[i - 1].y < line[i].y and 0.0 < line[i].x < pillow.width }
-  for pin in lace.pins.filter(pin => pin.y < lace.working().end.y) {
-    expect (course.x_at(line, pin.y) - pin.x).abs() > pillow.pin_radius - 0.01
-  }
-
-  newest = lace.threads.size - 1
-  for laid in 0..newest {
-    expect intersections(line, lace.threads[laid].course())
-      == lace.ledger.between(newest, laid).size
-  }
-}
-
-// Tries every pair of segments, and so shares nothing with `course.meetings`. Each corner of `line`
-// is first drawn back by a hair, so that one which only touches stays on the side that it came
-// from.
-fn intersections(line: [Point], other: [Point]) -> Int {
-  one = List.filled_by(line.size, i => line[i].blend(line[max(i - 1, 0)], 1e-9))
-  var count = 0
-  for i in 1..one.size {
-    for j in 1..other.size {
-      (a, b, c, d) = (one[i - 1], one[i], other[j - 1], other[j])
-      if is_left(a, b, c) != is_left(a, b, d) and is_left(c, d, a) != is_left(c, d, b) {
-        count += 1
-      }
-    }
-  }
-
-  count
-}
-
-fn is_left(from: Point, to: Point, at: Point) -> Bool {
-  (to.x - from.x) * (at.y - from.y) > (to.y - from.y) * (at.x - from.x)
 }
