@@ -99,7 +99,11 @@ pub fn Lace.lead(edit self, to: Point, is_lifted: Bool) {
   var pulled = copy @threads[newest]
   pulled.pull(to, @pegs)
   if @undoes_a_crossing(pulled) {
-    @threads[newest].knot(downhill(to - @threads[newest].end))
+    edit knotted = @threads[newest]
+    knotted.knot(downhill(to - knotted.end))
+
+    // The step away from a knot may catch a peg, as any other may.
+    knotted.pull(copy knotted.end, @pegs)
   } else {
     @threads[newest] = pulled
   }

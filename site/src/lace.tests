@@ -106,3 +106,12 @@ test "a thread that's pushed out round a pin crosses the one that's there twice"
   expect lace.placed().map(each => each.crossing.above) == [1, 1]
   expect_sound_move(was, lace)
 }
+
+test "the step away from a knot doesn't take the thread through a pin" {
+  var lace = beside_a_thread(pins: [Point(-12.0, 302.0)])
+  drag(edit lace, 100.0, 200.0, is_lifted: true)
+  drag(edit lace, 1.0, 300.0)
+  lace.lead(Point(-7.0, 303.0), false)
+  expect lace.working().course()[1..] == [Point(1.0, 300.0), Point(-3.0, 302.0), Point(-7.0, 303.0)]
+  expect lace.placed().map(each => each.crossing.above) == [1, 0]
+}
