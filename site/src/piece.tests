@@ -39,8 +39,10 @@ test "wild steering breaks no rule at any tick" (seed: u32) {
   expect every strand in hung { strand.points.all(at => at.length().is_finite()) }
 }
 
-test "wild steering that once broke a rule no longer does" {
-  expect steered_wildly(each(10268, 11308, 1781662963)).phase == :laid
+test "wild steering that once failed still breaks no rule" {
+  expect steered_wildly(
+    each(10268, 11308, 16064, 21179, 21388, 22922, 31416, 34762, 1781662963)
+  ).phase == :laid
 }
 
 // Some players jitter and some hold a course. Some follow the guide for a while, which takes them

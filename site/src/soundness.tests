@@ -53,10 +53,13 @@ fn expect_crossed_by_the_bobbin(was: Lace, now: Lace, laid: Int) {
   moved = was.threads.size - 1
   (before, after, line) = (was.threads[moved], now.threads[moved], was.threads[laid].course())
   made = now.ledger.between(moved, laid).size - was.ledger.between(moved, laid).size
-  if made == intersections([before.end, after.end], line) { return }
+  passed = intersections([before.end, after.end], line)
+  if made == passed { return }
 
-  // The only other way to cross is to be pushed out to the edge of a pin as it's caught.
-  expect after.winding.turns[before.winding.turns.size..].any(turn => turn is :wrapped(_))
+  // A bobbin that cuts across a corner passes twice, and its crossing slides round that corner. The
+  // only way to cross without passing is to be pushed out to the edge of a peg as it's caught.
+  has_caught = after.winding.turns[before.winding.turns.size..].any(turn => turn is :wrapped(_))
+  expect made == passed - 2 or has_caught
   places = course.meetings(after.course(), line)
   for i, older in course.meetings(before.course(), line) {
     expect places.min_by(at => at.distance_to(older)) == places[i]

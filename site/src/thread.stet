@@ -14,6 +14,10 @@ pub fn Peg.edge(self, side: Side) -> Point {
   }
 }
 
+fn Peg.side_of(self, line: [Point]) -> Side {
+  if course.x_at(line, @at.y) < @at.x { :left } else { :right }
+}
+
 // `corners` has the thread's start, and then a point for each wrap and each knot.
 pub type Thread {
   corners: List<Point>,
@@ -70,14 +74,16 @@ pub fn Thread.pivot(self) -> Point { @corners[@corners.size - 1] }
 // Moves the end a short way, to a point that's below the pivot.
 pub fn Thread.pull(edit self, to: Point, pegs: [Peg]) {
   claim if (old self).lies_against(pegs) { @lies_against(pegs) }
-  claim identical(@end, to) and identical(@knots, old @knots)
+  claim to.y < old @end.y or identical(@end, to)
+  claim identical(@knots, old @knots)
 
-  trail = @course() + [to]
-  @end = to
+  end = @reach(to, pegs)
+  trail = @course() + [end]
+  @end = end
 
   while @winding.loosest() is some(wrap) {
     // The same move may catch a lower peg, which then keeps the thread against this one.
-    next = @next_catch(trail, pegs).map(lower => pegs[lower.peg].edge(lower.side)) else to
+    next = @next_catch(trail, pegs).map(lower => pegs[lower.peg].edge(lower.side)) else end
     if pressure(@corners[@corners.size - 2], next, pegs[wrap.peg], wrap.side) > 0.0 { break }
     @winding.unwrap()
     _ = @corners.pop()
@@ -87,6 +93,20 @@ pub fn Thread.pull(edit self, to: Point, pegs: [Peg]) {
     @winding.wrap(wrap)
     @corners.push(pegs[wrap.peg].edge(wrap.side))
   }
+}
+
+// How far the end gets on its way to a point. A thread only runs downhill, so one that's hooked
+// beneath a peg holds its end just below that.
+fn Thread.reach(self, to: Point, pegs: [Peg]) -> Point {
+  var reached = to
+  for peg in pegs {
+    if reached.y <= peg.at.y < @end.y and peg.side_of(@course()) != peg.side_of([to, @end]) {
+      y = min(peg.at.y + 0.01, @end.y)
+      reached = Point(course.x_at([to, @end], y), y)
+    }
+  }
+
+  reached
 }
 
 // Fixes the thread for good where its end is now, and leads it on by `step`.
@@ -106,7 +126,7 @@ fn Thread.next_catch(self, trail: [Point], pegs: [Peg]) -> Wrap? {
   var caught: Wrap? = none, hardest = 0.0
   for index, peg in pegs {
     if not (@pivot().y < peg.at.y < @end.y) { continue }
-    side: Side = if course.x_at(trail, peg.at.y) < peg.at.x { :left } else { :right }
+    side = peg.side_of(trail)
     force = pressure(@pivot(), @end, peg, side)
     if force > hardest {
       caught = Wrap { peg: index, side }

@@ -46,6 +46,19 @@ test "a wrap stays on if the move that would free it catches a lower peg first" 
   expect thread.course()[1..3] == [Point(5.0, 100.0), Point(9.0, 200.0)]
 }
 
+test "a rising end doesn't lift the thread across a peg that it's beneath" {
+  side = each(1.0, -1.0)
+  var thread = Thread(Point(0.0, 0.0), Point(side * 510.0, 104.0))
+  thread.pull(Point(side * 511.0, 99.0), [peg_at(side * 500.0, 100.0)])
+  expect thread.pivot() == Point(side * 495.0, 100.0) and thread.end.y > 100.0
+}
+
+test "an end rises freely past a peg on the thread's own side" {
+  var thread = Thread(Point(0.0, 0.0), Point(490.0, 104.0))
+  thread.pull(Point(491.0, 99.0), [peg_at(500.0, 100.0)])
+  expect thread.course() == [Point(0.0, 0.0), Point(491.0, 99.0)]
+}
+
 test "nothing above a knot moves again" {
   var thread = hanging()
   sweep(edit thread, 300.0)
