@@ -95,6 +95,9 @@ pub fn Lace.lead(edit self, to: Point, is_lifted: Bool) {
     @ledger.crossings[i].level_of(@threads.size - 1) == if is_lifted { :over } else { :under }
   }
 
+  // Each place where it now meets a laid thread has a crossing, and none is added beyond those.
+  claim every laid in 0..@threads.size - 1 { @has_recorded(laid, old @ledger) }
+
   newest = @threads.size - 1
   var pulled = copy @threads[newest]
   pulled.pull(to, @pegs)
@@ -109,8 +112,30 @@ pub fn Lace.lead(edit self, to: Point, is_lifted: Bool) {
   }
 
   for laid in 0..newest {
-    for _ in 0..@unrecorded(@threads[newest], laid) { @ledger.record(newest, laid, is_lifted) }
+    invariant every done in 0..laid { @has_recorded(done, old @ledger) }
+    invariant every rest in laid..newest {
+      @ledger.count(newest, rest) == (old @ledger).count(newest, rest)
+    }
+
+    spec before = @ledger
+    for made in 0..@unrecorded(@threads[newest], laid) {
+      invariant every other in 0..newest {
+        @ledger.count(newest, other)
+          == before.count(newest, other) + if other == laid { made } else { 0 }
+      }
+
+      @ledger.record(newest, laid, is_lifted)
+    }
   }
+}
+
+spec fn Lace.has_recorded(self, laid: Int, before: Ledger) -> Bool {
+  require 0 <= laid < @threads.size - 1
+
+  newest = @threads.size - 1
+  (one, other) = (@threads[newest].course(), @threads[laid].course())
+  if one.is_empty() or other.is_empty() { return false }
+  @ledger.count(newest, laid) == max(course.meetings(one, other).size, before.count(newest, laid))
 }
 
 fn Lace.undoes_a_crossing(self, working: Thread) -> Bool {

@@ -59,3 +59,9 @@ pub fn Ledger.between(self, one: Int, other: Int) -> List<Crossing> {
 
   @crossings.filter(crossing => crossing.joins(one, other))
 }
+
+pub spec fn Ledger.count(self, one: Int, other: Int) -> Int {
+  @crossings.count(
+    crossing => crossing.earlier() == min(one, other) and crossing.later() == max(one, other)
+  )
+}

@@ -21,6 +21,18 @@ pub fn Tally.of(requests: [Placed], made: [Placed]) -> Tally {
   claim result.right.size + result.flipped.size + result.unmade.size == requests.size
   claim result.right.size + result.flipped.size + result.stray.size == made.size
 
+  // Only a crossing that was made is scored, and it's right only if one like it was asked for.
+  claim every each in result.right {
+    is_among(each, made) and any request in requests { request.crossing == each.crossing }
+  }
+
+  claim every each in result.flipped {
+    is_among(each, made) and any request in requests {
+      request.crossing.above == each.crossing.below
+        and request.crossing.below == each.crossing.above
+    }
+  }
+
   var tally = Tally {}
   var unclaimed = List.filled_by(made.size, i => (made[i], is_outward(made, i)))
   for i, request in requests {
@@ -41,6 +53,10 @@ pub fn Tally.of(requests: [Placed], made: [Placed]) -> Tally {
 
   tally.stray = unclaimed.map(each => each.0)
   tally
+}
+
+spec fn is_among(placed: Placed, all: [Placed]) -> Bool {
+  any each in all { identical(each, placed) }
 }
 
 fn is_near(made: Placed, request: Placed) -> Bool {
