@@ -41,7 +41,7 @@ test "wild steering breaks no rule at any tick" (seed: u32) {
 
 test "wild steering that once failed still breaks no rule" {
   expect steered_wildly(
-    each(10268, 11308, 16064, 21179, 21388, 22922, 31416, 34762, 1781662963)
+    each(10268, 11308, 16064, 21179, 21388, 22922, 31416, 34762, 59392, 1781662963)
   ).phase == :laid
 }
 

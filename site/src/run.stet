@@ -15,6 +15,7 @@ const friction = 3.2
 const widest_swing = 1.4
 const shortest_swing = 26.0
 const bobbin_radius = 6.0
+const longest_slide = 8.0
 const edge_margin = 12.0
 const eyelet_reach: F64 = 2.5 * pillow.spacing
 const settling_speed = 170.0
@@ -93,7 +94,10 @@ fn clear_of_pins(lace: Lace, length: F64, angle: F64) -> F64 {
     // By the law of cosines, this is how far round from the pin the bobbin just touches it.
     far = offset.length()
     aside = min((far * far + length * length - room * room) / (2.0 * far * length), 1.0).acos()
-    return offset.angle() + aside.copysign((end - pivot).angle() - offset.angle())
+    clear = offset.angle() + aside.copysign((end - pivot).angle() - offset.angle())
+
+    // It can be well inside when its thread comes off a peg that's close by, and mustn't leap out.
+    return clear.clamp(angle - longest_slide / length, angle + longest_slide / length)
   }
 
   angle
