@@ -167,11 +167,6 @@ pub fn Lace.placed(self) -> List<Placed> {
 
   var placed = List<Placed>()
   for later, thread in @threads {
-    invariant @is_placed_up_to(placed, later, 0)
-    invariant every l in 0..later {
-      every e in 0..l { @are_in_place(placed, l, e) }
-    }
-
     for earlier in 0..later {
       invariant @is_placed_up_to(placed, later, earlier)
       invariant every l in 0..later {
