@@ -2,12 +2,15 @@ import random
 import ./course
 import ./guide
 import ./helpers
+import ./ledger { Level }
 import ./pillow
+import ./playing { read_path }
 import ./point { Point }
 import ./sag
 import ./sampler
 import ./soundness { expect_sound_move }
 import ./strands
+import ./strokes
 
 test "a bobbin waits until it's released, and so does the next" {
   var piece = Piece(sampler.patterns[0])
@@ -28,12 +31,7 @@ test "the pins stay in until every thread is laid" {
 test "wild steering breaks no rule at any tick" (seed: u32) {
   set_time_limit(120s)
   lace = steered_wildly(seed).lace
-  for each in lace.placed() {
-    for thread in [each.crossing.above, each.crossing.below] {
-      expect course.x_at(lace.threads[thread].course(), each.at.y).is_near(each.at.x, 0.001)
-    }
-  }
-
+  expect_painted_as_recorded(lace)
   hung = sag.hang(strands.of(lace), 1.0)
   expect hung.size == lace.threads.size + 2 * lace.ledger.crossings.size
   expect every strand in hung { strand.points.all(at => at.length().is_finite()) }
@@ -43,6 +41,32 @@ test "wild steering that once failed still breaks no rule" {
   expect steered_wildly(
     each(10268, 11308, 16064, 21179, 21388, 22922, 31416, 34762, 59392, 1781662963)
   ).phase == :laid
+}
+
+// Each crossing lies on both of its threads, and each of those is painted there in just one layer.
+fn expect_painted_as_recorded(lace: Lace) {
+  (placed, woven) = (lace.placed(), strands.of(lace))
+  for level in Level.all {
+    layer = strokes.at_level(woven, level)
+    for number, thread in lace.threads {
+      painted =
+        layer.filter(stroke => stroke.thread == number).flat_map(stroke => read_path(stroke.path))
+      own = placed.filter(each => each.crossing.level_of(number) is not none)
+      for each in own {
+        expect course.x_at(thread.course(), each.at.y).is_near(each.at.x, 0.001)
+
+        // A path's numbers are rounded, so they can't tell a crossing from another that nearly
+        // touches it, or from the thread's tail, which is painted under.
+        is_by_tail = level == :under and thread.end.distance_to(each.at) < 0.4
+        near = own.filter(other => other.at.distance_to(each.at) < 0.4)
+        is_painted = painted.any(at => at.distance_to(each.at) < 0.1)
+        if each.crossing.level_of(number) == level { expect is_painted }
+        if near.all(other => other.crossing.level_of(number) != level) {
+          expect is_by_tail or not is_painted
+        }
+      }
+    }
+  }
 }
 
 // Some players jitter and some hold a course. Some follow the guide for a while, which takes them

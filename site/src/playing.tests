@@ -18,7 +18,10 @@ pub fn place_of(tab: BrowserTab, selector: Str) -> Point {
 
 // Reads back every point of a path.
 pub fn points_of(tab: BrowserTab, selector: Str) -> List<Point> {
-  path = tab.attribute(css(selector), "d") else panic("it isn't a path")
+  read_path(tab.attribute(css(selector), "d") else panic("it isn't a path"))
+}
+
+pub fn read_path(path: Str) -> List<Point> {
   path.replace("M", "L").split('L').list()[1..].map(pair => read_point(pair))
 }
 

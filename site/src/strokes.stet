@@ -24,8 +24,12 @@ pub fn at_level(strands: [Strand], level: Level) -> List<Stroke> {
   paths.map((kind, text) => Stroke { thread: kind.0, holds: kind.1, path: text })
 }
 
+// The cut is in the segment that's half way from end to end, however the corners are spaced. If it
+// were right beside a crossing, the thread would be painted there at the other crossing's level.
 fn halves(points: [Point]) -> (List<Point>, List<Point>) {
-  half = points.size / 2
+  (first, last) = (points[0], points[points.size - 1])
+  var half = 1
+  while points[half].distance_to(first) < points[half].distance_to(last) { half += 1 }
   middle = points[half - 1].blend(points[half], 0.5)
   (points[..half] + [middle], [middle] + points[half..])
 }
@@ -41,4 +45,10 @@ test "each half of a strand is drawn at the level of its own crossing" {
   strand = Strand { thread: 2, points, upper: :over, lower: :under, holds: true }
   expect at_level([strand], :over) == [Stroke { thread: 2, holds: true, path: "M0 0L5 10.5" }]
   expect at_level([strand], :under) == [Stroke { thread: 2, holds: true, path: "M5 10.5L10 21" }]
+}
+
+test "a corner that's just past a crossing doesn't cut that crossing's half short" {
+  points = [Point(0.0, 0.0), Point(0.2, 0.2), Point(0.2, 99.8)]
+  strand = Strand { thread: 0, points, upper: :under, lower: :over, holds: true }
+  expect at_level([strand], :over)[0].path == "M0.2 50L0.2 99.8"
 }
