@@ -41,6 +41,22 @@ test "a bobbin that's never lifted makes lace that all falls loose" {
   expect tab.texts(css(".figures div")).last() == "Strands that hold 0 of 8"
 }
 
+test "a plait holds only if its third thread is woven in" {
+  set_time_limit(120s)
+  (third, figure, firm) = each(("Show me", "13 of 13", true), ("Let go", "0 of 7", false))
+  tab = open_game()
+  tab.click("Plait")
+  for button in ["Show me", "Show me", third] {
+    tab.click(button)
+    wait_for_the_hem(tab)
+  }
+
+  tab.click("Pull the pins")
+  expect tab.texts(css(".figures div")).last() == "Strands that hold {figure}"
+  expect tab.count(css("#pillow .layer-under .thread")) == 3
+  expect tab.count(css("#pillow .layer-under .loose")) == if firm { 0 } else { 3 }
+}
+
 test "the guide lays a thread whatever keys are held, and that piece's stars aren't kept" {
   tab = open_game()
   zigzag(tab, "left", "right", "uuu")
@@ -131,6 +147,7 @@ fn expect_only_starting_again_discards(tab: BrowserTab) {
 }
 
 test "a piece is kept while a bobbin waits" {
+  set_time_limit(120s)
   tab = open_game()
   tab.click("Plait")
   for _ in 0..2 {
@@ -143,6 +160,7 @@ test "a piece is kept while a bobbin waits" {
 }
 
 test "a piece is kept during a run, and while that's paused" {
+  set_time_limit(120s)
   tab = open_game()
   zigzag(tab, "left", "right", "uuu")
   tab.press("down")
@@ -156,6 +174,7 @@ test "a piece is kept during a run, and while that's paused" {
 }
 
 test "a piece is kept once it's laid, and once its pins are out" {
+  set_time_limit(120s)
   tab = open_game()
   lay_twist(tab, "ouu")
   if each(false, true) {

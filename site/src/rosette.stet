@@ -16,6 +16,7 @@ pub data Rosette { wedge: List<Strand>, repeats: List<Repeat>, hole: F64 }
 // The strands have to be cut into short links already, or they won't curve.
 pub fn Rosette.of(woven: [Strand], repeats: Int) -> Rosette {
   require repeats > 0
+  claim strands.are_only_bent(result.wedge, woven)
 
   // The wedge turns through this many radians for each unit down the strip.
   curl = tau / F64(repeats) / (pillow.hem - pillow.top)

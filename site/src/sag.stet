@@ -10,6 +10,8 @@ const deepest_droop = 64.0
 
 // `progress` runs from 0, with the pins still in, to 1 at rest.
 pub fn hang(woven: [Strand], progress: F64) -> List<Strand> {
+  claim strands.are_only_bent(result, woven)
+
   List.filled_by(woven.size, i => {
     var points = links(woven[i].points)
     if not woven[i].holds {

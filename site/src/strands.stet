@@ -12,6 +12,13 @@ pub data Strand { thread: Int, points: List<Point>, upper: Level?, lower: Level?
 pub fn Strand.top(self) -> Point { @points[0] }
 pub fn Strand.bottom(self) -> Point { @points[@points.size - 1] }
 
+// A picture may bend the strands, but can't lose one, or change which hold or which is above.
+pub spec fn are_only_bent(bent: [Strand], woven: [Strand]) -> Bool {
+  bent.size == woven.size and every i, strand in bent {
+    identical(Strand { ..strand, points: woven[i].points }, woven[i])
+  }
+}
+
 // Each thread's strands in turn, from the top down.
 pub fn of(lace: Lace) -> List<Strand> {
   claim are_decided_by(result, lace.threads.size, lace.placed())

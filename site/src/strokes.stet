@@ -52,3 +52,9 @@ test "a corner that's just past a crossing doesn't cut that crossing's half shor
   strand = Strand { thread: 0, points, upper: :under, lower: :over, holds: true }
   expect at_level([strand], :over)[0].path == "M0.2 50L0.2 99.8"
 }
+
+test "a strand is drawn in its own thread, and as loose only if it is" (thread: u8, holds: Bool) {
+  points = [Point(0.0, 0.0), Point(0.0, 8.0)]
+  strand = Strand { thread, points, upper: :over, lower: none, holds }
+  expect at_level([strand], :over) == [Stroke { thread, holds, path: "M0 0L0 4" }]
+}
