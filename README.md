@@ -25,34 +25,66 @@ that you've earned without help, but not a piece that's half made.
 
 ## The rules
 
+The proofs cover the bookkeeping, for calls that return. The geometry that feeds it, and what the
+views draw, are only tested.
+
 **A thread unwraps from pins in exactly the reverse order that it wrapped them.**
 
-- Proved: in a thread's whole history, each unwrap is of the newest wrap that was still on.
-- Only tested: that it catches and lets go at the right moments, and never passes through a pin.
+- Proved: in a thread's whole history, each unwrap is of the newest wrap that was still on. Nothing
+  that's done to a piece rewrites that history. Below its newest knot, the moving thread bends at
+  just the wraps that are still on, in their order.
+- Only tested: that it catches and lets go at the right moments, never lies inside a pin, and never
+  jumps across a pin or another thread's knot. To a thread, a pin has a width but no height, so one
+  that's nearly level can pass beneath the drawing of its head.
 
 **Every crossing records one thread above and one below, permanently.** A crossing may slide while
 its thread is swinging, but it can't slide off. If you swing back so that it would, the thread knots
-there and may cross a second time. Nothing above a knot moves again. There's no undo, only a fresh
-piece.
+there and may cross a second time. Threads that only touch don't cross.
 
 - Proved: a crossing has two different threads, and the moving one is above just if it was lifted.
-  Nothing that's done to a piece changes or removes a crossing. Moving a bobbin moves no laid thread.
-- Only tested: that a crossing is recorded for each place where two threads meet and for no other,
-  and that it's drawn the right way up.
+  Nothing that's done to a piece changes or removes a crossing, moves a laid thread, undoes a knot,
+  or moves or unwraps anything above one.
+- Proved, given the places where threads are found to cross: leading a bobbin records a crossing
+  for each that has none, and no more.
+- Only tested: finding those places; that a thread knots before a crossing slides off; that a new
+  crossing of two threads comes below their older ones, which is how each keeps its record; and
+  that it's drawn the right way up.
+
+**There's no undo, only a fresh piece.** Four controls throw a piece away: a pattern's button,
+**Start again**, and the doily's **Try again** and **On to**. Only the first ever asks.
+
+- Checked by the compiler: no other control, key or timer calls `game.begin`, and only that and the
+  page's opening make a new piece.
+- Proved, on Stet's experimental model of a page: a pattern's button leaves a piece only after
+  finding that it isn't half made, or getting a yes. One that has a crossing counts as half made
+  until its pins are out.
+- Only tested: that the other controls leave the piece as it was. No claim would stop game.stet from
+  putting back an older copy, or the opening piece.
 
 **Whether a strand holds is decided from the recorded crossings.** A strand is the length of a
 thread from one crossing to the next. It holds if it's over at one end and under at the other. A
 thread's first and last strands do as their neighbors do. The pattern has no say, so its exact
 opposite holds too, though it earns no stars.
 
-- Proved, given a thread's crossings in order: that rule; that nothing holds in a thread that's
-  never over, or never under; and that nothing sags in one that goes over and under by turns.
-- Only tested: putting the crossings in order along a thread, and the picture of the sag.
+- Proved: each thread is cut at just its recorded crossings, from the top down, with none lost,
+  repeated or turned over, and its strands hold by that rule. Nothing holds in a thread that's never
+  over, or never under, and nothing sags in one that goes over and under by turns. The sag and the
+  doily change only the strands' shapes.
+- Checked at run time: that each recorded crossing has a place on the pillow.
+- Only tested: those places, the picture of the sag, and the verdict and figures on the page.
 
-It's also proved that the score's counts add up to the crossings asked for and to those made, and
-that three stars go to a score with no fault and to no other. Matching a crossing to a request is
-only tested. So are the swing, the controls, the doily, and that each pattern can be worked without
-a fault. The tests check which notes are chosen, but not how they sound.
+It's also proved that the score's counts add up to the crossings asked for and to those made; that a
+crossing is scored as right only if it was made, and the pattern somewhere asks for that thread
+above that other; and that three stars go to a score with a right crossing and no fault, and to no
+other. Which request a crossing answers is only tested. So are the swing, the controls, the doily,
+the saved stars, and that each pattern can be worked without a fault. The tests check which notes
+are chosen, but not how they sound.
+
+The main test of the geometry steers whole pieces at random, and checks every tick by
+soundness.tests. Some of the bugs that it found were in fewer than one piece in 10,000, and the gate
+tries about 200. So after a change to how threads move, run it for longer:
+
+    stet test site/src/piece.tests --only "any tick" --for 20m
 
 ## The code
 
