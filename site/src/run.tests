@@ -55,6 +55,15 @@ test "a bobbin that lands square on a pin slides off it" {
   expect lace.working().pivot() == pillow.spot(0.0, 3.0) + Point(pillow.pin_radius, 0.0)
 }
 
+test "a bobbin goes round a pin that's only just below its pivot, and not through it" {
+  pin = pillow.spot(0.0, 0.0) + Point(each(-45.0, 45.0), each(10.0, 14.0))
+  var lace = hung(pins: [pin]), run = Run(Point {})
+  while run.stage != :tied {
+    run.advance(edit lace, Hand { steering: :toward(pin) })
+    expect lace.working().end.distance_to(pin) > pillow.pin_radius
+  }
+}
+
 test "catching a pin shortens the swing and speeds the turn" {
   var lace = hung(pins: [pillow.spot(1.0, 4.0)]), run = Run(Point {})
   while lace.working().end.y < pillow.top + 150.0 {
