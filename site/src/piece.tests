@@ -8,7 +8,7 @@ import ./playing { read_path }
 import ./point { Point }
 import ./sag
 import ./sampler
-import ./soundness { expect_sound_move }
+import ./soundness { expect_sound_swing }
 import ./strands
 import ./strokes
 
@@ -41,6 +41,11 @@ test "wild steering that once failed still breaks no rule" {
   expect steered_wildly(
     each(10268, 11308, 16064, 21179, 21388, 22922, 31416, 34762, 59392, 1781662963)
   ).phase == :laid
+}
+
+test "tracing the laid threads breaks no rule at any tick" (seed: u32) {
+  set_time_limit(120s)
+  expect_painted_as_recorded(traced(seed).lace)
 }
 
 // Each crossing lies on both of its threads, and each of those is painted there in just one layer.
@@ -86,12 +91,42 @@ fn steered_wildly(seed: u32) -> Piece {
 
     ticks = if piece.phase is :ready { 1 } else { ticks + 1 }
     if is_following and ticks % 10 == 0 { hand.steering = guide.hand(pattern, piece.lace).steering }
-    was = copy piece.lace
-    piece.release()
-    piece.advance(hand)
-    expect_sound_move(was, piece.lace)
-    expect F64(ticks) * run.tick < 60.0
+    advance_soundly(edit piece, hand, ticks)
   }
 
   piece
+}
+
+// The guide lays the first thread, and the player leads each of the others along an earlier one.
+// That ties knot after knot, close to the pins and to other knots.
+fn traced(seed: u32) -> Piece {
+  var rng = random.new(seed)
+  pattern = sampler.patterns[rng.below(sampler.patterns.size)]
+  var piece = Piece(pattern)
+  for working in 0..pattern.routes.size {
+    (laid, ahead) = (rng.below(max(working, 1)), 40.0 * rng.float())
+    var ticks = 0
+    while piece.working() == working and piece.has_thread_to_lay() {
+      y = piece.lace.working().end.y + ahead
+      target = Point(course.x_at(piece.lace.threads[laid].course(), y), y)
+      hand = Hand { steering: :toward(target), is_lifted: rng.below(2) == 0 }
+      ticks += 1
+      advance_soundly(
+        edit piece,
+        if working == 0 { guide.hand(pattern, piece.lace) } else { hand },
+        ticks,
+      )
+    }
+  }
+
+  piece
+}
+
+// `ticks` counts from the start of the run, which has to end.
+fn advance_soundly(edit piece: Piece, hand: Hand, ticks: Int) {
+  was = copy piece.lace
+  piece.release()
+  piece.advance(hand)
+  expect_sound_swing(was, piece.lace)
+  expect F64(ticks) * run.tick < 60.0
 }

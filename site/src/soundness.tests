@@ -47,6 +47,16 @@ pub fn expect_sound_move(was: Lace, now: Lace) {
   for laid in 0..moved { expect_crossed_by_the_bobbin(was, now, laid) }
 }
 
+// A run also keeps the bobbin out of the pins. If it came down through one, its thread would leap to
+// that pin's edge, and cross threads that the bobbin never reached.
+pub fn expect_sound_swing(was: Lace, now: Lace) {
+  expect_sound_move(was, now)
+  path = [was.working().end, now.threads[was.threads.size - 1].end]
+  for pin in was.pegs[..was.pins.size].filter(pin => path[0].y <= pin.at.y < path[1].y) {
+    expect not (pin.edge(:left).x < course.x_at(path, pin.at.y) < pin.edge(:right).x)
+  }
+}
+
 // A crossing is known by its place in the order of two threads' meetings. So one that came in above
 // an older one would take over its record, and might seem to turn it over.
 fn expect_crossed_by_the_bobbin(was: Lace, now: Lace, laid: Int) {
