@@ -13,6 +13,7 @@ const launch_time = 0.8
 const gravity = 950.0
 const friction = 3.2
 const widest_swing = 1.4
+const nearly_level = 1.55
 const shortest_swing = 26.0
 const bobbin_radius = 6.0
 const longest_slide = 8.0
@@ -89,12 +90,15 @@ fn clear_of_pins(lace: Lace, length: F64, angle: F64) -> F64 {
   for pin in lace.pegs[..lace.pins.size] {
     room = max(pin.left, pin.right) + bobbin_radius
     offset = pin.at - pivot
-    if offset.y <= room or offset.distance_to(Point.toward(angle) * length) >= room { continue }
+    if offset.y <= 0.0 or offset.distance_to(Point.toward(angle) * length) >= room { continue }
 
     // By the law of cosines, this is how far round from the pin the bobbin just touches it.
     far = offset.length()
-    aside = min((far * far + length * length - room * room) / (2.0 * far * length), 1.0).acos()
-    clear = offset.angle() + aside.copysign((end - pivot).angle() - offset.angle())
+    cosine = (far * far + length * length - room * room) / (2.0 * far * length)
+    aside = cosine.clamp(-1.0, 1.0).acos().copysign((end - pivot).angle() - offset.angle())
+
+    // A thread only runs downhill, even to clear a pin that's only just below its pivot.
+    clear = (offset.angle() + aside).clamp(-nearly_level, nearly_level)
 
     // It can be well inside when its thread comes off a peg that's close by, and mustn't leap out.
     return clear.clamp(angle - longest_slide / length, angle + longest_slide / length)
