@@ -53,6 +53,12 @@ test "a corner that's just past a crossing doesn't cut that crossing's half shor
   expect at_level([strand], :over)[0].path == "M0.2 50L0.2 99.8"
 }
 
+test "a knot that's just past the middle of a strand doesn't cut its upper half short" {
+  points = [Point(0.0, 0.0), Point(0.0, 7.0), Point(0.0, 12.0)]
+  strand = Strand { thread: 0, points, upper: :over, lower: :under, holds: true }
+  expect at_level([strand], :over)[0].path == "M0 0L0 6"
+}
+
 test "a strand is drawn in its own thread, and as loose only if it is" (thread: u8, holds: Bool) {
   points = [Point(0.0, 0.0), Point(0.0, 8.0)]
   strand = Strand { thread, points, upper: :over, lower: none, holds }
