@@ -59,6 +59,20 @@ test "a knot that's just past the middle of a strand doesn't cut its upper half 
   expect at_level([strand], :over)[0].path == "M0 0L0 6"
 }
 
+test "however a strand bends, it changes level as far from one crossing as from the other" (
+  steps: List<(i8, u8)>,
+) {
+  var points: List<Point> = [Point {}]
+  for (across, down) in steps + [(0, 0)] {
+    points.push(points[points.size - 1] + Point(F64(across), F64(down)))
+  }
+
+  (upper, lower) = halves(points)
+  cut = lower[0]
+  expect upper.last() == cut and upper[..upper.size - 1] + lower[1..] == points
+  expect cut.distance_to(points[0]).is_near(cut.distance_to(points[points.size - 1]), 0.001)
+}
+
 test "a strand is drawn in its own thread, and as loose only if it is" (thread: u8, holds: Bool) {
   points = [Point(0.0, 0.0), Point(0.0, 8.0)]
   strand = Strand { thread, points, upper: :over, lower: none, holds }
