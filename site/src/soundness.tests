@@ -47,8 +47,8 @@ pub fn expect_sound_move(was: Lace, now: Lace) {
   for laid in 0..moved { expect_crossed_by_the_bobbin(was, now, laid) }
 }
 
-// A run also keeps the bobbin out of the pins. If it came down through one, its thread would leap to
-// that pin's edge, and cross threads that the bobbin never reached.
+// A run also keeps the bobbin out of the pins. If it came down through one, its thread would leap
+// to that pin's edge, and cross threads that the bobbin never reached.
 pub fn expect_sound_swing(was: Lace, now: Lace) {
   expect_sound_move(was, now)
   path = [was.working().end, now.threads[was.threads.size - 1].end]

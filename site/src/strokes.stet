@@ -24,13 +24,17 @@ pub fn at_level(strands: [Strand], level: Level) -> List<Stroke> {
   paths.map((kind, text) => Stroke { thread: kind.0, holds: kind.1, path: text })
 }
 
-// The cut is in the segment that's half way from end to end, however the corners are spaced. If it
-// were right beside a crossing, the thread would be painted there at the other crossing's level.
+// The cut is as far from one end as from the other, however the corners are spaced. If it were
+// right beside a crossing, the thread would be painted there at the other crossing's level.
 fn halves(points: [Point]) -> (List<Point>, List<Point>) {
   (first, last) = (points[0], points[points.size - 1])
+
+  // This is 0 at the cut, and changes at a steady rate along each segment.
+  past = points.map(at => at.distance_to(first).powi(2) - at.distance_to(last).powi(2))
   var half = 1
-  while points[half].distance_to(first) < points[half].distance_to(last) { half += 1 }
-  middle = points[half - 1].blend(points[half], 0.5)
+  while past[half] < 0.0 { half += 1 }
+  share = if past[half] == 0.0 { 1.0 } else { past[half - 1] / (past[half - 1] - past[half]) }
+  middle = points[half - 1].blend(points[half], share)
   (points[..half] + [middle], [middle] + points[half..])
 }
 
@@ -50,7 +54,7 @@ test "each half of a strand is drawn at the level of its own crossing" {
 test "a corner that's just past a crossing doesn't cut that crossing's half short" {
   points = [Point(0.0, 0.0), Point(0.2, 0.2), Point(0.2, 99.8)]
   strand = Strand { thread: 0, points, upper: :under, lower: :over, holds: true }
-  expect at_level([strand], :over)[0].path == "M0.2 50L0.2 99.8"
+  expect at_level([strand], :over)[0].path == "M0.2 49.9L0.2 99.8"
 }
 
 test "a knot that's just past the middle of a strand doesn't cut its upper half short" {
