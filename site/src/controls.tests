@@ -1,5 +1,5 @@
 import test_tabs { BrowserTab, css, open_blank_tab, wait }
-import ./playing { bobbin, hold, open_game }
+import ./playing { bobbin, hold, open_game, wait_for_the_hem }
 
 with test_tabs
 
@@ -55,6 +55,21 @@ test "on a phone, one finger leads and another lifts" {
   expect not tab.is_visible(css(".lifted"))
   tab.cancel_touch()
   expect tab.is_visible("Carry on")
+}
+
+test "a finger that stays on the pad past the last run doesn't lift the next piece's bobbin" {
+  set_time_limit(120s)
+  tab = open_on_a_phone()
+  tab.tap("Let go")
+  wait_for_the_hem(tab)
+  tab.tap("Let go")
+  tab.finger_down(css("#lift-pad"), 60.0, 30.0, finger: 2)
+  wait_for_the_hem(tab)
+  expect not tab.is_visible(css("#lift-pad"))
+  tab.finger_up(finger: 2)
+  tab.tap("Pull the pins")
+  tab.tap("Plait")
+  expect tab.is_visible("Let go") and not tab.is_visible(css(".lifted"))
 }
 
 test "a phone shows the whole pillow and the lift pad at once, either way up" {
