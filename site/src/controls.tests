@@ -72,6 +72,45 @@ test "a finger that stays on the pad past the last run doesn't lift the next pie
   expect tab.is_visible("Let go") and not tab.is_visible(css(".lifted"))
 }
 
+type Interruption = last_hem | pause | question | new_piece | other_window
+
+test "whatever happens while keys and fingers are down, none is left down once they're let go" {
+  set_time_limit(180s)
+  interruption = Interruption.all[each(0..Interruption.all.size)]
+  tab = open_on_a_phone()
+  tab.tap("Let go")
+  wait_for_the_hem(tab)
+  for finger, place in ["#pillow", "#pillow", "#lift-pad"] {
+    tab.finger_down(css(place), 60.0 + 100.0 * F64(finger), 30.0, finger: finger + 1)
+  }
+
+  tab.key_down("up")
+  match interruption {
+    :last_hem => wait_for_the_hem(tab)
+    :pause => tab.press("escape")
+    :question | :new_piece => tab.press_in("Plait", "enter")
+    :other_window => {
+      tab.hide()
+      tab.show()
+    }
+  }
+
+  if interruption == :new_piece { tab.press_in("Leave it", "enter") }
+  for finger in 1..=3 { tab.finger_up(finger: finger) }
+  tab.key_up("up")
+  if interruption == :question { tab.tap("Stay") }
+  if interruption == :last_hem {
+    tab.tap("Pull the pins")
+    tab.tap("Start again")
+  }
+
+  // The next finger leads, as a first finger does, and doesn't lift.
+  tab.finger_down(css("#pillow"), 740.0, 400.0)
+  before = bobbin(tab)
+  wait(1s)
+  expect bobbin(tab).x > before.x + 10.0 and not tab.is_visible(css(".lifted"))
+}
+
 test "a phone shows the whole pillow and the lift pad at once, either way up" {
   tab = open_on_a_phone()
   (width, height) = each((390, 760), (360, 640), (760, 360))
