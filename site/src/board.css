@@ -42,6 +42,6 @@
 }
 
 #lift-pad.raised { background: var(--over); }
-@media (pointer: coarse) { #lift-pad { display: block; } }
+@media (pointer: coarse) { #lift-pad.needed { display: block; } }
 
 .unpinned :global(.loose) { stroke-width: 3; stroke-opacity: 0.7; transition: 0.6s 1.1s; }

@@ -101,10 +101,12 @@ view WorkingBobbin() {
   }
 }
 
-// For the other thumb, on a touch screen.
+// For the other thumb, on a touch screen. It's only hidden when there's nothing to lift, since a pad
+// that was removed wouldn't hear that thumb come off it.
 pub view LiftPad() {
   <div
     id="lift-pad"
+    class.needed={game.piece.has_thread_to_lay()}
     class.raised={game.hand.is_lifted}
     on.pointerdown={controls.lift(event)}
     on.pointermove={}

@@ -8,7 +8,7 @@ import ./strokes
 
 pub view Panel() {
   <aside>
-    if game.piece.has_thread_to_lay() { <LiftPad/> }
+    <LiftPad/>
     <hgroup>
       <h2>{game.chosen.name}</h2>
       <p>{game.chosen.hint}</p>
