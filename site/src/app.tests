@@ -1,4 +1,4 @@
-import test_tabs { BrowserTab, css, wait }
+import test_tabs { BrowserTab, css, role, wait }
 import ./playing { bobbin, hold, lay_twist, open_game, points_of, wait_for_the_hem, zigzag }
 import ./point { Point }
 
@@ -108,6 +108,17 @@ test "Space can be held before the bobbin is let go" {
   tab.press("down")
   wait(500ms)
   expect tab.is_visible(css(".lifted")) and not tab.is_visible("Let go")
+}
+
+test "letting go of Space in a run doesn't press Start again, though that has the focus" {
+  tab = open_game()
+  zigzag(tab, "left", "right", "uuu")
+  tab.focus("Start again")
+  tab.key_down("space")
+  tab.press("down")
+  wait(1s)
+  tab.key_up("space")
+  expect tab.has_text(role(:status), "Thread 2 of 2.") and tab.count(css("dialog")) == 0
 }
 
 test "clicking and typing at random never breaks the page" {
