@@ -121,6 +121,28 @@ test "letting go of Space in a run doesn't press Start again, though that has th
   expect tab.has_text(role(:status), "Thread 2 of 2.") and tab.count(css("dialog")) == 0
 }
 
+// The controls are read from the page, so one that's added later is tried too.
+test "a run goes the same way whichever control has the focus" {
+  tab = open_game()
+  usual = shown_after_lifting(tab, "Let go")
+  labels = tab.texts(css("nav strong, aside button, aside label"))
+  expect labels.has("Spider") and labels.has("Show me") and labels.has("Sound")
+  for label in labels {
+    expect (label, shown_after_lifting(tab, label)) == (label, usual)
+  }
+}
+
+fn shown_after_lifting(tab: BrowserTab, focused: Str) -> Text {
+  tab.focus(focused)
+  tab.key_down("space")
+  tab.press("down")
+  wait(300ms)
+  tab.key_up("space")
+  shown = tab.screen()
+  tab.click("Start again")
+  shown
+}
+
 test "clicking and typing at random never breaks the page" {
   set_time_limit(180s)
   open_game().run_random_steps(40)
