@@ -22,11 +22,7 @@ claim before picker.switch_to(_) {
 }
 
 view Page() {
-  <main
-    class="table light"
-    on.keydown={press_key(event)}
-    on.keyup={controls.release_key(event.code)}
-  >
+  <main class="table light" on.keydown={press_key(event)} on.keyup={release_key(event)}>
     <header>
       <h1>"Bobbin " <em>"among the"</em> " Pins"</h1>
       <p>"Swing round the pins, weave over and under, and see if your lace holds."</p>
@@ -53,4 +49,11 @@ fn press_key(event: KeyEvent) {
 
   // Between runs, a fresh press of Space also works the button that has the focus.
   if event.code != "Space" or game.is_moving or event.repeat { event.prevent_default() }
+}
+
+fn release_key(event: KeyEvent) {
+  controls.release_key(event.code)
+
+  // Space works a button as it comes up, even if it went down before the run began.
+  if event.code == "Space" and game.is_moving { event.prevent_default() }
 }
