@@ -48,6 +48,8 @@ test "tracing the laid threads breaks no rule at any tick" (seed: u32) {
   expect_painted_as_recorded(traced(seed).lace)
 }
 
+test "tracing that once failed still breaks no rule" { expect traced(each(0, 803)).phase == :laid }
+
 // Each crossing lies on both of its threads, and each of those is painted there in just one layer.
 fn expect_painted_as_recorded(lace: Lace) {
   (placed, woven) = (lace.placed(), strands.of(lace))

@@ -70,9 +70,15 @@ fn expect_crossed_by_the_bobbin(was: Lace, now: Lace, laid: Int) {
   // only way to cross without passing is to be pushed out to the edge of a peg as it's caught.
   has_caught = after.winding.turns[before.winding.turns.size..].any(turn => turn is :wrapped(_))
   expect made == passed - 2 or has_caught
+
+  // A crossing can slide a long way along a thread that's nearly parallel, but not past a corner
+  // that stayed where it was.
+  still = before.course().last_where(corner => after.course().has(corner)) else panic("no start")
   places = course.meetings(after.course(), line)
+  sliding = places.filter(at => at.y >= still.y)
   for i, older in course.meetings(before.course(), line) {
-    expect places.min_by(at => at.distance_to(older)) == places[i]
+    now_at = if older.y < still.y { some(older) } else { sliding.min_by(at => at.distance_to(older)) }
+    expect now_at == places[i]
   }
 }
 
