@@ -13,16 +13,18 @@ test "choosing a pattern sets out its pins, ready for the first bobbin" {
 }
 
 test "a half-made piece is left only if the player agrees, and waits meanwhile" {
+  (button, fresh) = each(("Plait", "Thread 1 of 3."), ("Start again", "Thread 1 of 2."))
   tab = open_game()
   zigzag(tab, "left", "right", "uuu")
   tab.click("Let go")
-  tab.click("Plait")
+  tab.click(button)
   wait(20s)
+  expect tab.is_focused("Stay")
   tab.click("Stay")
   expect tab.has_text(role(:status), "Thread 2 of 2.") and tab.is_visible("Carry on")
-  tab.click("Plait")
+  tab.click(button)
   tab.click("Leave it")
-  expect tab.has_text(role(:status), "Thread 1 of 3.") and tab.is_visible("Let go")
+  expect tab.has_text(role(:status), fresh) and tab.is_focused("Let go")
 }
 
 test "the keys don't move a piece that's behind the question" {
