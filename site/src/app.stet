@@ -16,8 +16,8 @@ claim never uses game.begin except [picker.switch_to, panel.StartAgain, keepsake
 claim never uses Piece.new except [game.begin, game.opening_piece]
 claim never uses picker.switch_to except [picker.choose]
 
-// A pattern's button leaves a half-made piece only if the player agrees.
-claim before picker.switch_to(_) {
+// Whichever control it is, a half-made piece goes only if the player agrees.
+claim before game.begin(_) {
   Piece.is_half_made returned false or dialog.confirm returned true
 }
 

@@ -101,8 +101,8 @@ view WorkingBobbin() {
   }
 }
 
-// For the other thumb, on a touch screen. It's only hidden when there's nothing to lift, since a pad
-// that was removed wouldn't hear that thumb come off it.
+// For the other thumb, on a touch screen. It's only hidden when there's nothing to lift, since a
+// pad that was removed wouldn't hear that thumb come off it.
 pub view LiftPad() {
   <div
     id="lift-pad"

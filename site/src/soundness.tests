@@ -77,7 +77,12 @@ fn expect_crossed_by_the_bobbin(was: Lace, now: Lace, laid: Int) {
   places = course.meetings(after.course(), line)
   sliding = places.filter(at => at.y >= still.y)
   for i, older in course.meetings(before.course(), line) {
-    now_at = if older.y < still.y { some(older) } else { sliding.min_by(at => at.distance_to(older)) }
+    now_at = if older.y < still.y {
+      some(older)
+    } else {
+      sliding.min_by(at => at.distance_to(older))
+    }
+
     expect now_at == places[i]
   }
 }
