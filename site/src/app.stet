@@ -12,9 +12,9 @@ import ./prompt { Prompt }
 
 // Only these controls throw a piece away: a pattern's button, Start again, and the doily's Try
 // again and On to.
-claim never uses game.begin except [picker.switch_to, panel.StartAgain, keepsake.NextPiece]
+claim never uses game.start_over except [picker.Picker, panel.StartAgain, keepsake.NextPiece]
+claim never uses game.begin except [game.start_over]
 claim never uses Piece.new except [game.begin, game.opening_piece]
-claim never uses picker.switch_to except [picker.choose]
 
 // Whichever control it is, a half-made piece goes only if the player agrees.
 claim before game.begin(_) {

@@ -1,4 +1,5 @@
 // The piece that's on the pillow, and the clock that moves it.
+import widgets/dialog
 import ./controls
 import ./guide
 import ./memory
@@ -55,8 +56,27 @@ pub live next_gate = if @piece.has_thread_to_lay() {
 
 fn opening_piece() -> Piece { Piece(sampler.patterns[0]) }
 
-// Clears the pillow for a new piece. app.stet says which controls may.
-pub fn begin(pattern: Pattern) {
+// Clears the pillow for a new piece. app.stet says which controls may, and when they have to ask.
+pub action start_over(pattern: Pattern) {
+  skip if running
+
+  pause()
+  if @piece.is_half_made() {
+    detail = "The threads that you've laid will be taken off the pillow."
+    if not await dialog.confirm(
+      "Leave this piece?",
+      detail: detail,
+      accept: "Leave it",
+      decline: "Stay",
+    ) {
+      return
+    }
+  }
+
+  begin(pattern)
+}
+
+fn begin(pattern: Pattern) {
   @piece = Piece(pattern)
   @is_paused = false
   @seconds_unpinned = 0.0

@@ -122,7 +122,7 @@ fn lace_shown(tab: BrowserTab) -> (List<Point>, List<Point>, List<Text>) {
 }
 
 // The panel's buttons are read from the page, so one that's added later is tried too.
-fn expect_only_starting_again_discards(tab: BrowserTab) {
+fn expect_only_starting_again_discards(tab: BrowserTab, is_half_made: Bool = true) {
   before = lace_shown(tab)
   labels = tab.texts(css("aside button")).filter(label => label is not "Start again" | "Show me")
   expect labels.has("Brisk")
@@ -143,6 +143,7 @@ fn expect_only_starting_again_discards(tab: BrowserTab) {
   expect lace_shown(tab) == before
 
   tab.click("Start again")
+  if is_half_made { tab.click("Leave it") }
   expect tab.has_text(role(:status), "Thread 1 of") and tab.count(css("#pillow .right")) == 0
 }
 
@@ -177,12 +178,13 @@ test "a piece is kept once it's laid, and once its pins are out" {
   set_time_limit(120s)
   tab = open_game()
   lay_twist(tab, "ouu")
-  if each(false, true) {
+  are_pins_out = each(false, true)
+  if are_pins_out {
     open_doily(tab)
     tab.click("Back")
   }
 
   tab.press("down")
   expect tab.texts(css(".figures dd"))[..2] == ["2 of 3", "1"]
-  expect_only_starting_again_discards(tab)
+  expect_only_starting_again_discards(tab, is_half_made: not are_pins_out)
 }

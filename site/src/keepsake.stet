@@ -29,9 +29,9 @@ pub view Keepsake(on.close) {
 
 // Of the dialog's buttons, app.stet lets only these throw the piece away.
 view NextPiece() {
-  <button on.click={game.begin(game.chosen)}>"Try again"</button>
+  <button on.click={game.start_over(game.chosen)}>"Try again"</button>
   if sampler.after(game.chosen.name) is some(next) {
-    <button class="primary" autofocus on.click={game.begin(next)}>"On to {next.name}"</button>
+    <button class="primary" autofocus on.click={game.start_over(next)}>"On to {next.name}"</button>
   }
 }
 

@@ -1,10 +1,8 @@
 // The list of patterns to choose from.
-import widgets/dialog
 import ./doily { Doily }
 import ./game
 import ./keepsake { Rating }
 import ./memory
-import ./pattern { Pattern }
 import ./sag
 import ./sampler
 import ./strands
@@ -17,7 +15,7 @@ pub view Picker() {
         aria-label={each.name}
         aria-describedby="best-{each.name}"
         aria-pressed={each.name == game.chosen.name}
-        on.click={choose(each)}
+        on.click={game.start_over(each)}
       >
         <Doily
           name={each.name}
@@ -34,25 +32,3 @@ pub view Picker() {
     }
   </nav>
 }
-
-action choose(pattern: Pattern) {
-  skip if running
-
-  game.pause()
-  if game.piece.is_half_made() {
-    detail = "The threads that you've laid will be taken off the pillow."
-    if not await dialog.confirm(
-      "Leave this piece?",
-      detail: detail,
-      accept: "Leave it",
-      decline: "Stay",
-    ) {
-      return
-    }
-  }
-
-  switch_to(pattern)
-}
-
-// This has a name so that app.stet can say when it may happen.
-fn switch_to(pattern: Pattern) { game.begin(pattern) }
