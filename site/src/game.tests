@@ -112,6 +112,13 @@ test "a whole piece can be played with the sound on" {
   expect tab.is_checked("Sound") and tab.has_text(role(:status), "It holds!")
 }
 
+test "the browser asks before a reload loses a half-made piece" {
+  tab = open_game()
+  zigzag(tab, "left", "right", "uuu")
+  tab.reload()
+  expect tab.browser_messages() == ["Leave site?"]
+}
+
 // The threads as they're drawn, and the count of crossings.
 fn lace_shown(tab: BrowserTab) -> (List<Point>, List<Point>, List<Text>) {
   (
