@@ -1,4 +1,5 @@
 // The piece that's on the pillow, and the clock that moves it.
+import router
 import widgets/dialog
 import ./controls
 import ./guide
@@ -110,6 +111,13 @@ pub fn pull_pins() {
   @piece.pull_pins()
   speaker.play(tune.flourish(@piece, pulling_time))
   if not @was_helped { memory.record(@chosen.name, @score.stars()) }
+}
+
+// A piece isn't saved, so it goes with the page.
+task ask_before_leaving {
+  run while @piece.is_half_made()
+
+  await router.ask_before_leaving("Leave this piece?")
 }
 
 task let_it_hang {

@@ -112,11 +112,14 @@ test "a whole piece can be played with the sound on" {
   expect tab.is_checked("Sound") and tab.has_text(role(:status), "It holds!")
 }
 
-test "the browser asks before a reload loses a half-made piece" {
+test "the browser asks before a reload loses a half-made piece, and only then" {
+  (stage, asks) = each(("new", false), ("begun", true), ("laid", true), ("unpinned", false))
   tab = open_game()
-  zigzag(tab, "left", "right", "uuu")
+  if stage != "new" { zigzag(tab, "left", "right", "uuu") }
+  if stage is "laid" | "unpinned" { zigzag(tab, "right", "left", "ouo") }
+  if stage == "unpinned" { tab.click("Pull the pins") }
   tab.reload()
-  expect tab.browser_messages() == ["Leave site?"]
+  expect tab.browser_messages() == if asks { ["Leave site?"] } else { [] }
 }
 
 // The threads as they're drawn, and the count of crossings.
