@@ -1,4 +1,4 @@
-import test_tabs { css }
+import test_tabs { css, wait }
 import ./playing { lay_twist, open_doily, open_game, points_of }
 
 with test_tabs
@@ -24,6 +24,15 @@ test "the doily shows the lace as it hung, with the same thread on top" {
   expect tab.attribute(css(top), "stroke") == "#f6bcc4"
   expect points_of(tab, top).size == points_of(tab, "#pillow .layer-over .thread-1").size
   expect tab.attribute(css("#wedge-yours path:nth-last-child(2)"), "stroke") == "#1d2c58"
+}
+
+test "a second press of the key that opens the doily doesn't throw it away" {
+  tab = open_game()
+  lay_twist(tab, "ouo")
+  tab.click("Pull the pins")
+  wait(4s)
+  for _ in 0..2 { tab.press("enter") }
+  expect tab.texts(css(".figures dd")) == ["3 of 3", "8 of 8"]
 }
 
 test "the doily is saved as a picture that stands by itself" {
