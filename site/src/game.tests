@@ -157,6 +157,24 @@ fn expect_only_starting_again_discards(tab: BrowserTab, is_half_made: Bool = tru
   expect tab.has_text(role(:status), "Thread 1 of") and tab.count(css("#pillow .right")) == 0
 }
 
+test "a piece is kept by someone who only ever presses what the page gives the focus to" {
+  set_time_limit(120s)
+  key = each("enter", "space")
+  tab = open_game()
+  var statuses = List<Text>(), has_seen_doily = false
+  for _ in 0..40 {
+    tab.press(key)
+    has_seen_doily = has_seen_doily or tab.count(css("dialog")) == 1
+    wait(700ms)
+    status = "{tab.texts(css("aside [role=status]"))[0].cut('.').0}"
+    if statuses.last() != status { statuses.push(status) }
+  }
+
+  expect has_seen_doily
+  expect statuses
+    == ["Thread 1 of 2", "Thread 2 of 2", "Every thread is laid", "It all falls loose"]
+}
+
 test "a piece is kept while a bobbin waits" {
   set_time_limit(120s)
   tab = open_game()
