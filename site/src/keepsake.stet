@@ -27,11 +27,12 @@ pub view Keepsake(on.close) {
   </dialog.Dialog>
 }
 
-// Of the dialog's buttons, app.stet lets only these throw the piece away.
+// Of the dialog's buttons, app.stet lets only these throw the piece away. Neither takes the
+// focus, or one press too many would lose the doily.
 view NextPiece() {
   <button on.click={game.start_over(game.chosen)}>"Try again"</button>
   if sampler.after(game.chosen.name) is some(next) {
-    <button class="primary" autofocus on.click={game.start_over(next)}>"On to {next.name}"</button>
+    <button class="primary" on.click={game.start_over(next)}>"On to {next.name}"</button>
   }
 }
 
