@@ -63,3 +63,11 @@ test "a thread down the strip's right edge becomes an eighth of the rim" {
   expect made.wedge[0].bottom().distance_to(Point(318.2, 318.2)) < 0.1
   expect made.repeats[7] == Repeat { degrees: 315.0, scale: 1.0 }
 }
+
+test "the doily isn't a mirror image of the lace" {
+  // The strip's right edge points down the page where the wedge begins. That's a quarter turn
+  // clockwise, so the strip runs on to the left.
+  points = [pillow.spot(3.0, 0.0), pillow.spot(3.0, 1.0)]
+  made = Rosette.of([Strand { thread: 0, points, upper: none, lower: none, holds: false }], 8)
+  expect made.wedge[0].bottom().x < made.wedge[0].top().x
+}
