@@ -71,3 +71,14 @@ test "the doily isn't a mirror image of the lace" {
   made = Rosette.of([Strand { thread: 0, points, upper: none, lower: none, holds: false }], 8)
   expect made.wedge[0].bottom().x < made.wedge[0].top().x
 }
+
+test "anywhere on the strip, the bend only turns and scales a small shape" (across: u8, down: u8) {
+  at = Point(3.0 * F64(across), pillow.top + 2.5 * F64(down))
+  points = [at, at + Point(0.01, 0.0), at + Point(0.0, 0.01)]
+  made = Rosette.of([Strand { thread: 0, points, upper: none, lower: none, holds: false }], 12)
+  corners = made.wedge[0].points
+  (rightward, downward) = (corners[1] - corners[0], corners[2] - corners[0])
+
+  // Down is a quarter turn clockwise from right, on the pillow and so on the doily.
+  expect downward.distance_to(Point(-rightward.y, rightward.x)) < 0.001 * rightward.length()
+}
