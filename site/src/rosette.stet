@@ -39,9 +39,9 @@ pub fn Rosette.of(woven: [Strand], repeats: Int) -> Rosette {
   Rosette { wedge, repeats: placings, hole: radius * scale }
 }
 
-// The strip's right edge becomes the rim.
+// The strip's right edge becomes the rim. It runs clockwise, or the lace would be mirrored.
 fn bent(at: Point, right: F64, curl: F64) -> Point {
-  Point.toward(curl * (at.y - pillow.top)) * (radius * (curl * (at.x - right)).exp())
+  Point.toward(curl * (pillow.top - at.y)) * (radius * (curl * (at.x - right)).exp())
 }
 
 // The path of a ring of loops that stand on a circle. Each spans this many of the `count` steps
@@ -60,7 +60,7 @@ test "a thread down the strip's right edge becomes an eighth of the rim" {
   points = [pillow.spot(3.0, 0.0), pillow.spot(3.0, 12.0)]
   made = Rosette.of([Strand { thread: 0, points, upper: none, lower: none, holds: false }], 8)
   expect made.wedge[0].top() == Point(0.0, 450.0)
-  expect made.wedge[0].bottom().distance_to(Point(318.2, 318.2)) < 0.1
+  expect made.wedge[0].bottom().distance_to(Point(-318.2, 318.2)) < 0.1
   expect made.repeats[7] == Repeat { degrees: 315.0, scale: 1.0 }
 }
 
