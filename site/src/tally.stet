@@ -17,9 +17,12 @@ pub data Tally {
 
 // Both lists run from the top down.
 pub fn Tally.of(requests: [Placed], made: [Placed]) -> Tally {
-  // No request and no crossing is lost, or counted twice.
+  // The counts add up to the crossings that were asked for, and to those that were made.
   claim result.right.size + result.flipped.size + result.unmade.size == requests.size
   claim result.right.size + result.flipped.size + result.stray.size == made.size
+
+  // No crossing is lost, or counted twice in place of another.
+  claim is_permutation(result.right + result.flipped + result.stray, made)
 
   // Only a crossing that was made is scored, and it's right only if one like it was asked for.
   claim every each in result.right {
