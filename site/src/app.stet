@@ -1,5 +1,6 @@
 // Bobbin Among the Pins: a game of making lace, one swinging bobbin at a time.
 import widgets/dialog
+import ./bench
 import ./board { Board }
 import ./coach { Coach }
 import ./controls
@@ -14,7 +15,8 @@ import ./prompt { Prompt }
 // again and On to.
 claim never uses game.start_over except [picker.Picker, panel.StartAgain, keepsake.NextPiece]
 claim never uses game.begin except [game.start_over]
-claim never uses Piece.new except [game.begin, game.opening_piece]
+claim never uses bench.begin except [game.begin]
+claim never uses Piece.new except [bench.begin, bench.opening_piece]
 
 // Whichever control it is, a half-made piece goes only if the player agrees.
 claim before game.begin(_) {

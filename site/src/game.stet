@@ -1,14 +1,13 @@
 // The piece that's on the pillow, and the clock that moves it.
 import router
 import widgets/dialog
+import ./bench
 import ./controls
 import ./guide
 import ./memory
 import ./pattern { Pattern }
-import ./piece { Piece }
 import ./run { tick }
 import ./sag
-import ./sampler
 import ./speaker
 import ./strands
 import ./tally { Tally }
@@ -18,13 +17,13 @@ import ./tune { Sounding }
 const pulling_time = 1.1
 const settling_time = 2.0
 
-pub var piece = opening_piece()
 pub var is_paused = false
 var seconds_unpinned = 0.0
 
 // The latest thread of this piece that was handed to the guide.
 var guided_thread: Int? = none
 
+pub live piece = bench.piece
 pub live chosen = @piece.pattern
 pub live is_moving = @piece.phase is :running(_) and not @is_paused
 pub live was_helped = @guided_thread is not none
@@ -55,8 +54,6 @@ pub live next_gate = if @piece.has_thread_to_lay() {
   none
 }
 
-fn opening_piece() -> Piece { Piece(sampler.patterns[0]) }
-
 // Clears the pillow for a new piece. app.stet says which controls may, and when they have to ask.
 pub action start_over(pattern: Pattern) {
   skip if running
@@ -78,7 +75,7 @@ pub action start_over(pattern: Pattern) {
 }
 
 fn begin(pattern: Pattern) {
-  @piece = Piece(pattern)
+  bench.begin(pattern)
   @is_paused = false
   @seconds_unpinned = 0.0
   @guided_thread = none
@@ -93,7 +90,7 @@ pub fn go() {
   // The mouse may have been left anywhere, so it steers only once it moves again.
   controls.forget_target()
   speaker.wake()
-  @piece.release()
+  bench.release()
   @is_paused = false
 }
 
@@ -108,7 +105,7 @@ pub fn pause() {
 }
 
 pub fn pull_pins() {
-  @piece.pull_pins()
+  bench.pull_pins()
   speaker.play(tune.flourish(@piece, pulling_time))
   if not @was_helped { memory.record(@chosen.name, @score.stars()) }
 }
@@ -142,7 +139,7 @@ task swing {
     last_frame = now
     while seconds_due >= tick {
       before = Sounding.of(@piece)
-      @piece.advance(@hand)
+      bench.advance(@hand)
       speaker.play(tune.since(before, @piece))
       seconds_due -= tick
     }

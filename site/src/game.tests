@@ -202,6 +202,17 @@ test "a piece is kept during a run, and while that's paused" {
   expect_only_starting_again_discards(tab)
 }
 
+test "carrying on after a pause keeps the run's crossings" {
+  tab = open_game()
+  zigzag(tab, "left", "right", "uuu")
+  tab.press("down")
+  hold(tab, ["right", "space"], 3s)
+  tab.press("escape")
+  paused = lace_shown(tab)
+  tab.click(each("Carry on", "Show me"))
+  expect lace_shown(tab) == paused and tab.count(css("#pillow .right")) == 1
+}
+
 test "a piece is kept once it's laid, and once its pins are out" {
   set_time_limit(120s)
   tab = open_game()
