@@ -5,7 +5,26 @@ pins, and take it over or under the threads that you've already laid. Then pull 
 what holds. There are six patterns, and each piece can be worked round into a doily and saved as a
 picture, flaws and all.
 
-It's written in Stet, whose pages are experimental. It has only been tried in Chromium.
+## Questions for the owner
+
+The spec doesn't settle these. Each says what the page does today.
+
+1. **Should a thread hold if it only lies between others?** Never lift the bobbin in the Plait, and
+   its threads are just stacked, so real ones would fall apart. But the middle thread is under, over
+   and under, so its 4 strands hold. The alternative is to count a crossing only if the other thread
+   holds there too, which would let one mistake spread further.
+2. **Should a piece be kept?** A half-made one is asked about, but it isn't saved, so it's lost if a
+   phone closes the tab. A finished one goes without a question, even if its picture wasn't saved,
+   and so does a first thread that's still running. The page could save it, or ask more often.
+3. **Should a second try at a crossing count?** The first one that's made within two rows of a mark
+   answers it. If that's the wrong way up, a right one on the mark itself is "Not asked for". The
+   alternative is to score the nearest, or the best.
+4. **Should a pen work like a finger?** It works like a mouse, so touching the pillow lifts the
+   bobbin, and one that can't hover can't steer under. This hasn't been tried with a pen.
+
+## Playing
+
+The game is written in Stet, whose pages are experimental. It has only been tried in Chromium.
 
     stet run --watch    # serves the page, and needs Node 22.15 or later
     stet test
@@ -34,12 +53,14 @@ views draw, are only tested.
   that's done to a piece rewrites that history. Below its newest knot, the moving thread bends at
   just the wraps that are still on, in their order.
 - Only tested: that it catches and lets go at the right moments, never lies inside a pin, and never
-  jumps across a pin or another thread's knot. To a thread, a pin has a width but no height, so one
-  that's nearly level can pass beneath the drawing of its head.
+  jumps across a pin or another thread's knot; and that its bobbin never comes down through a pin.
+  To a thread, a pin has a width but no height, so one that's nearly level can pass beneath the
+  drawing of its head.
 
 **Every crossing records one thread above and one below, permanently.** A crossing may slide while
 its thread is swinging, but it can't slide off. If you swing back so that it would, the thread knots
-there and may cross a second time. Threads that only touch don't cross.
+there and may cross a second time. Threads that only touch don't cross. But a bobbin that passes
+within a hair of another thread's knot can be pushed out round it, which crosses that thread twice.
 
 - Proved: a crossing has two different threads, and the moving one is above just if it was lifted.
   Nothing that's done to a piece changes or removes a crossing, moves a laid thread, undoes a knot,
@@ -51,15 +72,18 @@ there and may cross a second time. Threads that only touch don't cross.
   that it's drawn the right way up.
 
 **There's no undo, only a fresh piece.** Four controls throw a piece away: a pattern's button,
-**Start again**, and the doily's **Try again** and **On to**. Only the first ever asks.
+**Start again**, and the doily's **Try again** and **On to**. The page asks first if the piece is
+half made, which it is from when its first thread is tied off until its pins are out. The browser
+then asks before the page is left or reloaded, too.
 
-- Checked by the compiler: no other control, key or timer calls `game.begin`, and only that and the
-  page's opening make a new piece.
-- Proved, on Stet's experimental model of a page: a pattern's button leaves a piece only after
-  finding that it isn't half made, or getting a yes. One that has a crossing counts as half made
-  until its pins are out.
-- Only tested: that the other controls leave the piece as it was. No claim would stop game.stet from
-  putting back an older copy, or the opening piece.
+- Checked by the compiler: no other view, key or timer calls `game.start_over`, and only that and
+  the page's opening make a new piece. Only bench.stet can replace the piece. Other files change it
+  just by its own methods, which undo nothing.
+- Proved, on Stet's experimental model of a page: those controls leave a piece only after finding
+  that it isn't half made, or getting a yes. One that has a crossing counts as half made until its
+  pins are out.
+- Only tested: the browser's question, that the other controls leave the piece as it was, and the
+  five one-line functions of bench.stet.
 
 **Whether a strand holds is decided from the recorded crossings.** A strand is the length of a
 thread from one crossing to the next. It holds if it's over at one end and under at the other. A
@@ -73,16 +97,17 @@ opposite holds too, though it earns no stars.
 - Checked at run time: that each recorded crossing has a place on the pillow.
 - Only tested: those places, the picture of the sag, and the verdict and figures on the page.
 
-It's also proved that the score's counts add up to the crossings asked for and to those made; that a
-crossing is scored as right only if it was made, and the pattern somewhere asks for that thread
-above that other; and that three stars go to a score with a right crossing and no fault, and to no
-other. Which request a crossing answers is only tested. So are the swing, the controls, the doily,
-the saved stars, and that each pattern can be worked without a fault. The tests check which notes
-are chosen, but not how they sound.
+It's also proved that the score counts each crossing that was made just once, and that its counts
+add up to the crossings asked for; that a crossing is scored as right only if the pattern somewhere
+asks for that thread above that other; and that three stars go to a score with a right crossing and
+no fault, and to no other. Which request a crossing answers is only tested. So are the swing, the
+controls, the doily, the saved stars, and that each pattern can be worked without a fault. The tests
+check which notes are chosen, but not how they sound.
 
-The main test of the geometry steers whole pieces at random, and checks every tick by
-soundness.tests. Some of the bugs that it found were in fewer than one piece in 10,000, and the gate
-tries about 200. So after a change to how threads move, run it for longer:
+The two main tests of the geometry steer whole pieces, at random and along the threads already laid,
+and check every tick by soundness.tests. Some of the bugs that they found were in fewer than one
+piece in 10,000, and the gate tries about 400. So after a change to how threads move, run them for
+longer:
 
     stet test site/src/piece.tests --only "any tick" --for 20m
 
@@ -96,7 +121,7 @@ It's all in site/src, with each file's tests beside it.
 | Threads and their motion | point, pillow, course, thread, lace, run, strands |
 | Patterns and scores | pattern, sampler, tally, guide, piece |
 | Shapes and notes | strokes, sag, rosette, tune |
-| State | game, controls, memory, speaker |
+| State | bench, game, controls, memory, speaker |
 | Views | app, board, things, cues, coach, prompt, panel, picker, doily, keepsake |
 
 To add a pattern, give its routes in sampler.stet. Its pins and crossings follow from those.
