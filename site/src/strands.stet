@@ -1,4 +1,5 @@
 // Cuts the threads into strands at their recorded crossings, and asks the third rule which hold.
+import ./caught { are_caught }
 import ./course
 import ./grip
 import ./lace { Lace, Placed }
@@ -22,6 +23,13 @@ pub spec fn are_only_bent(bent: [Strand], woven: [Strand]) -> Bool {
 // Each thread's strands in turn, from the top down.
 pub fn of(lace: Lace) -> List<Strand> {
   claim are_decided_by(result, lace.threads.size, lace.placed())
+
+  // A thread has a strand that holds if, and only if, it's caught together with another.
+  claim every thread in 0..lace.threads.size {
+    result.any(strand => strand.thread == thread and strand.holds) == any other: Int {
+      other != thread and are_caught(lace.ledger.crossings, thread, other)
+    }
+  }
 
   cut_all(lace.threads.map(thread => thread.course()), lace.placed())
 }
