@@ -9,17 +9,13 @@ picture, flaws and all.
 
 The spec doesn't settle these. Each says what the page does today.
 
-1. **Should a thread hold if it only lies between others?** Never lift the bobbin in the Plait, and
-   its threads are just stacked, so real ones would fall apart. But the middle thread is under, over
-   and under, so its 4 strands hold. The alternative is to count a crossing only if the other thread
-   holds there too, which would let one mistake spread further.
-2. **Should a piece be kept?** A half-made one is asked about, but it isn't saved, so it's lost if a
+1. **Should a piece be kept?** A half-made one is asked about, but it isn't saved, so it's lost if a
    phone closes the tab. A finished one goes without a question, even if its picture wasn't saved,
    and so does a first thread that's still running. The page could save it, or ask more often.
-3. **Should a second try at a crossing count?** The first one that's made within two rows of a mark
+2. **Should a second try at a crossing count?** The first one that's made within two rows of a mark
    answers it. If that's the wrong way up, a right one on the mark itself is "Not asked for". The
    alternative is to score the nearest, or the best.
-4. **Should a pen work like a finger?** It works like a mouse, so touching the pillow lifts the
+3. **Should a pen work like a finger?** It works like a mouse, so touching the pillow lifts the
    bobbin, and one that can't hover can't steer under. This hasn't been tried with a pen.
 
 ## Playing
@@ -85,15 +81,20 @@ then asks before the page is left or reloaded, too.
 - Only tested: the browser's question, that the other controls leave the piece as it was, and the
   five one-line functions of bench.stet.
 
-**Whether a strand holds is decided from the recorded crossings.** A strand is the length of a
-thread from one crossing to the next. It holds if it's over at one end and under at the other. A
-thread's first and last strands do as their neighbors do. The pattern has no say, so its exact
-opposite holds too, though it earns no stars.
+**Whether a strand holds is decided from the recorded crossings.** Two threads are *caught together*
+if a chain of crossings, each thread above the next, leads from one to the other, and another leads
+back. A crossing *binds* only if its two threads are caught together. The length of a thread from
+one binding crossing to the next holds if it's over at one end and under at the other. Its first and
+last lengths do as their neighbors do, and a thread with no binding crossing sags from end to end.
+A *strand* runs from one crossing to the next, whether or not they bind, and does as the length that
+it's part of does. The pattern has no say, so its exact opposite holds too, though it earns no stars.
 
 - Proved: each thread is cut at just its recorded crossings, from the top down, with none lost,
-  repeated or turned over, and its strands hold by that rule. Nothing holds in a thread that's never
-  over, or never under, and nothing sags in one that goes over and under by turns. The sag and the
-  doily change only the strands' shapes.
+  repeated or turned over, and its strands hold by that rule. A thread has a strand that holds if,
+  and only if, it's caught together with another. Nothing holds in a thread that's never over, or
+  never under, and nothing sags in one whose binding crossings go over and under by turns. If all
+  the threads are caught together, each strand between two crossings holds just if it's over at one
+  and under at the other. The sag and the doily change only the strands' shapes.
 - Checked at run time: that each recorded crossing has a place on the pillow.
 - Only tested: those places, the picture of the sag, and the verdict and figures on the page.
 
@@ -113,11 +114,11 @@ longer:
 
 ## The code
 
-It's all in site/src, with each file's tests beside it.
+It's all in site/src, with each file's tests beside it, and its lemmas in site/src/proofs.
 
 | Part | Files |
 |-|-|
-| The three rules | winding, ledger, grip |
+| The three rules | winding, ledger, caught, grip |
 | Threads and their motion | point, pillow, course, thread, lace, run, strands |
 | Patterns and scores | pattern, sampler, tally, guide, piece |
 | Shapes and notes | strokes, sag, rosette, tune |

@@ -2,12 +2,48 @@
 // crossings.
 //
 // A thread's crossings cut it into strands. Strand 0 runs from the top to the first crossing, and
-// the last strand runs from the last crossing to the hem.
+// the last strand runs from the last crossing to the hem. A crossing binds only if its two threads
+// are caught together.
 import ./ledger { Level }
 
-// Takes how a thread lies at each of its crossings, from the top down, and says of each strand
-// whether it holds.
-pub fn holding(levels: [Level]) -> List<Bool> {
+part proofs/grip
+
+// How a thread lies at one of its crossings, and whether that crossing binds.
+pub data Grip { level: Level, binds: Bool }
+
+// Takes a thread's crossings from the top down, and says of each strand whether it holds.
+pub fn strands_holding(grips: [Grip]) -> List<Bool> {
+  claim follow_the_rule(result, grips)
+
+  // A crossing that doesn't bind might as well not be there.
+  claim every i, each in grips { each.binds or result[i] == result[i + 1] }
+
+  // Nothing sags in a thread that's bound over and under by turns.
+  claim if alternates(grips.filter(each => each.binds).map(each => each.level)) {
+    every holds in result { holds }
+  }
+
+  lengths = holding(grips.filter(each => each.binds).map(each => each.level))
+  List.filled_by(grips.size + 1, strand => lengths[grips[..strand].count(each => each.binds)])
+}
+
+// A thread's binding crossings cut it into longer lengths, and each strand does as its length does.
+// A length holds if it's over at one end and under at the other. The first and the last do as their
+// neighbors do.
+pub spec fn follow_the_rule(strands: [Bool], grips: [Grip]) -> Bool {
+  binding = grips.filter(each => each.binds)
+  strands.size == grips.size + 1 and every i, holds in strands {
+    if binding.size < 2 {
+      not holds
+    } else {
+      length = grips[..i].count(each => each.binds).clamp(1, binding.size - 1)
+      holds == (binding[length - 1].level != binding[length].level)
+    }
+  }
+}
+
+// The same for a thread whose crossings all bind.
+fn holding(levels: [Level]) -> List<Bool> {
   claim result.size == levels.size + 1
 
   // A strand between two crossings holds if it's over at one and under at the other.
@@ -47,3 +83,11 @@ expect holding([]) == [false]
 expect holding([:over]) == [false, false]
 expect holding([:over, :under]) == [true, true, true]
 expect holding([:under, :under, :over, :under]) == [false, false, true, true, true]
+
+test "a strand does as the longer length that it's part of does" {
+  (over, under) = (Grip { level: :over, binds: true }, Grip { level: :under, binds: true })
+  loose = Grip { level: :under, binds: false }
+  expect strands_holding([over, loose, over, loose, under])
+    == [false, false, false, true, true, true]
+  expect strands_holding([loose, over, loose]) == [false, false, false, false]
+}

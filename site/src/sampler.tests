@@ -1,5 +1,5 @@
 import ./course
-import ./grip
+import ./strands
 
 expect patterns.map(pattern => pattern.routes.size) == [2, 3, 4, 6, 4, 6]
 expect patterns.map(pattern => pattern.pins.size) == [4, 5, 6, 34, 7, 6]
@@ -12,12 +12,7 @@ test "the twist's second thread goes over, under and over, round the outside of 
 }
 
 test "every strand holds in a pattern that's worked as it asks" {
-  for pattern in patterns {
-    for thread in 0..pattern.routes.size {
-      levels = pattern.requests.filter_map(request => request.crossing.level_of(thread))
-      expect not grip.holding(levels).has(false)
-    }
-  }
+  for pattern in patterns { expect strands.planned(pattern).all(strand => strand.holds) }
 }
 
 test "every route runs downhill from the top to the hem, and no pin is in its way" {

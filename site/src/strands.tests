@@ -61,7 +61,7 @@ fn expect_as_the_model(crossings: [Crossing]) {
   line: List<Point> = [Point(0.0, 0.0), Point(0.0, 1000.0)]
   placed =
     List.filled_by(crossings.size, i => Placed { at: Point(0.0, F64(i)), crossing: crossings[i] })
-  woven = cut_all(List.filled(6, line), placed)
+  woven = cut_all(List.filled(6, line), placed, crossings)
   for thread in 0..6 {
     holding = woven.filter(strand => strand.thread == thread).map(strand => strand.holds)
     expect (thread, holding) == (thread, model(crossings, thread))
