@@ -98,6 +98,11 @@ it's part of does. The pattern has no say, so its exact opposite holds too, thou
 - Checked at run time: that each recorded crossing has a place on the pillow.
 - Only tested: those places, the picture of the sag, and the verdict and figures on the page.
 
+Threads that are caught together make one piece. If every strand holds but there are several pieces,
+the verdict says how many. If any crossing doesn't bind, it adds that threads which only lie on one
+another aren't caught. Neither costs a star. The count of pieces is proved, and so is finding whether
+a crossing doesn't bind. Choosing the words is only tested.
+
 It's also proved that the score counts each crossing that was made just once, and that its counts
 add up to the crossings asked for; that a crossing is scored as right only if the pattern somewhere
 asks for that thread above that other; and that three stars go to a score with a right crossing and

@@ -64,3 +64,33 @@ fn beneath(crossings: [Crossing], thread: Int) -> List<Int> {
 
   found
 }
+
+// Whether any crossing fails to bind.
+pub fn has_loose_crossing(crossings: [Crossing]) -> Bool {
+  claim result == any each in crossings { not binds(crossings, each) }
+
+  crossings.any(each => not piece_of(crossings, each.above).has(each.below))
+}
+
+// Each piece is counted at the first of its threads.
+pub fn count_pieces(crossings: [Crossing], threads: Size) -> Int {
+  claim result == range_list(0, threads).count(thread => is_first_of_its_piece(crossings, thread))
+
+  // Lace is in one piece just if all its threads are caught together.
+  claim (result == 1) == (threads > 0 and are_all_caught(crossings, threads))
+
+  var pieces = 0
+  for thread in 0..threads {
+    invariant (pieces == 0) == (thread == 0) and pieces >= 0
+    invariant (pieces <= 1) == are_all_caught(crossings, thread)
+
+    proof stay_all_caught(crossings, thread)
+    if not piece_of(crossings, thread).any(other => 0 <= other < thread) { pieces += 1 }
+  }
+
+  pieces
+}
+
+spec fn is_first_of_its_piece(crossings: [Crossing], thread: Int) -> Bool {
+  every earlier in 0..thread { not are_caught(crossings, thread, earlier) }
+}

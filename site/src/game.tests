@@ -1,8 +1,10 @@
 import test_tabs { BrowserTab, css, open_tab, role, wait }
 import ./playing {
-  bobbin, hold, lay_twist, open_doily, open_game, points_of, wait_for_the_hem, zigzag,
+  bobbin, follow_the_dots, hold, lay_twist, open_doily, open_game, points_of, be_shown,
+  wait_for_the_hem, zigzag,
 }
 import ./point { Point }
+import ./sampler { patterns }
 
 with test_tabs
 
@@ -55,6 +57,38 @@ test "a plait holds only if its third thread is woven in" {
   expect tab.texts(css(".figures div")).last() == "Strands that hold {figure}"
   expect tab.count(css("#pillow .layer-under .thread")) == 3
   expect tab.count(css("#pillow .layer-under .loose")) == if firm { 0 } else { 3 }
+}
+
+test "a plait that's only stacked falls loose, on the pillow and in the doily" {
+  set_time_limit(180s)
+  tab = open_game()
+  tab.click("Plait")
+  be_shown(tab, 1)
+  for route in patterns[1].routes[1..] { follow_the_dots(tab, route, "uuu") }
+  open_doily(tab)
+  expect tab.texts(css("dialog h2")) == ["Your Plait ★☆☆"]
+  expect tab.count(css("#wedge-yours [stroke-width='7']")) == 0
+  tab.click("Back")
+  expect tab.has_text(role(:status), "It all falls loose.")
+  expect tab.has_text(role(:status), "Threads that only lie on one another aren't caught.")
+  expect tab.texts(css(".figures div")).last() == "Strands that hold 0 of 13"
+  expect tab.count(css("#pillow .thread")) == tab.count(css("#pillow .loose"))
+}
+
+test "a fishnet that's two cords, one on the other, holds but comes apart" {
+  set_time_limit(180s)
+  tab = open_game()
+  tab.click("Fishnet")
+  be_shown(tab, 3)
+  follow_the_dots(tab, patterns[4].routes[3], "ouooou")
+  expect tab.texts(css(".figures div")) == ["Crossed as asked 9 of 10", "Wrong way up 1"]
+  open_doily(tab)
+  expect tab.texts(css("dialog h2")) == ["Your Fishnet ★★☆"]
+  expect tab.count(css("#wedge-yours [stroke-width='3.5']")) == 0
+  tab.click("Back")
+  expect tab.has_text(role(:status), "It holds, but it comes apart in 2 pieces.")
+  expect tab.texts(css(".figures div")).last() == "Strands that hold 24 of 24"
+  expect tab.count(css("#pillow .loose")) == 0
 }
 
 test "the guide lays a thread whatever keys are held, and that piece's stars aren't kept" {

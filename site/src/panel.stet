@@ -1,9 +1,11 @@
 // What's beside the pillow: where the piece has got to, and what to do now.
 import ./board { LiftPad }
+import ./caught
 import ./game
+import ./lace { Lace }
 import ./memory { Pace }
 import ./piece { Piece }
-import ./strands { Strand }
+import ./strands
 import ./strokes
 
 pub view Panel() {
@@ -40,7 +42,7 @@ view StartAgain() {
 }
 
 fn advice(piece: Piece) -> Text {
-  if piece.phase == :unpinned { return verdict(strands.of(piece.lace)) }
+  if piece.phase == :unpinned { return verdict(piece.lace) }
   if piece.phase == :laid { return "Every thread is laid. Will it hold?" }
   passes = piece.pattern.requests_for(piece.working()).map(each => each.crossing.pass().name)
   plan = if passes.is_empty() {
@@ -52,15 +54,22 @@ fn advice(piece: Piece) -> Text {
   "Thread {piece.working() + 1} of {piece.pattern.routes.size}. {plan}"
 }
 
-fn verdict(woven: [Strand]) -> Text {
-  if woven.all(strand => strand.holds) { return "It holds! Every strand is woven in." }
-  outcome = if woven.any(strand => strand.holds) {
-    "It sags in places."
+fn verdict(lace: Lace) -> Text {
+  woven = strands.of(lace)
+  pieces = caught.count_pieces(lace.ledger.crossings, lace.threads.size)
+  how_to_hold = "To hold, a strand has to be over at one end and under at the other."
+  outcome = if not woven.any(strand => strand.holds) {
+    "It all falls loose. {how_to_hold}"
+  } else if not woven.all(strand => strand.holds) {
+    "It sags in places. {how_to_hold}"
+  } else if pieces > 1 {
+    "It holds, but it comes apart in {pieces} pieces."
   } else {
-    "It all falls loose."
+    "It holds! Every strand is woven in."
   }
 
-  "{outcome} To hold, a strand has to be over at one end and under at the other."
+  if not caught.has_loose_crossing(lace.ledger.crossings) { return outcome }
+  "{outcome} Threads that only lie on one another aren't caught."
 }
 
 view Spools(piece: Piece) {

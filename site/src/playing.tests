@@ -1,5 +1,7 @@
 // Steps and readings that the page tests share.
 import test_tabs { BrowserTab, becomes_true, css, open_tab, wait }
+import ./guide
+import ./pattern { Route }
 import ./point { Point }
 
 // The simulated browser has no sound, and is far quicker than Chromium.
@@ -55,6 +57,33 @@ pub fn zigzag(tab: BrowserTab, out: Str, back: Str, lifts: Str) {
 pub fn lay_twist(tab: BrowserTab, lifts: Str) {
   zigzag(tab, "left", "right", "uuu")
   zigzag(tab, "right", "left", lifts)
+}
+
+pub fn be_shown(tab: BrowserTab, threads: Int) {
+  for _ in 0..threads {
+    tab.click("Show me")
+    wait_for_the_hem(tab)
+  }
+}
+
+// Lays a thread of any pattern, by leading the mouse round the outside of each pin in turn. `lifts`
+// has an 'o' or a 'u' for each of its crossings.
+pub fn follow_the_dots(tab: BrowserTab, route: Route, lifts: Str) {
+  rings = css("#pillow .right, #pillow .fault")
+  before = tab.count(rings)
+  tab.press("down")
+  for target in route.gates().map(gate => gate.beside(guide.berth)) + [route.finish()] {
+    tab.point_at(css("#pillow"), target.x, target.y)
+    arrow = arrow_place(tab)
+    while tab.count(css("#next-step")) == 0 and arrow_place(tab) == arrow {
+      is_lifted = lifts.bytes.get(tab.count(rings) - before) == 'o'
+      if is_lifted { hold(tab, ["up"], 200ms) } else { wait(200ms) }
+    }
+  }
+}
+
+fn arrow_place(tab: BrowserTab) -> Point? {
+  if tab.count(css(".gate")) > 0 { place_of(tab, ".gate") } else { none }
 }
 
 pub fn open_doily(tab: BrowserTab) {

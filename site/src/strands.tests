@@ -69,6 +69,11 @@ fn expect_as_the_model(crossings: [Crossing]) {
       other != thread and not can_be_parted(crossings, thread, other)
     }
   }
+
+  pieces = Set.of(
+    List.filled_by(6, one => List.filled_by(6, other => can_be_parted(crossings, one, other)))
+  )
+  expect caught.count_pieces(crossings, 6) == pieces.size
 }
 
 test "however threads are crossed, only those that can't be lifted apart hold each other" (

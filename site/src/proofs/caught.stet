@@ -86,3 +86,24 @@ proof fn leads_through(crossings: [Crossing], from: Int, middle: Int, to: Int) {
     }
   }
 }
+
+// One more thread joins a single piece if it's caught with any thread of it.
+proof fn stay_all_caught(crossings: [Crossing], thread: Int) {
+  require thread >= 0
+  claim are_all_caught(crossings, thread + 1)
+    == (are_all_caught(crossings, thread)
+      and (thread == 0 or not is_first_of_its_piece(crossings, thread)))
+
+  leads_to_itself(crossings, thread)
+  prove if thread > 0 and are_all_caught(crossings, thread + 1) { are_caught(crossings, thread, 0) }
+  prove every middle in 0..thread {
+    every other in 0..thread {
+      if are_caught(crossings, thread, middle) and are_caught(crossings, middle, other) {
+        are_caught(crossings, thread, other)
+      }
+    }
+  } by {
+    leads_through(crossings, thread, middle, other)
+    leads_through(crossings, other, middle, thread)
+  }
+}
