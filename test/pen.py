@@ -1,0 +1,165 @@
+#!/usr/bin/env python3
+"""Plays the built page with a pen. A page test has no pen, so this drives Chromium itself."""
+import functools
+import http.server
+import json
+import os
+import shutil
+import subprocess
+import tempfile
+import threading
+import unittest
+
+# The page gets a frame only when a test gives it one, so each run goes the same way.
+STEPPED_FRAMES = """
+localStorage.setItem("sound", "false");
+let now = 0, waiting = [];
+window.requestAnimationFrame = callback => waiting.push(callback);
+window.frames_pass = async count => {
+  for (let i = 0; i < count; i++) {
+    now += 100;
+    for (const callback of waiting.splice(0)) callback(now);
+    await new Promise(done => setTimeout(done));
+  }
+};
+"""
+
+
+class Quiet(http.server.SimpleHTTPRequestHandler):
+    def log_message(self, *_):
+        pass
+
+
+class Tab:
+    def __init__(self, address, profile):
+        self.address, self.calls, self.unread, self.session = address, 0, b"", {}
+        chromium = os.environ.get("CHROME") or os.environ.get("CHROME_PATH")
+        chromium = chromium or shutil.which("chromium") or "google-chrome"
+        sandbox = ["--no-sandbox"] if os.geteuid() == 0 else []  # Root can't have one.
+
+        # Chromium reads its commands from descriptor 3, and answers on 4.
+        self.browser = subprocess.Popen(
+            ["sh", "-c", 'exec timeout 300 "$@" 3<&0 4>&1 >/dev/null 2>&1', "sh", chromium,
+             "--headless", *sandbox, "--remote-debugging-pipe", "--window-size=1280,1000",
+             "--disable-background-networking", f"--user-data-dir={profile}"],
+            stdin=subprocess.PIPE, stdout=subprocess.PIPE, bufsize=0)
+        target = self.call("Target.createTarget", url="about:blank")
+        self.session = self.call("Target.attachToTarget", flatten=True, **target)
+        self.call("Page.enable")
+        self.call("Page.addScriptToEvaluateOnNewDocument", source=STEPPED_FRAMES)
+        self.call("Emulation.setTouchEmulationEnabled", enabled=True, maxTouchPoints=5)
+
+    def send(self, method, **params):
+        self.calls += 1
+        message = {"id": self.calls, "method": method, "params": params, **self.session}
+        self.browser.stdin.write(json.dumps(message).encode() + b"\0")
+
+    def receive(self, is_wanted):
+        while True:
+            while b"\0" not in self.unread:
+                more = self.browser.stdout.read(65536)
+                assert more, "Chromium has gone"
+                self.unread += more
+            text, self.unread = self.unread.split(b"\0", 1)
+            message = json.loads(text)
+            if message.get("method") == "Page.javascriptDialogOpening":
+                self.send("Page.handleJavaScriptDialog", accept=True)
+            elif is_wanted(message):
+                return message
+
+    def call(self, method, **params):
+        self.send(method, **params)
+        asked = self.calls
+        answer = self.receive(lambda message: message.get("id") == asked)
+        assert "result" in answer and "exceptionDetails" not in answer["result"], answer
+        return answer["result"]
+
+    def read(self, script):
+        answer = self.call("Runtime.evaluate", expression=script, awaitPromise=True, returnByValue=True)
+        return answer["result"].get("value")
+
+    def open(self):
+        self.send("Page.navigate", url=self.address)
+        self.receive(lambda message: message.get("method") == "Page.loadEventFired")
+        self.wait_for("#next-step")
+
+    def close(self):
+        self.session = {}
+        self.send("Browser.close")
+        self.browser.communicate()
+
+    def wait(self, frames):
+        self.read(f"frames_pass({frames})")
+
+    def wait_for(self, selector):
+        for _ in range(300):
+            self.wait(1)
+            if self.texts(selector):
+                return
+        raise AssertionError(f"{selector} never came")
+
+    def texts(self, selector):
+        return self.read(f"[...document.querySelectorAll('{selector}')].map(it => it.textContent)")
+
+    def place(self, x, y):
+        """Turns a place on the pillow into one in the window."""
+        return self.read(f"""(({{x, y}}) => ({{x: Math.round(x), y: Math.round(y)}}))(
+          new DOMPoint({x}, {y}).matrixTransform(document.getElementById('pillow').getScreenCTM()))""")
+
+    def point(self, kind, change, at, button="left"):
+        """Presses, moves or releases a pen or a mouse. With no button, it hovers."""
+        is_down = change != "Released" and button != "none"
+        self.call("Input.dispatchMouseEvent", type=f"mouse{change}", pointerType=kind, button=button,
+                  force=0.5 if is_down and button == "left" else 0, **at)
+
+    def key(self, change, code):
+        key = " " if code == "Space" else code
+        self.call("Input.dispatchKeyEvent", type=f"key{change}", code=code, key=key)
+
+
+class Pen(unittest.TestCase):
+    @classmethod
+    def setUpClass(cls):
+        files = functools.partial(Quiet, directory=os.environ["SITE"])
+        server = http.server.ThreadingHTTPServer(("127.0.0.1", 0), files)
+        threading.Thread(target=server.serve_forever, daemon=True).start()
+        profile = tempfile.TemporaryDirectory(ignore_cleanup_errors=True)
+        cls.addClassCleanup(profile.cleanup)
+        cls.tab = Tab(f"http://127.0.0.1:{server.server_port}/", profile.name)
+        cls.addClassCleanup(cls.tab.close)
+
+    def first_crossing(self, kind, holds_space=False):
+        """Leads the twist's second thread across its first, and says how it went."""
+        tab = self.tab
+        tab.open()
+        tab.read("[...document.querySelectorAll('button')].find(it => it.textContent == 'Show me').click()")
+        tab.wait_for("#next-step")
+        if kind == "mouse":
+            tab.read("document.getElementById('next-step').click()")
+        tab.point(kind, "Pressed", tab.place(300, 200))
+        try:
+            tab.wait(1)
+            self.assertEqual(tab.texts("#next-step"), [], "the run hasn't started")
+            if holds_space:
+                tab.key("Down", "Space")
+            tab.point(kind, "Moved", tab.place(526, 274))
+            tab.wait_for("#pillow .right, #pillow .fault")
+        finally:
+            tab.point(kind, "Released", tab.place(526, 274))
+            tab.key("Up", "Space")
+
+        # The twist asks for over.
+        figures = tuple(tab.texts(".figures dd"))
+        return {("1 of 3",): "over", ("0 of 3", "1"): "under"}[figures]
+
+    def test_a_pen_starts_the_run_and_goes_under(self):
+        self.assertEqual(self.first_crossing("pen"), "under")
+
+    def test_a_pen_goes_over_with_space_held(self):
+        self.assertEqual(self.first_crossing("pen", holds_space=True), "over")
+
+    def test_a_mouse_goes_over_with_its_button_held(self):
+        self.assertEqual(self.first_crossing("mouse"), "over")
+
+
+unittest.main()
