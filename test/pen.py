@@ -4,6 +4,7 @@ import functools
 import http.server
 import json
 import os
+import random
 import shutil
 import subprocess
 import tempfile
@@ -75,7 +76,8 @@ class Tab:
         return answer["result"]
 
     def read(self, script):
-        answer = self.call("Runtime.evaluate", expression=script, awaitPromise=True, returnByValue=True)
+        answer = self.call(
+            "Runtime.evaluate", expression=script, awaitPromise=True, returnByValue=True)
         return answer["result"].get("value")
 
     def open(self):
@@ -101,16 +103,24 @@ class Tab:
     def texts(self, selector):
         return self.read(f"[...document.querySelectorAll('{selector}')].map(it => it.textContent)")
 
+    def click(self, label):
+        self.read(f"""[...document.querySelectorAll('button')]
+          .find(it => it.textContent == '{label}').click()""")
+
     def place(self, x, y):
         """Turns a place on the pillow into one in the window."""
         return self.read(f"""(({{x, y}}) => ({{x: Math.round(x), y: Math.round(y)}}))(
-          new DOMPoint({x}, {y}).matrixTransform(document.getElementById('pillow').getScreenCTM()))""")
+          new DOMPoint({x}, {y}).matrixTransform(pillow.getScreenCTM()))""")
 
     def point(self, kind, change, at, button="left"):
-        """Presses, moves or releases a pen or a mouse. With no button, it hovers."""
-        is_down = change != "Released" and button != "none"
-        self.call("Input.dispatchMouseEvent", type=f"mouse{change}", pointerType=kind, button=button,
-                  force=0.5 if is_down and button == "left" else 0, **at)
+        """Presses, moves or releases a pen or a mouse. A pen's tip is its left button."""
+        force = 0.5 if change != "Released" and button == "left" else 0
+        self.call("Input.dispatchMouseEvent", type=f"mouse{change}", pointerType=kind,
+                  button=button, force=force, **at)
+
+    def touch(self, change, finger, at):
+        self.call("Input.dispatchTouchEvent", type=f"touch{change}",
+                  touchPoints=[{"id": finger, **at}])
 
     def key(self, change, code):
         key = " " if code == "Space" else code
@@ -132,10 +142,10 @@ class Pen(unittest.TestCase):
         """Leads the twist's second thread across its first, and says how it went."""
         tab = self.tab
         tab.open()
-        tab.read("[...document.querySelectorAll('button')].find(it => it.textContent == 'Show me').click()")
+        tab.click("Show me")
         tab.wait_for("#next-step")
         if kind == "mouse":
-            tab.read("document.getElementById('next-step').click()")
+            tab.click("Let go")
         tab.point(kind, "Pressed", tab.place(300, 200))
         try:
             tab.wait(1)
@@ -160,6 +170,63 @@ class Pen(unittest.TestCase):
 
     def test_a_mouse_goes_over_with_its_button_held(self):
         self.assertEqual(self.first_crossing("mouse"), "over")
+
+    def play(self, seed, has_pen):
+        """Takes random steps with two hands and the keys, and lists what shows after each."""
+        tab, choose = self.tab, random.Random(seed).choice
+        tab.open()
+        spots = [tab.place(x, y) for x in (100, 300, 500, 700) for y in (200, 400, 600)]
+        pad = tab.read("""(({x, y}) => ({x: x + 40, y: y + 20}))(
+          document.getElementById('lift-pad').getBoundingClientRect())""")
+        down, is_key_down, shown = {}, False, []
+
+        def use(hand, change, at):
+            if has_pen and hand == 1:
+                as_pen = {"Start": "Pressed", "Move": "Moved", "End": "Released"}
+                tab.point("pen", as_pen[change], at)
+            else:
+                tab.touch(change, hand, at)
+
+        for _ in range(40):
+            step = choose(["touch", "touch", "touch", "move", "hover", "lift key", "escape"])
+            hand, at = choose([1, 2]), choose(spots)
+            if step == "touch" and hand in down:
+                use(hand, "End", down.pop(hand))
+            elif step == "touch":
+                down[hand] = choose([at, at, pad])
+                use(hand, "Start", down[hand])
+            elif step == "move" and hand in down and down[hand] != at:
+                down[hand] = at
+
+                # Chromium holds a finger's move back until its own next frame.
+                tab.read("void (window.moved = new Promise(done => window.onpointermove = done))")
+                use(hand, "Move", at)
+                tab.read("moved.then(() => {})")
+            elif step == "hover" and has_pen and 1 not in down:
+                # The button on a pen's barrel can be pressed while it's in the air.
+                tab.point("pen", "Moved", at, button="none")
+                tab.point("pen", "Pressed", at, button="right")
+                tab.point("pen", "Released", at, button="right")
+            elif step == "lift key":
+                is_key_down = not is_key_down
+                tab.key("Down" if is_key_down else "Up", "ArrowUp")
+            elif step == "escape":
+                tab.key("Down", "Escape")
+
+            tab.wait(1)
+            bobbin = tab.read("working.querySelector('.bobbin').getAttribute('transform')")
+            shown.append((step, hand, bobbin, bool(tab.texts(".lifted")), tab.texts("#next-step")))
+
+        for hand, at in down.items():
+            use(hand, "End", at)
+        return shown
+
+    def test_a_pen_does_just_what_a_finger_does_and_nothing_as_it_hovers(self):
+        for seed in range(8):
+            by_finger = self.play(seed, has_pen=False)
+            self.assertEqual({is_lifted for _, _, _, is_lifted, _ in by_finger}, {True, False})
+            for by_pen, expected in zip(self.play(seed, has_pen=True), by_finger):
+                self.assertEqual(by_pen, expected, f"with seed {seed}")
 
 
 unittest.main()
