@@ -15,23 +15,23 @@ The spec doesn't settle these. Each says what the page does today.
 2. **Should a second try at a crossing count?** The first one that's made within two rows of a mark
    answers it. If that's the wrong way up, a right one on the mark itself is "Not asked for". The
    alternative is to score the nearest, or the best.
-3. **Should a pen work like a finger?** It works like a mouse, so touching the pillow lifts the
-   bobbin, and one that can't hover can't steer under. This hasn't been tried with a pen.
 
 ## Playing
 
 The game is written in Stet, whose pages are experimental. It has only been tried in Chromium.
 
     stet run --watch    # serves the page, and needs Node 22.15 or later
-    stet test
+    stet test --scripts # the script needs Python 3
     stet prove
 
-| To | Keys | Mouse | Touch |
+| To | Keys | Mouse | Finger or pen |
 |-|-|-|-|
 | Start a run | ↓ or S | **Let go** | Touch the pillow |
-| Swing | Hold ← → or A D | Point where it should go | Lead it with a finger |
-| Go over, and not under | Hold Space, ↑ or W | Hold the button | Hold the pad, or a second finger |
+| Swing | Hold ← → or A D | Point where it should go | Lead it along the pillow |
+| Go over, and not under | Hold Space, ↑ or W | Hold the button | Hold the pad, a second touch or a lift key |
 | Pause | Esc | Leave the window | Leave the window |
+
+A pen that hovers does nothing.
 
 Follow the dots, pass outside the pin that has the arrow, and then cut back. **Show me** lays a
 thread for you, and **Gentle** slows the game. A piece earns a star for each third of its crossings

@@ -17,7 +17,7 @@ pub view Board() {
     class.steerable={game.piece.has_thread_to_lay()}
     on.pointerdown={
       // A finger would take too long to get here from the button.
-      if event.touch { game.go() }
+      if controls.is_touch(event) { game.go() }
       controls.press_pillow(event)
     }
     on.pointermove={controls.move_pointer(event)}

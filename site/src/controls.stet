@@ -45,9 +45,17 @@ pub fn hold_key(code: Str) {
 
 pub fn release_key(code: Str) { @held_keys.retain(other => other != code) }
 
+// A pen counts as a finger, here and below.
+fn is_finger(event: PointerEvent) -> Bool { event.touch or event.pen }
+
+// Whether a press is a finger coming down. A pen's button can be pressed while it only hovers.
+pub fn is_touch(press: PointerEvent) -> Bool {
+  is_finger(press) and (press.button == 0 or press.pressure > 0.0)
+}
+
 // The first finger leads the bobbin. A second finger lifts it, and so does a mouse's button.
 pub fn press_pillow(event: PointerEvent) {
-  if event.touch and @leading_finger is none { @leading_finger = event.id } else { lift(event) }
+  if is_touch(event) and @leading_finger is none { @leading_finger = event.id } else { lift(event) }
   move_pointer(event)
 }
 
@@ -56,7 +64,7 @@ pub fn lift(event: PointerEvent) {
 }
 
 pub fn move_pointer(event: PointerEvent) {
-  if event.touch and @leading_finger != event.id { return }
+  if is_finger(event) and @leading_finger != event.id { return }
   @target = Point(event.x, event.y) * (pillow.width / event.width)
 }
 
