@@ -1,5 +1,5 @@
-import test_tabs { css, role }
-import ./playing { hold, lay_twist, open_game, place_of, wait_for_the_hem, zigzag }
+import test_tabs { BoundingBox, css, role, wait }
+import ./playing { be_shown, hold, lay_twist, open_game, place_of, wait_for_the_hem, zigzag }
 import ./point { Point }
 
 with test_tabs
@@ -73,4 +73,30 @@ test "each mark lies on the thread that's to be crossed" {
   // The third thread crosses the first at column 1 of row 4, and the second at column -1 of row 6.
   expect place_of(tab, ".request.next").distance_to(Point(444.0, 274.0)) < 8.0
   expect place_of(tab, ".request.next + .request").distance_to(Point(336.0, 382.0)) < 8.0
+}
+
+fn middle_of(box: BoundingBox) -> Point { Point(box.x + box.width / 2.0, box.y + box.height / 2.0) }
+
+// How far a point is outside a box of this size.
+fn gap(at: Point, middle: Point, width: F64, height: F64) -> F64 {
+  off = at - middle
+  Point(max(off.x.abs() - width / 2.0, 0.0), max(off.y.abs() - height / 2.0, 0.0)).length()
+}
+
+test "no label hides the ring as the twist's bobbin crosses, on a wide screen or a phone" {
+  set_time_limit(180s)
+  tab = open_game()
+  tab.resize(each(1280, 390), 800)
+  be_shown(tab, 1)
+  tab.click("Show me")
+  while tab.count(css(".request")) > 0 {
+    ring = tab.bounding_box(css(".ring"))
+    for box in tab.bounding_boxes(css(".request rect")) {
+      expect gap(middle_of(ring), middle_of(box), box.width, box.height) > ring.width / 2.0
+    }
+
+    wait(200ms)
+  }
+
+  expect tab.texts(css(".figures dd")) == ["3 of 3"]
 }
