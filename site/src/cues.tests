@@ -1,6 +1,10 @@
-import test_tabs { BoundingBox, css, role, wait }
-import ./playing { be_shown, hold, lay_twist, open_game, place_of, wait_for_the_hem, zigzag }
+import random
+import test_tabs { BoundingBox, BrowserTab, css, role, wait }
+import ./playing {
+  be_shown, bobbin, hold, lay_twist, open_game, place_of, wait_for_the_hem, zigzag,
+}
 import ./point { Point }
+import ./sampler { patterns }
 
 with test_tabs
 
@@ -99,4 +103,40 @@ test "no label hides the ring as the twist's bobbin crosses, on a wide screen or
   }
 
   expect tab.texts(css(".figures dd")) == ["3 of 3"]
+}
+
+// This takes each label to be as large as on a phone, and the bobbin as large as when it's lifted.
+fn expect_labels_clear(tab: BrowserTab) {
+  transform = tab.attribute(css("#working .bobbin"), "transform") else panic("it has a transform")
+  degrees = transform.cut_last('(').1?.strip_suffix(")")?.to_float() else panic("it's rotated")
+  (neck, along) = (bobbin(tab), Point.toward(-degrees.to_radians()))
+  for i in 0..tab.count(css(".request")) {
+    label = place_of(tab, ".request.next" + " + .request".repeat(i))
+    expect 47.0 <= label.x <= 733.0
+    expect gap(neck, label, 96.0, 38.0) > 17.0
+    for distance in -10..=70 by 10 {
+      expect gap(neck + along * F64(distance), label, 96.0, 38.0) > 13.0
+    }
+  }
+}
+
+test "in any pattern, however it's steered, the bobbin and the labels keep clear of each other" {
+  set_time_limit(180s)
+  (pattern, is_guided) = (patterns[each(0..6)], each(true, false))
+  var rng = random.new(pattern.requests.size)
+  tab = open_game()
+  tab.click(pattern.name)
+  be_shown(tab, pattern.routes.size - 1)
+  expect tab.count(css(".request")) > 0
+  expect_labels_clear(tab)
+  tab.click(if is_guided { "Show me" } else { "Let go" })
+  var key = "left"
+  while tab.count(css("#next-step")) == 0 {
+    expect_labels_clear(tab)
+    if rng.below(8) == 0 {
+      key = if key == "left" { "right" } else { "left" }
+    }
+
+    hold(tab, [key], 130ms)
+  }
 }
