@@ -38,6 +38,9 @@ thread for you, and **Gentle** slows the game. A piece earns a star for each thi
 that's as asked, and one that wasn't asked for counts against it. The browser keeps the best stars
 that you've earned without help, but not a piece that's half made.
 
+An "over" or "under" label sits on each crossing that's still to make. It slides aside as the bobbin
+comes near, and a line then ties it to its place.
+
 ## The rules
 
 The proofs cover the bookkeeping, for calls that return. The geometry that feeds it, and what the
@@ -126,7 +129,7 @@ It's all in site/src, with each file's tests beside it, and its lemmas in site/s
 | The three rules | winding, ledger, caught, grip |
 | Threads and their motion | point, pillow, course, thread, lace, run, strands |
 | Patterns and scores | pattern, sampler, tally, guide, piece |
-| Shapes and notes | strokes, sag, rosette, tune |
+| Shapes and notes | strokes, label, sag, rosette, tune |
 | State | bench, game, controls, memory, speaker |
 | Views | app, board, things, cues, coach, prompt, panel, picker, doily, keepsake |
 

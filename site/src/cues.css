@@ -12,9 +12,14 @@
 .request text { fill: currentColor; font: 700 15px system-ui, sans-serif; text-anchor: middle; }
 .request.wants-over rect { fill: currentColor; }
 .request.wants-over text { fill: #111b3b; }
+
+/* label.stet leaves room for a label at its largest. */
 .request > * { scale: calc(0.82 * var(--enlarged, 1)); }
 .request.next > * { scale: var(--enlarged, 1); }
 @media (max-width: 34rem), (max-height: 34rem) { .request { --enlarged: 1.45; } }
+
+.tie path { stroke: currentColor; stroke-width: 2.5; }
+.tie circle { fill: currentColor; stroke: #111b3b; stroke-width: 1.5; }
 
 .right { fill: none; stroke: #a9f0bd; stroke-opacity: 0.55; stroke-width: 1.5; }
 .fault { fill: none; stroke: var(--fault); stroke-width: 3; stroke-dasharray: 7 4; }

@@ -1,6 +1,7 @@
 // The marks on the pillow that say what the pattern wants, and how each crossing turned out.
 import ./game
 import ./guide
+import ./label
 import ./lace { Placed }
 import ./ledger { Level }
 import ./point { Point }
@@ -21,16 +22,32 @@ pub view Chalk() {
 
 // These lie on top of everything.
 pub view Marks() {
-  for i, request in game.upcoming key "{request.at.y}" {
-    <Request at={aim(request).middle} level={request.crossing.pass()} is_next={i == 0}/>
-  }
   for i, made in game.score.right key i {
     <circle class="right" transform={moved_to(made.at)} r="12"/>
   }
   <Faults crossings={game.score.flipped + game.score.stray}/>
+  for request in game.upcoming key "{request.at.y}" { <Tie request={request}/> }
+  for i, request in game.upcoming key "{request.at.y}" {
+    <Request at={label_at(request)} level={request.crossing.pass()} is_next={i == 0}/>
+  }
 }
 
 fn aim(request: Placed) -> guide.Aim { guide.aim(game.chosen, game.piece.lace, request) }
+
+fn label_at(request: Placed) -> Point {
+  working = game.piece.lace.working()
+  label.place(aim(request).middle, working.pivot(), working.end)
+}
+
+// A line from a mark to its label, which hides it until the label gives way to the bobbin.
+view Tie(request: Placed) {
+  mark = aim(request).middle
+
+  <g class="tie wants-{request.crossing.pass().name}">
+    <path d={strokes.path([mark, label_at(request)])}/>
+    <circle transform={moved_to(mark)} r="4"/>
+  </g>
+}
 
 view Request(at: Point, level: Level, is_next: Bool) {
   <g class="request wants-{level.name}" class.next={is_next} transform={moved_to(at)}>

@@ -1,7 +1,7 @@
 import random
 import test_tabs { BoundingBox, BrowserTab, css, role, wait }
 import ./playing {
-  be_shown, bobbin, hold, lay_twist, open_game, place_of, wait_for_the_hem, zigzag,
+  be_shown, bobbin, hold, lay_twist, open_game, place_of, points_of, wait_for_the_hem, zigzag,
 }
 import ./point { Point }
 import ./sampler { patterns }
@@ -139,4 +139,14 @@ test "in any pattern, however it's steered, the bobbin and the labels keep clear
 
     hold(tab, [key], 130ms)
   }
+}
+
+test "a label that has given way to the bobbin is tied to its crossing by a line" {
+  tab = open_game()
+  be_shown(tab, 1)
+  tab.click("Show me")
+  while bobbin(tab).y < 360.0 { wait(100ms) }
+  label = place_of(tab, ".request.next")
+  expect tab.texts(css(".request.next")) == ["under"] and label.x < 340.0
+  expect points_of(tab, ".tie.wants-under path") == [Point(390.0, 382.0), label]
 }

@@ -59,11 +59,17 @@ pub fn lay_twist(tab: BrowserTab, lifts: Str) {
   zigzag(tab, "right", "left", lifts)
 }
 
+// Has the guide lay some threads, in as few frames as it can.
 pub fn be_shown(tab: BrowserTab, threads: Int) {
+  tab.click("Brisk")
+  tab.set_frame_rate(10)
   for _ in 0..threads {
     tab.click("Show me")
     wait_for_the_hem(tab)
   }
+
+  tab.click("Steady")
+  tab.set_frame_rate(15)
 }
 
 // Lays a thread of any pattern, by leading the mouse round the outside of each pin in turn. `lifts`
