@@ -1,5 +1,5 @@
-import test_tabs { BrowserTab, css, wait }
-import ./playing { be_shown, open_game }
+import test_tabs { BoundingBox, BrowserTab, css, open_blank_tab, wait }
+import ./playing { be_shown, open_game, wait_for_the_hem }
 
 with test_tabs
 
@@ -35,4 +35,55 @@ test "the coach's hint leaves the twist's first bobbin clear" {
     tab.resize(width, 800)
     expect_bobbins_clear(tab, 2, ".coach span")
   }
+}
+
+// A bobbin may come to rest anywhere along the hem, so this widens each one there to the window.
+// It takes whatever lies over the pillow, so a button or a hint that's added later is tried too.
+fn expect_room_for_bobbins(tab: BrowserTab, sizes: [(Int, Int)]) {
+  for (width, height) in sizes {
+    tab.resize(width, height)
+    tab.scroll_by(css("#pillow"), 0.0, -2000.0)
+    window = BoundingBox { x: 0.0, y: 0.0, width: F64(width), height: F64(height) }
+    cloth = tab.bounding_box(css("#pillow"))
+    taken = tab.bounding_boxes(css(".bobbin, h1, aside > *, nav")).map(box => {
+      is_at_hem = box.overlaps(cloth) and box.y > cloth.y + cloth.height / 2.0
+      if is_at_hem { BoundingBox { ..box, x: 0.0, width: window.width } } else { box }
+    })
+
+    for box in tab.bounding_boxes(css(".stage > :not(svg, p), .stage > p > *, .request rect")) {
+      expect (width, box, taken.filter(other => other.overlaps(box))) == (width, box, [])
+      expect box.x >= 0.0 and box.x + box.width <= window.width
+      expect box.y >= 0.0 and box.y + box.height <= window.height
+    }
+  }
+}
+
+test "at each stage and size, the buttons and hints are in sight and cover no bobbin's place" {
+  set_time_limit(180s)
+  is_phone = each(false, true)
+  sizes: List<(Int, Int)> = if is_phone {
+    [(390, 800), (360, 640), (320, 568), (760, 360), (568, 320), (820, 1180)]
+  } else {
+    [(1280, 800), (1920, 1080), (1366, 640), (1000, 700), (390, 800)]
+  }
+
+  tab = open_blank_tab()
+  if is_phone { tab.add_touch_screen() }
+  tab.visit("/")
+  tab.store(:local, "sound", "false")
+  expect_room_for_bobbins(tab, sizes)
+  be_shown(tab, 1)
+  expect_room_for_bobbins(tab, sizes)
+  tab.click("Show me")
+  wait(3s)
+  expect_room_for_bobbins(tab, sizes)
+  tab.press("escape")
+  expect tab.is_visible("Carry on")
+  expect_room_for_bobbins(tab, sizes)
+  tab.click("Carry on")
+  wait_for_the_hem(tab)
+  expect_room_for_bobbins(tab, sizes)
+  tab.click("Pull the pins")
+  wait(4s)
+  expect_room_for_bobbins(tab, sizes)
 }
