@@ -19,7 +19,7 @@ body { min-height: 100dvh; background: radial-gradient(circle at 50% 30%, #fbf6e
   display: grid;
   grid-template:
     "title stage panel" auto "patterns stage panel" 1fr
-    / 13.5rem minmax(0, calc((100dvh - 3rem) * 0.975)) 15rem;
+    / 13.5rem minmax(0, calc((100dvh - 4rem) * 0.975)) 15rem;
   gap: 1.25rem 1.75rem;
   justify-content: center;
   padding: 1.5rem;
@@ -32,7 +32,8 @@ body { min-height: 100dvh; background: radial-gradient(circle at 50% 30%, #fbf6e
 h1 { font-size: 2.2rem; font-weight: 600; line-height: 1; }
 h1 em { font-size: 0.68em; font-weight: 400; white-space: nowrap; color: #855c1c; }
 
-.stage { grid-area: stage; position: relative; align-self: start; }
+/* The margin is for the buttons and hints that hang over the pillow's lower edge. */
+.stage { grid-area: stage; position: relative; align-self: start; margin-bottom: 1rem; }
 
 :where(button:not(.plain, .primary)) {
   background: #fffcf4;
@@ -46,7 +47,7 @@ h1 em { font-size: 0.68em; font-weight: 400; white-space: nowrap; color: #855c1c
   .table {
     grid-template:
       "stage title" auto "stage panel" 1fr "patterns patterns" auto
-      / minmax(0, calc((100dvh - 3rem) * 0.975)) 15rem;
+      / minmax(0, calc((100dvh - 4rem) * 0.975)) 15rem;
   }
 
   .table > header p { display: none; }

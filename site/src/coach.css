@@ -1,6 +1,6 @@
 .coach {
   position: absolute;
-  inset: 90% 0 0;
+  inset-inline: 0;
   display: flex;
   gap: 0.5em;
   align-items: center;

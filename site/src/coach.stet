@@ -1,5 +1,6 @@
-// A line beneath the hem that talks a newcomer through the first pattern.
+// A line beneath the bobbins that talks a newcomer through the first pattern.
 import ./game
+import ./pillow
 import ./sampler
 import ./winding { Side }
 
@@ -7,7 +8,7 @@ pub view Coach() {
   if game.chosen.name != sampler.patterns[0].name { return }
   if game.is_paused or not game.piece.has_thread_to_lay() { return }
 
-  <p class="coach">
+  <p class="coach" style.top="{100.0 * pillow.below_bobbins / pillow.height}%">
     match heading() {
       :left => <span><kbd>"←"</kbd> " Swing left"</span>
       :right => <span><kbd>"→"</kbd> " Swing right"</span>

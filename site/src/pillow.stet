@@ -8,6 +8,9 @@ pub const height = 800.0
 pub const top = 58.0
 pub const hem: F64 = top + 12.0 * spacing
 
+// A bobbin may rest anywhere along the hem, so buttons and hints begin this far down.
+pub const below_bobbins: F64 = hem + 68.0
+
 pub const spacing = 54.0
 pub const pin_radius = 9.0
 

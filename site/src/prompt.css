@@ -1,6 +1,6 @@
 button {
   position: absolute;
-  translate: -50% -50%;
+  translate: -50% 0;
   padding: 0.4em 1.1em;
   border: 2px solid #1a2750;
   border-radius: 2em;
@@ -13,5 +13,6 @@ button {
   box-shadow: 0 4px 14px #060b1c99;
 }
 
+button.above { translate: -50% -100%; }
 button:hover { background: #fff; }
 button:focus-visible { outline: 3px solid #d9ae55; outline-offset: 0; }

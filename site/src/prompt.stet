@@ -4,13 +4,14 @@ import ./keepsake { Keepsake }
 import ./pillow
 import ./point { Point }
 
-const below_the_hem: Point = pillow.spot(0.0, 12.9)
+const below_the_hem: Point = Point(pillow.width / 2.0, pillow.below_bobbins)
 
 pub view Prompt() {
   match game.piece.phase {
     :ready => <Step
       label="Let go"
-      at={game.piece.route().start() - Point(0.0, 38.0)}
+      at={game.piece.lace.working().end - Point(0.0, 42.0)}
+      is_above={true}
       on.press={game.go()}
     />
     :running(_) => if game.is_paused {
@@ -28,10 +29,12 @@ view Finish() {
   if @is_open { <Keepsake on.close={@is_open = false}/> }
 }
 
-view Step(label: Str, at: Point, on.press) {
+// It hangs below `at`, or stands above it, so that its size never brings it nearer to a bobbin.
+view Step(label: Str, at: Point, is_above: Bool = false, on.press) {
   <button
     id="next-step"
     autofocus
+    class.above={is_above}
     style.left="{100.0 * at.x / pillow.width}%"
     style.top="{100.0 * at.y / pillow.height}%"
     on.click={on.press()}
