@@ -39,6 +39,18 @@ test "a crossing that's the wrong way up is ringed and counted" {
   expect place_of(tab, ".fault") == Point(390.0, 382.0) and tab.count(css(".right")) == 2
 }
 
+test "the ring on a wrong crossing stays when the pins come out, to show why it sags" {
+  tab = open_game()
+  lay_twist(tab, "ouu")
+  tab.click("Pull the pins")
+  wait(4s)
+  expect tab.texts(css(".figures div")).last() == "Strands that hold 4 of 8"
+  expect tab.count(css(".fault, .right")) == 1
+  expect place_of(tab, "#pillow .fault").distance_to(Point(390.0, 602.0)) < 1.0
+  tab.click("Make it a doily")
+  expect tab.is_visible(css("#doily-yours")) and tab.count(css("dialog .fault")) == 0
+}
+
 test "swinging back doesn't undo a crossing, but ties a knot and makes another" {
   tab = open_game()
   tab.click("Let go")
