@@ -51,6 +51,47 @@ test "the ring on a wrong crossing stays when the pins come out, to show why it 
   expect tab.is_visible(css("#doily-yours")) and tab.count(css("dialog .fault")) == 0
 }
 
+fn fault_places(tab: BrowserTab) -> List<Point> {
+  List.filled_by(
+    tab.count(css(".fault")),
+    i => place_of(tab, ".fault:nth-child({i + 1} of .fault)"),
+  )
+}
+
+test "each fault that's counted keeps its ring, in its place, until the next piece" {
+  set_time_limit(180s)
+  var rng = random.new(each(0..4))
+  tab = open_game()
+
+  // The second thread crosses the first the wrong way up, turns back across it, and then wanders.
+  tab.click("Let go")
+  hold(tab, ["right"], 10s)
+  tab.click("Let go")
+  hold(tab, ["right"], 4800ms)
+  hold(tab, ["left", "up"], 1500ms)
+  while not tab.is_visible("Pull the pins") {
+    key = ["left", "right"][rng.below(2)]
+    hold(tab, if rng.below(2) == 0 { [key, "up"] } else { [key] }, 500ms)
+  }
+
+  made = fault_places(tab)
+  counts = tab.texts(css(".figures .bad")).filter(line => not line.starts_with("Missed"))
+  expect counts.size == 2
+  expect made.size == counts.sum(line => line.cut_last(' ').1?.to_int() else panic("it's a count"))
+  tab.click("Pull the pins")
+  for _ in 0..8 {
+    expect fault_places(tab) == made
+    wait(500ms)
+  }
+
+  tab.click("Make it a doily")
+  expect tab.count(css(".fault")) == made.size and tab.count(css("dialog .fault")) == 0
+  tab.click("Back")
+  expect fault_places(tab) == made
+  tab.click("Start again")
+  expect tab.count(css(".fault")) == 0
+}
+
 test "swinging back doesn't undo a crossing, but ties a knot and makes another" {
   tab = open_game()
   tab.click("Let go")
