@@ -39,7 +39,9 @@ that's as asked, and one that wasn't asked for counts against it. The browser ke
 that you've earned without help, but not a piece that's half made.
 
 An "over" or "under" label sits on each crossing that's still to make. It slides aside as the bobbin
-comes near, and a line then ties it to its place.
+comes near, and a line then ties it to its place. A crossing that's the wrong way up, or not asked
+for, keeps a ring where it was made until the next piece, but not in the doily. No button or hint
+covers a resting bobbin.
 
 ## The rules
 

@@ -40,8 +40,8 @@ pub view Board() {
       for number, thread in game.piece.lace.threads key number {
         <Knots thread={thread} number={number}/>
       }
-      <cues.Marks/>
     }
+    <cues.Marks/>
     if game.hand.is_lifted { <WorkingBobbin/> }
   </svg>
 }

@@ -20,10 +20,12 @@ pub view Chalk() {
   }
 }
 
-// These lie on top of everything.
+// These lie on top of everything. The faults stay once the pins are out, to show why the lace sags.
 pub view Marks() {
-  for i, made in game.score.right key i {
-    <circle class="right" transform={moved_to(made.at)} r="12"/>
+  if not game.is_unpinned {
+    for i, made in game.score.right key i {
+      <circle class="right" transform={moved_to(made.at)} r="12"/>
+    }
   }
   <Faults crossings={game.score.flipped + game.score.stray}/>
   for request in game.upcoming key "{request.at.y}" { <Tie request={request}/> }
