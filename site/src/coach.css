@@ -11,7 +11,7 @@
   pointer-events: none;
 }
 
-span { padding: 0.45em 0.8em; border-radius: 2em; background: #111b3be6; }
+span { padding: 0.45em 0.8em; border-radius: 2em; background: #111b3b; }
 .over { color: var(--over); }
 .under { color: var(--under); }
 

@@ -1,6 +1,6 @@
 button {
   position: absolute;
-  translate: -50% 0;
+  translate: -50% 3px; /* This is room for its outline. */
   padding: 0.4em 1.1em;
   border: 2px solid #1a2750;
   border-radius: 2em;
