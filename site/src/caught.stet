@@ -50,6 +50,7 @@ fn beneath(crossings: [Crossing], thread: Int) -> List<Int> {
   proof leads_to_itself(crossings, thread)
   while crossings.first_where(each => found.has(each.above) and not found.has(each.below))
       is some(next) {
+    // Only what a chain leads to is found. Once nothing more is, no chain leads anywhere else.
     invariant found.has(thread) and every other in found { leads(crossings, thread, other) }
 
     proof leads_on(crossings, thread, next)

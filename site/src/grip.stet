@@ -42,7 +42,8 @@ pub spec fn follow_the_rule(strands: [Bool], grips: [Grip]) -> Bool {
   }
 }
 
-// The same for a thread whose crossings all bind.
+// Takes how a thread lies at each of its binding crossings, and says of each length whether it
+// holds. If they all bind, those lengths are its strands.
 fn holding(levels: [Level]) -> List<Bool> {
   claim result.size == levels.size + 1
 

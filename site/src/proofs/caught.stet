@@ -95,7 +95,6 @@ proof fn stay_all_caught(crossings: [Crossing], thread: Int) {
       and (thread == 0 or not is_first_of_its_piece(crossings, thread)))
 
   leads_to_itself(crossings, thread)
-  prove if thread > 0 and are_all_caught(crossings, thread + 1) { are_caught(crossings, thread, 0) }
   prove every middle in 0..thread {
     every other in 0..thread {
       if are_caught(crossings, thread, middle) and are_caught(crossings, middle, other) {
@@ -104,6 +103,5 @@ proof fn stay_all_caught(crossings: [Crossing], thread: Int) {
     }
   } by {
     leads_through(crossings, thread, middle, other)
-    leads_through(crossings, other, middle, thread)
   }
 }

@@ -30,10 +30,6 @@ pub proof fn something_holds(strands: [Bool], grips: [Grip]) {
   } by {
     has_a_strand(grips, length)
   }
-
-  if not strands.has(true) {
-    prove every i in 0..binding.size { binding[i].level == binding[0].level }
-  }
 }
 
 proof fn has_a_strand(grips: [Grip], length: Int) {
@@ -41,5 +37,4 @@ proof fn has_a_strand(grips: [Grip], length: Int) {
   claim any i in 0..=grips.size { grips[..i].count(each => each.binds) == length }
 
   if length < grips.count(each => each.binds) { has_a_strand(grips[..grips.size - 1], length) }
-  prove grips[..grips.size].count(each => each.binds) == grips.count(each => each.binds)
 }

@@ -17,10 +17,6 @@ proof fn holds_if_caught(
   grips = grips_of(thread, crossings.filter(each => is_on(each, thread)), recorded)
   grip.something_holds(holding, grips)
   prove strands.any(strand => strand.thread == thread and strand.holds) == holding.has(true)
-  prove grips.has(Grip { level: :over, binds: true })
-    == any each in recorded { each.above == thread and binds(recorded, each) }
-  prove grips.has(Grip { level: :under, binds: true })
-    == any each in recorded { each.below == thread and binds(recorded, each) }
   prove every other: Int {
     if other != thread and are_caught(recorded, thread, other) { holding.has(true) }
   } by {
@@ -41,7 +37,6 @@ proof fn all_binding(
   require are_all_caught(recorded, threads)
   claim hold_by_their_ends(strands.filter(strand => strand.thread == thread))
 
-  prove every each in crossings { recorded.has(each.crossing) }
   prove every each in crossings { binds(recorded, each.crossing) }
 
   grips = grips_of(thread, crossings.filter(each => is_on(each, thread)), recorded)
