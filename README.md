@@ -5,17 +5,6 @@ pins, and take it over or under the threads that you've already laid. Then pull 
 what holds. There are six patterns, and each piece can be worked round into a doily and saved as a
 picture, flaws and all.
 
-## Questions for the owner
-
-The spec doesn't settle these. Each says what the page does today.
-
-1. **Should a piece be kept?** A half-made one is asked about, but it isn't saved, so it's lost if a
-   phone closes the tab. A finished one goes without a question, even if its picture wasn't saved,
-   and so does a first thread that's still running. The page could save it, or ask more often.
-2. **Should a second try at a crossing count?** The first one that's made within two rows of a mark
-   answers it. If that's the wrong way up, a right one on the mark itself is "Not asked for". The
-   alternative is to score the nearest, or the best.
-
 ## Playing
 
 The game is written in Stet, whose pages are experimental. It has only been tried in Chromium.
@@ -31,12 +20,17 @@ The game is written in Stet, whose pages are experimental. It has only been trie
 | Go over, and not under | Hold Space, ↑ or W | Hold the button | Hold the pad, a second touch or a lift key |
 | Pause | Esc | Leave the window | Leave the window |
 
-A pen that hovers does nothing.
+A pen that hovers does nothing. The only pen that's been tried is Chromium's simulated one.
 
 Follow the dots, pass outside the pin that has the arrow, and then cut back. **Show me** lays a
 thread for you, and **Gentle** slows the game. A piece earns a star for each third of its crossings
-that's as asked, and one that wasn't asked for counts against it. The browser keeps the best stars
-that you've earned without help, but not a piece that's half made.
+that's as asked, and one that wasn't asked for counts against it. The first crossing that's made
+within two rows of a mark answers it, even if it's the wrong way up, and a second try is "Not asked
+for".
+
+The browser keeps the best stars that you've earned without help, but a piece isn't saved. A
+half-made one is lost if a phone closes the tab. A finished one goes without a question, even if its
+picture wasn't saved, and so does a first thread that's still running.
 
 An "over" or "under" label sits on each crossing that's still to make. It slides aside as the bobbin
 comes near, and a line then ties it to its place. A crossing that's the wrong way up, or not asked
@@ -92,7 +86,8 @@ back. A crossing *binds* only if its two threads are caught together. The length
 one binding crossing to the next holds if it's over at one end and under at the other. Its first and
 last lengths do as their neighbors do, and a thread with no binding crossing sags from end to end.
 A *strand* runs from one crossing to the next, whether or not they bind, and does as the length that
-it's part of does. The pattern has no say, so its exact opposite holds too, though it earns no stars.
+it's part of does. The pattern has no say, so its exact opposite holds too, though it earns no
+stars.
 
 - Proved: each thread is cut at just its recorded crossings, from the top down, with none lost,
   repeated or turned over, and its strands hold by that rule. A thread has a strand that holds if,
@@ -105,15 +100,16 @@ it's part of does. The pattern has no say, so its exact opposite holds too, thou
 
 Threads that are caught together make one piece. If every strand holds but there are several pieces,
 the verdict says how many. If any crossing doesn't bind, it adds that threads which only lie on one
-another aren't caught. Neither costs a star. The count of pieces is proved, and so is finding whether
-a crossing doesn't bind. Choosing the words is only tested.
+another aren't caught. The verdict has no say in the stars. Counting the pieces is proved, and so is
+finding whether any crossing doesn't bind. Choosing the words from those is only tested.
 
 It's also proved that the score counts each crossing that was made just once, and that its counts
 add up to the crossings asked for; that a crossing is scored as right only if the pattern somewhere
 asks for that thread above that other; and that three stars go to a score with a right crossing and
 no fault, and to no other. Which request a crossing answers is only tested. So are the swing, the
-controls, the doily, the saved stars, and that each pattern can be worked without a fault. The tests
-check which notes are chosen, but not how they sound.
+controls, the doily, the saved stars, the rings, that labels, buttons and hints leave the bobbins in
+sight, and that each pattern can be worked without a fault. The tests check which notes are chosen,
+but not how they sound.
 
 The two main tests of the geometry steer whole pieces, at random and along the threads already laid,
 and check every tick by soundness.tests. Some of the bugs that they found were in fewer than one
@@ -124,7 +120,8 @@ longer:
 
 ## The code
 
-It's all in site/src, with each file's tests beside it, and its lemmas in site/src/proofs.
+It's all in site/src, with each file's tests beside it, and its lemmas in site/src/proofs. A page
+test has no pen, so test/pen.py plays the built page in Chromium.
 
 | Part | Files |
 |-|-|
