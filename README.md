@@ -37,6 +37,35 @@ comes near, and a line then ties it to its place. A crossing that's the wrong wa
 for, keeps a ring where it was made until the next piece, but not in the doily. No button or hint
 covers a resting bobbin.
 
+## Patterns of your own
+
+**Prick your own** opens a card of holes, with columns A to M and rows 0 to 12. A pattern has two to
+six threads, worked in the order drawn. Each runs from row 0 to row 12, and each pick is at least two
+rows below the last, no more columns aside than rows down, and never in row 11. A hole where a
+thread turns gets a pin, and one that it runs straight through is dropped.
+
+A pattern can't be kept while any of these is so. The card gives the first, and marks its threads.
+
+1. It has fewer than two threads, or one is unfinished.
+2. Two threads share a start or an end, run along each other, or pass a shared pin on the same side.
+3. A thread passes a pin that isn't its own by less than half a column, along that pin's row.
+4. A thread crosses two different threads less than half a column apart.
+5. Worked as asked, it wouldn't hold in one piece.
+6. It's too tight for **Show me** to work.
+
+A name has 1 to 20 characters once trimmed, and differs from every other pattern's, ignoring case.
+The browser keeps up to 24 patterns, which follow Spider in the order first kept. A stored one that's
+damaged is left out. Renaming a pattern keeps its stars, and changing its threads clears them. The
+card asks before it deletes a pattern, or closes with unkept changes.
+
+Opening the card pauses a run, and the game's keys do nothing while it's open. A piece goes on as it
+began, even if its pattern is changed or deleted, and its stars are kept only if that pattern still
+has the same threads. **Start again** and **Try again** take the pattern as it now is, or Twist if
+it's gone.
+
+A kept pattern has a link, which holds its name and threads. Opening that shows them on the card, and
+keeps nothing. A damaged link says so.
+
 ## The rules
 
 The proofs cover the bookkeeping, for calls that return. The geometry that feeds it, and what the
@@ -100,7 +129,8 @@ stars.
 
 Threads that are caught together make one piece. If every strand holds but there are several pieces,
 the verdict says how many. If any crossing doesn't bind, it adds that threads which only lie on one
-another aren't caught. The verdict has no say in the stars. Counting the pieces is proved, and so is
+another aren't caught. The last tune rises only for lace that holds in one piece. The verdict has no
+say in the stars. Counting the pieces is proved, and so is
 finding whether any crossing doesn't bind. Choosing the words from those is only tested.
 
 It's also proved that the score counts each crossing that was made just once, and that its counts
