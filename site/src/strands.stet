@@ -47,6 +47,13 @@ pub fn of(lace: Lace) -> List<Strand> {
   cut_all(lace.threads.map(thread => thread.course()), lace.placed(), lace.ledger.crossings)
 }
 
+pub fn hold_in_one_piece(lace: Lace) -> Bool {
+  claim if result { are_all_caught(lace.ledger.crossings, lace.threads.size) }
+
+  of(lace).all(strand => strand.holds)
+    and caught.count_pieces(lace.ledger.crossings, lace.threads.size) == 1
+}
+
 // The strands of a pattern that's worked without a fault.
 pub fn planned(pattern: Pattern) -> List<Strand> {
   asked = pattern.requests.map(request => request.crossing)

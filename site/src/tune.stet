@@ -41,8 +41,8 @@ pub fn since(before: Sounding, piece: Piece) -> List<Note> {
   notes
 }
 
-// A run up the scale for lace that holds, and down it for lace that sags.
+// A run up the scale for lace that holds in one piece, and down it for any other.
 pub fn flourish(piece: Piece, delay: F64) -> List<Note> {
-  direction = if strands.of(piece.lace).all(strand => strand.holds) { 2 } else { -1 }
+  direction = if strands.hold_in_one_piece(piece.lace) { 2 } else { -1 }
   List.filled_by(6, i => Note { step: direction * i, delay: delay + 0.09 * F64(i) })
 }

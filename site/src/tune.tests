@@ -21,3 +21,9 @@ test "the last notes rise only if every strand holds" {
   expect flourish(laid(patterns[0]), 0.0)[5].step > 0
   expect flourish(laid(patterns[0], lifts: "ouu"), 0.0)[5].step < 0
 }
+
+test "the last notes fall for lace that holds but comes apart" {
+  cords = laid(patterns[4], lifts: "uouo" + "ouooou")
+  expect strands.of(cords.lace).all(strand => strand.holds)
+  expect flourish(cords, 0.0)[5].step < 0 and flourish(laid(patterns[4]), 0.0)[5].step > 0
+}
