@@ -63,6 +63,13 @@ pub fn turn(before: Hole, at: Hole, after: Hole) -> Int {
     - (at.column - before.column) * (after.row - at.row)
 }
 
+// In a trimmed track, these are the holes that have pins.
+pub fn Track.pins(self) -> [Hole] { @holes[1..max(@holes.size - 1, 1)] }
+
+pub fn Track.bends_right(self, index: Int) -> Bool {
+  turn(@holes[index - 1], @holes[index], @holes[index + 1]) > 0
+}
+
 // A track that has only its start has no route yet.
 pub fn Track.route(self) -> Route? {
   if @holes.size < 2 { return none }
