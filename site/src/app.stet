@@ -9,6 +9,7 @@ import ./keepsake
 import ./panel { Panel }
 import ./picker { Picker }
 import ./piece { Piece }
+import ./playable
 import ./prompt { Prompt }
 
 // Only these controls throw a piece away: a pattern's button, Start again, and the doily's Try
@@ -16,7 +17,7 @@ import ./prompt { Prompt }
 claim never uses game.start_over except [picker.Picker, panel.StartAgain, keepsake.NextPiece]
 claim never uses game.begin except [game.start_over]
 claim never uses bench.begin except [game.begin]
-claim never uses Piece.new except [bench.begin, bench.opening_piece]
+claim never uses Piece.new except [bench.begin, bench.opening_piece, playable.rehearse]
 
 // Whichever control it is, a half-made piece goes only if the player agrees.
 claim before game.begin(_) {

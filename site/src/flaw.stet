@@ -14,6 +14,7 @@ pub type Flaw =
   | crowded(thread: Int, one: Int, other: Int)
   | sags(threads: List<Int>)
   | comes_apart(pieces: Int, threads: List<Int>)
+  | too_tight(threads: List<Int>)
 
 pub type Clash = same_start(Hole) | same_end(Hole) | run_along | same_side(Hole)
 
@@ -24,7 +25,7 @@ pub fn Flaw.threads(self) -> List<Int> {
     :unfinished(thread) => [thread]
     :clash(one, other, _) | :pin_in_the_way(one, other, _) => [one, other]
     :crowded(thread, one, other) => [thread, one, other]
-    :sags(threads) | :comes_apart(_, threads) => threads
+    :sags(threads) | :comes_apart(_, threads) | :too_tight(threads) => threads
   }
 }
 
@@ -40,6 +41,7 @@ pub fn Flaw.words(self) -> Text {
     :sags(threads) => "It wouldn't hold. Each thread has to cross others at least twice, and {named(threads)} would hang loose."
     :comes_apart(pieces, threads) =>
       "It would come apart in {pieces} pieces, since nothing joins {named(threads)} to thread 1."
+    :too_tight(threads) => "It's too tight for Show me to work. Give {named(threads)} more room."
   }
 }
 
@@ -62,8 +64,12 @@ fn listed(threads: [Int]) -> Text {
   "{numbers[..numbers.size - 1].join(", ")} and {last}"
 }
 
-// The first flaw that can be seen from the holes alone. The threads have to be trimmed.
-pub fn among_holes(threads: [Track]) -> Flaw? {
+// The first flaw that can be found without a rehearsal. The threads have to be trimmed.
+pub fn first_in(threads: [Track]) -> Flaw? {
+  among_holes(threads) else among_crossings(track.pattern_of(threads))
+}
+
+fn among_holes(threads: [Track]) -> Flaw? {
   if threads.find_where(each => not each.is_finished()) is some(thread) {
     return :unfinished(thread)
   }
@@ -117,8 +123,7 @@ fn is_in_the_way(pin: Hole, thread: Track) -> Bool {
   }
 }
 
-// The first flaw in the crossings that a pattern asks for.
-pub fn among_crossings(pattern: Pattern) -> Flaw? {
+fn among_crossings(pattern: Pattern) -> Flaw? {
   count = pattern.routes.size
   for thread in 0..count {
     own = pattern.requests.filter(each => each.crossing.level_of(thread) is not none)

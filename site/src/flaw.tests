@@ -3,22 +3,14 @@ import ./course
 import ./point { Point }
 import ./pricked { any_track, cloth, mine, tracks, written }
 
-fn pattern_of(threads: [Track]) -> Pattern {
-  Pattern("", "", threads.filter_map(each => each.route()))
-}
-
-fn first_flaw(threads: [Track]) -> Flaw? {
-  among_holes(threads) else among_crossings(pattern_of(threads))
-}
-
 // What's said, and the threads that are marked, counting from 1.
 fn said(threads: Str) -> (Text, List<Int>) {
-  found = first_flaw(tracks(threads)) else return ("", [])
+  found = first_in(tracks(threads)) else return ("", [])
   (found.words(), found.threads().map(thread => thread + 1))
 }
 
 test "a pattern needs two threads, both finished" {
-  expect among_holes([]) == :too_few
+  expect first_in([]) == :too_few
   expect said("A0 A12") == ("A pattern needs at least two threads.", [])
   expect said("A0 A12, A0 C2") == ("Thread 2 isn't finished. It has to reach row 12.", [2])
 }
@@ -58,7 +50,7 @@ test "good patterns have no flaw, and ask for crossings over and under by turns"
     ("D0 G3 D6 G9 D12, J0 G3 J6 G9 J12", 4, "under over under over"),
   )
 
-  pattern = pattern_of(tracks(threads))
+  pattern = track.pattern_of(tracks(threads))
   expect said(threads) == ("", []) and pattern.pins.size == pins
   expect pattern.requests.map(each => each.crossing.pass().name).join(" ") == passes
 }
@@ -101,7 +93,7 @@ fn modelled_reason(threads: [Track]) -> Int {
   if reasons.min() is some(reason) { return reason }
 
   // Crossings that go by turns hold if each thread has two, and they join all the threads up.
-  courses = pattern_of(threads).routes.map(route => route.course())
+  courses = track.pattern_of(threads).routes.map(route => route.course())
   var groups = List.filled_by(threads.size, i => i)
   for i, a in courses {
     var met = List<(Int, Point)>()
@@ -129,6 +121,7 @@ fn reason(found: Flaw?) -> Int {
     :pin_in_the_way(..) => 3
     :crowded(..) => 4
     :sags(_) | :comes_apart(..) => 5
+    :too_tight(_) => 6
   }
 }
 
@@ -137,7 +130,7 @@ test "the first reason is the one that a slow model gives" {
   for _ in 0..4000 {
     reach = 2 + rng.below(5)
     threads = List.filled_by(2 + rng.below(3), _ => any_track(edit rng, reach))
-    expect (written(threads), reason(first_flaw(threads)))
+    expect (written(threads), reason(first_in(threads)))
       == (written(threads), modelled_reason(threads))
     seen.add(modelled_reason(threads))
   }

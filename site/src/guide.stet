@@ -10,6 +10,9 @@ import ./tally { Tally }
 // A bobbin that passes this far from a pin is comfortably clear of it.
 pub const berth = 28.0
 
+// At this distance it only just misses the pin.
+const tight_berth = 16.0
+
 // A gate stays open until the thread is long enough to catch its pin.
 pub fn next_gate(pattern: Pattern, lace: Lace) -> Gate? {
   gates = pattern.routes[lace.threads.size - 1].gates()
@@ -46,8 +49,9 @@ pub fn aim(pattern: Pattern, lace: Lace, request: Placed) -> Aim {
 
 pub fn hand(pattern: Pattern, lace: Lace) -> Hand {
   working = lace.threads.size - 1
+  room = if pattern.is_tight { tight_berth } else { berth }
   target =
-    next_gate(pattern, lace).map(gate => gate.beside(berth)) else pattern.routes[working].finish()
+    next_gate(pattern, lace).map(gate => gate.beside(room)) else pattern.routes[working].finish()
   is_lifted = upcoming(pattern, lace).first() is some(next) and next.crossing.above == working
-  Hand { steering: :toward(target), is_lifted }
+  Hand { steering: if pattern.is_tight { :steadily(target) } else { :toward(target) }, is_lifted }
 }

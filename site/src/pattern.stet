@@ -38,6 +38,9 @@ pub data Pattern {
   routes: List<Route>,
   pins: List<Point>,
   requests: List<Placed>,
+
+  // In a tight pattern, the guide's usual swing would make crossings that aren't asked for.
+  is_tight: Bool = false,
 }
 
 pub fn Pattern.new(name: Str, hint: Str, take routes: List<Route>) -> Pattern {

@@ -24,8 +24,12 @@ const settling_speed = 170.0
 // A held key leads the bobbin just outside a pattern's diagonals, so it needn't be tapped on those.
 const full_lean = 0.94
 
-// A lean runs from -1, which is hard left, to 1.
-pub type Steering = lean(F64) | toward(Point)
+// How hard a steady hand pulls for each unit that the bobbin is off its line, and of its speed.
+const steady_pull = 60.0
+const steady_brake = 12.0
+
+// A lean runs from -1, which is hard left, to 1. A steady hand doesn't swing past its target.
+pub type Steering = lean(F64) | toward(Point) | steadily(Point)
 pub data Hand { steering: Steering = :lean(0.0), is_lifted: Bool = false }
 
 pub type Stage = swinging | settling | tied
@@ -56,7 +60,7 @@ fn Run.swing(edit self, lace: Lace, steering: Steering) -> Point {
   angle = (end - pivot).angle()
   length = pivot.distance_to(end) + payout * min(@seconds / launch_time, 1.0) * tick
 
-  pull = gravity * (lean(steering, pivot, end) - angle).sin()
+  pull = gravity * (lean(steering, pivot, end, @speed) - angle).sin()
   @speed += (pull - friction * @speed) * tick
   free = angle + @speed * tick / max(length, shortest_swing)
   allowed = clear_of_pins(lace, length, on_the_pillow(lace, length, free))
@@ -65,15 +69,22 @@ fn Run.swing(edit self, lace: Lace, steering: Steering) -> Point {
 }
 
 // Steering tips the pillow, so that the bobbin would come to rest at this angle.
-fn lean(steering: Steering, pivot: Point, end: Point) -> F64 {
+fn lean(steering: Steering, pivot: Point, end: Point, speed: F64) -> F64 {
+  angle = (end - pivot).angle()
   match steering {
     :lean(share) => share * full_lean
-    :toward(target) => {
-      // The bobbin can't climb to a target that's above it, but it can get beneath one.
-      wanted = (Point(target.x, max(target.y, end.y + 8.0)) - pivot).angle()
-      (2.0 * wanted - (end - pivot).angle()).clamp(-widest_swing, widest_swing)
+    :toward(target) =>
+      (2.0 * heading(target, pivot, end) - angle).clamp(-widest_swing, widest_swing)
+    :steadily(target) => {
+      off = (heading(target, pivot, end) - angle) * pivot.distance_to(end)
+      angle + ((steady_pull * off - steady_brake * speed) / gravity).clamp(-1.0, 1.0)
     }
   }
+}
+
+// The bobbin can't climb to a target that's above it, but it can get beneath one.
+fn heading(target: Point, pivot: Point, end: Point) -> F64 {
+  (Point(target.x, max(target.y, end.y + 8.0)) - pivot).angle()
 }
 
 // Each thread stops a little short of the one before, so that two can't end in the same corner.

@@ -1,5 +1,5 @@
 // A thread as it's pricked on the card: the holes that it runs through, from the top down.
-import ./pattern { Route }
+import ./pattern { Pattern, Route }
 import ./pillow
 import ./point { Point }
 
@@ -74,4 +74,9 @@ pub fn Track.bends_right(self, index: Int) -> Bool {
 pub fn Track.route(self) -> Route? {
   if @holes.size < 2 { return none }
   Route { spots: @trimmed().holes.map(hole => hole.spot()) }
+}
+
+// The pins and crossings of these threads, as far as they go. It has no name yet.
+pub fn pattern_of(threads: [Track]) -> Pattern {
+  Pattern("", "", threads.filter_map(each => each.route()))
 }
