@@ -6,11 +6,13 @@ import ./ledger { Level }
 import ./pillow
 import ./playing { read_path }
 import ./point { Point }
+import ./pricked { any_sound_threads }
 import ./sag
 import ./sampler
 import ./soundness { expect_sound_swing }
 import ./strands
 import ./strokes
+import ./track
 
 test "a bobbin waits until it's released, and so does the next" {
   var piece = Piece(sampler.patterns[0])
@@ -50,6 +52,23 @@ test "tracing the laid threads breaks no rule at any tick" (seed: u32) {
 
 test "tracing that once failed still breaks no rule" { expect traced(each(0, 803)).phase == :laid }
 
+test "wild steering or tracing in a pricked pattern breaks no rule at any tick" (
+  seed: u32,
+  is_wild: Bool,
+) {
+  set_time_limit(120s)
+  piece = if is_wild { steered_wildly(seed, :pricked) } else { traced(seed, :pricked) }
+  expect_painted_as_recorded(piece.lace)
+}
+
+type Source = sampler | pricked
+
+fn any_pattern(edit rng: random.Rng, source: Source) -> Pattern {
+  if source == :sampler { return sampler.patterns[rng.below(sampler.patterns.size)] }
+  count = 2 + rng.below(5)
+  Pattern { ..track.pattern_of(any_sound_threads(edit rng, count)), is_tight: rng.below(2) == 0 }
+}
+
 // Each crossing lies on both of its threads, and each of those is painted there in just one layer.
 fn expect_painted_as_recorded(lace: Lace) {
   (placed, woven) = (lace.placed(), strands.of(lace))
@@ -78,9 +97,9 @@ fn expect_painted_as_recorded(lace: Lace) {
 
 // Some players jitter and some hold a course. Some follow the guide for a while, which takes them
 // round the pins that other threads are on.
-fn steered_wildly(seed: u32) -> Piece {
+fn steered_wildly(seed: u32, source: Source = :sampler) -> Piece {
   var rng = random.new(seed)
-  pattern = sampler.patterns[rng.below(sampler.patterns.size)]
+  pattern = any_pattern(edit rng, source)
   (patience, obedience) = ([10, 70, 250][rng.below(3)], rng.below(3))
   var piece = Piece(pattern), hand = Hand {}, is_following = false, ticks = 0
   while piece.has_thread_to_lay() {
@@ -101,9 +120,9 @@ fn steered_wildly(seed: u32) -> Piece {
 
 // The guide lays the first thread, and the player leads each of the others along an earlier one.
 // That ties knot after knot, close to the pins and to other knots.
-fn traced(seed: u32) -> Piece {
+fn traced(seed: u32, source: Source = :sampler) -> Piece {
   var rng = random.new(seed)
-  pattern = sampler.patterns[rng.below(sampler.patterns.size)]
+  pattern = any_pattern(edit rng, source)
   var piece = Piece(pattern)
   for working in 0..pattern.routes.size {
     (laid, ahead) = (rng.below(max(working, 1)), 40.0 * rng.float())
