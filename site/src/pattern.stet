@@ -33,7 +33,9 @@ pub fn Route.course(self) -> List<Point> {
 }
 
 pub data Pattern {
-  key name: Text,
+  // This lasts through a change of name or threads. For one of the six, it's the name.
+  key id: Text,
+  name: Text,
   hint: Text,
   routes: List<Route>,
   pins: List<Point>,
@@ -50,7 +52,7 @@ pub fn Pattern.new(name: Str, hint: Str, take routes: List<Route>) -> Pattern {
   }
 
   requests = weave(routes.map(route => route.course()))
-  Pattern { name, hint, routes, pins, requests }
+  Pattern { id: name, name, hint, routes, pins, requests }
 }
 
 // Chooses the crossings that take every thread over and under by turns. Count the threads off in

@@ -1,0 +1,104 @@
+// The patterns that can be played: the six, and then the player's own.
+import json { Json }
+import unicode
+import ./design { Design }
+import ./draft { Draft }
+import ./pattern { Pattern }
+import ./playable { Playable }
+import ./sampler
+import ./tally { Stars }
+import ./track { Track }
+
+pub const most_patterns = 24
+pub const longest_name = 20
+
+// One of the player's patterns, as the browser stores it. `place` rises in the order first kept.
+pub data Kept { name: Text, threads: List<Track>, stars: Stars, place: u32 }
+pub Kept is Json { is_saved = true }
+
+// Returns none if the text is damaged.
+pub fn Kept.read(text: Str) -> Kept? {
+  kept = try json.try_decode<Kept>(text)
+  Kept { ..kept, threads: (try Draft.of(kept.threads)).trimmed() }
+}
+
+pub fn Kept.design(self) -> Design { Design { name: @name, threads: @threads } }
+
+pub fn Kept.change_to(edit self, design: Design) {
+  claim @design() == design and @place == old @place
+  claim @stars == if design.threads == old @threads { old @stars } else { 0 }
+
+  if design.threads != @threads { @stars = 0 }
+  @name = design.name
+  @threads = design.threads
+}
+
+// Takes the stars of a piece that was begun on `worked`, which this pattern may no longer be.
+pub fn Kept.earn(edit self, worked: Pattern, stars: Stars) {
+  claim self == Kept { ..old self, stars: @stars }
+  claim @stars == if @has_routes_of(worked) { max(stars, old @stars) } else { old @stars }
+
+  if @has_routes_of(worked) { @stars = max(stars, @stars) }
+}
+
+fn Kept.has_routes_of(self, pattern: Pattern) -> Bool {
+  @threads.filter_map(each => each.route()) == pattern.routes
+}
+
+pub type Refusal = no_name | long_name | name_taken(by: Text) | full | no_storage
+
+pub fn Refusal.words(self) -> Text {
+  match self {
+    :no_name => "Give it a name."
+    :long_name => "A name can have at most {longest_name} characters."
+    :name_taken(by) => "There's already a pattern named “{by}”. Choose another name."
+    :full => "This browser can't keep more than {most_patterns} patterns. Delete one to make room."
+    :no_storage => "This browser couldn't keep it. Its storage is full, or turned off."
+  }
+}
+
+// `key` is what a name is compared by.
+pub data Own { id: Text, name: Text, key: Text, stars: Stars, playable: Playable }
+
+pub type Shelf { pub readonly own: List<Own> }
+  claim @own.size <= most_patterns
+  claim every later in 0..@own.size {
+    every earlier in 0..later { @own[earlier].key != @own[later].key }
+  }
+
+pub fn Shelf.new() -> Shelf { Shelf { own: [] } }
+
+// Why a pattern can't be kept by this name. It's a new one, unless the shelf has its id.
+pub fn Shelf.refusal(self, id: Str, name: Str) -> Refusal? {
+  if @own.size == most_patterns and @find(id) is none { return :full }
+  length = unicode.grapheme_count(unicode.trim(name))
+  if length == 0 { return :no_name }
+  if length > longest_name { return :long_name }
+  key = unicode.name_key(name)
+  if sampler.patterns.first_where(each => unicode.name_key(each.name) == key) is some(other) {
+    return :name_taken(other.name)
+  }
+
+  @own.first_where(each => each.key == key and each.id != id).map(other => :name_taken(other.name))
+}
+
+// Leaves out a pattern that the card wouldn't have kept.
+pub fn Shelf.add(edit self, id: Str, name: Str, stars: Stars, playable: Playable) {
+  claim (old @own).is_prefix_of(@own)
+
+  if @find(id) is not none or @refusal(id, name) is not none { return }
+  @own.push(Own { id, name: unicode.trim(name), key: unicode.name_key(name), stars, playable })
+}
+
+pub fn Shelf.find(self, id: Str) -> read Own? {
+  @own.get(try @own.find_where(each => each.id == id))
+}
+
+pub fn Shelf.patterns(self) -> List<Pattern> {
+  sampler.patterns + @own.map(each => Pattern {
+    ..each.playable.pattern,
+    id: each.id,
+    name: each.name,
+    hint: "A pattern of your own.",
+  })
+}
