@@ -1,5 +1,6 @@
 // Bobbin Among the Pins: a game of making lace, one swinging bobbin at a time.
 import widgets/dialog
+import widgets/toasts
 import ./bench
 import ./board { Board }
 import ./coach { Coach }
@@ -38,6 +39,7 @@ view Page() {
     </div>
     <Panel/>
     <dialog.ConfirmDialog/>
+    <toasts.ToastList/>
   </main>
 }
 

@@ -2,12 +2,14 @@
 import router
 import widgets/dialog
 import ./bench
+import ./collection
 import ./controls
 import ./guide
 import ./memory
 import ./pattern { Pattern }
 import ./run { tick }
 import ./sag
+import ./sampler
 import ./speaker
 import ./strands
 import ./tally { Tally }
@@ -55,7 +57,7 @@ pub live next_gate = if @piece.has_thread_to_lay() {
 }
 
 // Clears the pillow for a new piece. app.stet says which controls may, and when they have to ask.
-pub action start_over(pattern: Pattern) {
+pub action start_over(id: Text) {
   skip if running
 
   pause()
@@ -71,7 +73,7 @@ pub action start_over(pattern: Pattern) {
     }
   }
 
-  begin(pattern)
+  begin(collection.find(id) else sampler.patterns[0])
 }
 
 fn begin(pattern: Pattern) {
@@ -107,7 +109,7 @@ pub fn pause() {
 pub fn pull_pins() {
   bench.pull_pins()
   speaker.play(tune.flourish(@piece, pulling_time))
-  if not @was_helped { memory.record(@chosen.name, @score.stars()) }
+  if not @was_helped { collection.record(@chosen, @score.stars()) }
 }
 
 // A piece isn't saved, so it goes with the page.

@@ -1,9 +1,9 @@
 // The finished piece, worked round into a doily to keep.
 import browser
 import widgets/dialog
+import ./collection
 import ./doily { Doily }
 import ./game
-import ./sampler
 import ./tally { Stars }
 
 pub view Keepsake(on.close) {
@@ -30,9 +30,9 @@ pub view Keepsake(on.close) {
 // Of the dialog's buttons, app.stet lets only these throw the piece away. Neither takes the
 // focus, or one press too many would lose the doily.
 view NextPiece() {
-  <button on.click={game.start_over(game.chosen)}>"Try again"</button>
-  if sampler.after(game.chosen.name) is some(next) {
-    <button class="primary" on.click={game.start_over(next)}>"On to {next.name}"</button>
+  <button on.click={game.start_over(game.chosen.id)}>"Try again"</button>
+  if collection.after(game.chosen.id) is some(next) {
+    <button class="primary" on.click={game.start_over(next.id)}>"On to {next.name}"</button>
   }
 }
 

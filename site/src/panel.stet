@@ -38,7 +38,7 @@ pub view Panel() {
 // This is a view of its own so that app.stet can let it, and no other part of the panel, throw the
 // piece away.
 view StartAgain() {
-  <button on.click={game.start_over(game.chosen)}>"Start again"</button>
+  <button on.click={game.start_over(game.chosen.id)}>"Start again"</button>
 }
 
 fn advice(piece: Piece) -> Text {

@@ -1,24 +1,24 @@
 // The list of patterns to choose from.
+import ./collection
 import ./doily { Doily }
 import ./game
 import ./keepsake { Rating }
-import ./memory
 import ./sag
-import ./sampler
 import ./strands
 
 pub view Picker() {
   <nav aria-label="Patterns">
-    for each in sampler.patterns {
+    // A name can hold any character, so the ids on the page go by place in the list.
+    for i, each in collection.patterns {
       <button
         class="plain"
         aria-label={each.name}
-        aria-describedby="best-{each.name}"
-        aria-pressed={each.name == game.chosen.name}
-        on.click={game.start_over(each)}
+        aria-describedby="best-{i}"
+        aria-pressed={each.id == game.chosen.id}
+        on.click={game.start_over(each.id)}
       >
         <Doily
-          name={each.name}
+          name="{i}"
           woven={sag.hang(strands.planned(each), 1.0)}
           repeats={4}
           weight={34.0}
@@ -26,9 +26,10 @@ pub view Picker() {
         />
         <span>
           <strong>{each.name}</strong>
-          <span id="best-{each.name}"><Rating stars={memory.best(each.name)}/></span>
+          <span id="best-{i}"><Rating stars={collection.best(each.id)}/></span>
         </span>
       </button>
     }
+    if collection.is_rehearsing { <p class="muted">"Laying out your patterns…"</p> }
   </nav>
 }

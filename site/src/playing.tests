@@ -1,8 +1,11 @@
 // Steps and readings that the page tests share.
+import json
 import test_tabs { BrowserTab, becomes_true, css, open_tab, wait }
 import ./guide
 import ./pattern { Route }
 import ./point { Point }
+import ./pricked { tracks }
+import ./shelf { Kept }
 
 // The simulated browser has no sound, and is far quicker than Chromium.
 pub fn open_game() -> BrowserTab {
@@ -96,4 +99,22 @@ pub fn open_doily(tab: BrowserTab) {
   tab.click("Pull the pins")
   wait(4s)
   tab.click("Make it a doily")
+}
+
+// Puts a pattern in the browser's store, as another tab would. `place` also gives it its key.
+pub fn store_pattern(tab: BrowserTab, place: u32, name: Str, threads: Str, stars: Int = 0) {
+  kept = Kept { name, threads: tracks(threads), stars, place }
+  tab.store(:local, "pattern/{place}", json.encode(kept))
+  wait_for_the_list(tab)
+}
+
+pub fn wait_for_the_list(tab: BrowserTab) {
+  expect becomes_true(5s, () => not tab.is_visible("Laying out your patterns…"))
+}
+
+// The names and stars of the patterns that follow the six.
+pub fn own_patterns(tab: BrowserTab) -> List<Text> {
+  wait_for_the_list(tab)
+  (names, stars) = (tab.texts(css("nav strong")), tab.texts(css("nav .stars")))
+  List.filled_by(names.size - 6, i => "{names[6 + i]} {stars[6 + i]}")
 }

@@ -5,10 +5,6 @@ import ./point { Point }
 
 pub const patterns: List<Pattern> = [twist(), plait(), diamonds(), honeycomb(), fishnet(), spider()]
 
-pub fn after(name: Str) -> Pattern? {
-  patterns.get(try patterns.find_where(each => each.name == name) + 1)
-}
-
 fn twist() -> Pattern {
   routes = mirrored([route([(2, 0), (-2, 4), (2, 8), (-2, 12)])])
   Pattern("Twist", "Two threads. Swing wide of each pin, and then cut back.", routes)

@@ -79,7 +79,7 @@ pub fn Shelf.refusal(self, id: Str, name: Str) -> Refusal? {
     return :name_taken(other.name)
   }
 
-  @own.first_where(each => each.key == key and each.id != id).map(other => :name_taken(other.name))
+  :name_taken(@own[try @own.find_where(each => each.key == key and each.id != id)].name)
 }
 
 // Leaves out a pattern that the card wouldn't have kept.

@@ -1,0 +1,71 @@
+// The player's own patterns, in the browser's store. Each has a key to itself, which is its id, so
+// that neither damage to one nor another tab's save can lose the rest.
+import json
+import storage
+import widgets/toasts
+import ./memory
+import ./pattern { Pattern }
+import ./rehearsals
+import ./shelf { Kept, Shelf }
+import ./tally { Stars }
+
+const prefix = "pattern/"
+
+// These are in the order first kept. None can be played until it's been rehearsed on this visit.
+var stored = read_all()
+
+live other_tabs = storage.watch(prefix, on.outside_change: @stored = read_all())
+
+pub live is_rehearsing = @stored.any((_, kept) => not rehearsals.verdicts.has(kept.threads))
+
+pub live shelf = {
+  var filled = Shelf()
+  for id, kept in @stored {
+    if rehearsals.verdicts.get(kept.threads) is some(:playable(found)) {
+      filled.add(id, kept.name, kept.stars, found)
+    }
+  }
+
+  filled
+}
+
+pub live patterns = @shelf.patterns()
+
+task rehearse_all {
+  restart on @stored
+
+  for _, kept in @stored { rehearsals.ask_for(kept.threads) }
+}
+
+fn read(id: Str) -> Kept? { Kept.read(try Storage.get(:local, id)) }
+
+fn read_all() -> Map<Text, Kept> {
+  ids = Storage.keys(:local).filter(key => key.starts_with(prefix))
+  found = ids.filter_map(id => read(id).map(kept => (id, kept)))
+  Map.of(found.sorted_by(each => each.1.place), each => each)
+}
+
+// Returns false if the browser wouldn't store it.
+fn write(id: Str, kept: Kept) -> Bool {
+  is_stored = Storage.set(:local, id, json.encode(kept))
+  @stored = read_all()
+  is_stored
+}
+
+pub fn find(id: Str) -> Pattern? { @patterns.first_where(each => each.id == id) }
+
+pub fn after(id: Str) -> Pattern? {
+  @patterns.get(try @patterns.find_where(each => each.id == id) + 1)
+}
+
+pub fn best(id: Str) -> Stars { @shelf.find(id)?.stars else memory.best(id) }
+
+// `worked` is the pattern as it was when the piece began.
+pub fn record(worked: Pattern, stars: Stars) {
+  if not worked.id.starts_with(prefix) { return memory.record(worked.id, stars) }
+  var kept = read(worked.id) else return
+  kept.earn(worked, stars)
+  if not write(worked.id, kept) {
+    toasts.show("This browser couldn't keep your stars.", kind: :error)
+  }
+}
