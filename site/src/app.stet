@@ -3,8 +3,10 @@ import widgets/dialog
 import widgets/toasts
 import ./bench
 import ./board { Board }
+import ./card
 import ./coach { Coach }
 import ./controls
+import ./editor { Editor }
 import ./game
 import ./keepsake
 import ./panel { Panel }
@@ -38,13 +40,14 @@ view Page() {
       <Prompt/>
     </div>
     <Panel/>
+    <Editor/>
     <dialog.ConfirmDialog/>
     <toasts.ToastList/>
   </main>
 }
 
 fn press_key(event: KeyEvent) {
-  if event.ctrl or event.alt or event.meta { return }
+  if card.is_open or event.ctrl or event.alt or event.meta { return }
   match event.code {
     "ArrowDown" | "KeyS" => if not event.repeat { game.go() }
     "Escape" => game.pause()

@@ -1,5 +1,12 @@
+import random
+import ./flaw
+import ./ledger { Level }
 import ./pricked { hole, mine, tracks, written }
+import ./rosette { Rosette }
+import ./sag
 import ./sampler
+import ./strands
+import ./strokes
 
 fn drawn(picks: Str) -> Draft {
   var draft = Draft()
@@ -63,5 +70,21 @@ test "taking back a pick leaves the card as it was" (holes: List<Hole>) {
     var undone = copy draft
     undone.take_back()
     expect undone == before
+  }
+}
+
+test "whatever is on the card can be judged and pictured, however its threads lie" (seed: u32) {
+  var rng = random.new(seed), draft = Draft()
+  for _ in 0..150 {
+    next = Hole { column: 5 + rng.below(3), row: rng.below(13) }
+    if rng.below(40) == 0 { draft.mirror(rng.below(3)) }
+    if not draft.may_pick(next) { continue }
+    draft.pick(next)
+    threads = draft.trimmed()
+    expect flaw.first_in(threads)?.threads().all(thread => 0 <= thread < threads.size) != false
+    hung = sag.hang(strands.planned(track.pattern_of(threads)), 1.0)
+    wedge = Rosette.of(hung, 12).wedge
+    expect every strand in wedge { strand.points.all(at => at.length().is_finite()) }
+    for level in Level.all { _ = strokes.at_level(wedge, level) }
   }
 }

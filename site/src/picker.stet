@@ -1,4 +1,6 @@
 // The list of patterns to choose from.
+import icons { Icon }
+import ./card
 import ./collection
 import ./doily { Doily }
 import ./game
@@ -31,5 +33,9 @@ pub view Picker() {
       </button>
     }
     if collection.is_rehearsing { <p class="muted">"Laying out your patterns…"</p> }
+    <button id="prick" class="plain" on.click={card.open_blank()}>
+      <span class="blank"><Icon name={icons.plus}/></span>
+      "Prick your own"
+    </button>
   </nav>
 }

@@ -118,3 +118,17 @@ pub fn own_patterns(tab: BrowserTab) -> List<Text> {
   (names, stars) = (tab.texts(css("nav strong")), tab.texts(css("nav .stars")))
   List.filled_by(names.size - 6, i => "{names[6 + i]} {stars[6 + i]}")
 }
+
+// Clicks each of these holes on the card. Commas only set the threads apart for a reader.
+pub fn prick(tab: BrowserTab, holes: Str) {
+  for hole in holes.replace(",", "").words() { tab.click(hole) }
+  wait_for_the_verdict(tab)
+}
+
+pub fn wait_for_the_verdict(tab: BrowserTab) {
+  expect becomes_true(5s, () => not tab.is_visible("Trying it out…"))
+}
+
+pub fn threads_on_the_card(tab: BrowserTab) -> Text {
+  tab.texts(css(".editor li strong")).join(", ")
+}

@@ -1,0 +1,105 @@
+// The card, and what's beside it: its threads, why it can't be kept yet, and the doily it would
+// make.
+import icons { Icon }
+import widgets/dialog
+import ./card
+import ./doily { Doily }
+import ./pricking { Pricking }
+import ./sag
+import ./strands
+import ./strokes
+import ./track { Track }
+
+pub view Editor() {
+  if not card.is_open { return }
+
+  <dialog.Dialog class="editor" aria-label="Pricking card" on.close={card.close()}>
+    <div class="desk" class.flawed={card.needs_mending}>
+      <header>
+        <h2>"Prick " <em>"your own"</em></h2>
+        <button type="button" class="plain tool" aria-label="Close" on.click={card.close()}>
+          <Icon name={icons.x}/>
+        </button>
+      </header>
+      <div class="mount"><Pricking/></div>
+      <div class="notes">
+        <div class="next">
+          <p>{next_step()}</p>
+          <button type="button" disabled={card.threads.is_empty()} on.click={card.take_back()}>
+            <Icon name={icons.undo_2}/>
+            "Take back"
+          </button>
+        </div>
+        <p id="flaw" role="status">{standing()}</p>
+        <ol aria-label="Threads" tabindex="-1">
+          for number, thread in card.threads key number { <Row number={number} thread={thread}/> }
+        </ol>
+        <Preview/>
+      </div>
+    </div>
+  </dialog.Dialog>
+}
+
+fn next_step() -> Text {
+  if card.draft.loose_end() is some(end) {
+    return "Lead thread {card.threads.size} on from {end.name()} to a bright hole."
+  }
+
+  if card.draft.is_full() { return "That's six threads, which is all that fit." }
+  "Start thread {card.threads.size + 1} at a hole in row 0."
+}
+
+fn standing() -> Text {
+  match card.verdict {
+    some(:flawed(found)) => found.words()
+    some(:playable(_)) => "It holds in one piece, and can be kept."
+    none => "Trying it out…"
+  }
+}
+
+view Row(number: Int, thread: Track) {
+  live passes = card.pattern.requests_for(number).map(each => each.crossing.pass().name)
+
+  <li class.marked={card.marked.has(number)}>
+    <span class="spool" style.background-color={strokes.dye(number)}>"{number + 1}"</span>
+    <div>
+      <strong>{thread.name()}</strong>
+      if not @passes.is_empty() { <small>{@passes.join(", ")}</small> }
+    </div>
+    <button
+      type="button"
+      class="small"
+      aria-label="Mirror thread {number + 1}"
+      title="Add its mirror image"
+      disabled={not card.draft.may_mirror(number)}
+      on.click={card.mirror(number)}
+    >
+      "Mirror"
+    </button>
+    <button
+      type="button"
+      class="plain tool"
+      aria-label="Remove thread {number + 1}"
+      title="Remove it"
+      on.click={card.remove(number)}
+    >
+      <Icon name={icons.trash_2}/>
+    </button>
+  </li>
+}
+
+view Preview() {
+  <figure>
+    <Doily
+      name="card"
+      woven={sag.hang(strands.planned(card.pattern), 1.0)}
+      repeats={12}
+      weight={7.0}
+      label="The doily that it would make"
+    />
+    <figcaption>
+      "{card.pattern.pins.size.with_noun("pin", "pins")} and "
+      {card.pattern.requests.size.with_noun("crossing", "crossings")}
+    </figcaption>
+  </figure>
+}
