@@ -1,15 +1,30 @@
 // What's on the card, while a pattern is being pricked.
+import router
+import unicode
 import widgets/dialog
+import widgets/toasts
+import ./collection
 import ./controls
+import ./design { Design }
 import ./draft { Draft }
 import ./flaw { Flaw }
 import ./game
 import ./playable { Verdict }
 import ./rehearsals
+import ./shelf { Refusal }
 import ./track { Hole }
+
+const blank: Design = Design { name: "", threads: [] }
 
 pub var is_open = false
 pub var draft = Draft()
+pub var name = ""
+
+// The pattern's id, which is a fresh one unless it's been kept before.
+var id = ""
+
+// Why the last press of Keep it came to nothing.
+var setback: Refusal? = none
 
 pub live threads = @draft.trimmed()
 pub live pattern = track.pattern_of(@threads)
@@ -29,7 +44,15 @@ pub live marked: List<Int> = @first_flaw?.threads() else []
 // Whether there's a flaw that drawing on won't mend.
 pub live needs_mending = @first_flaw is some(found) and found is not :too_few | :unfinished(_)
 
-live has_changes = not @threads.is_empty()
+// A missing name isn't complained of until it's needed.
+pub live refusal: Refusal? = match collection.shelf.refusal(@id, @name) {
+  none | some(:no_name) => @setback
+  some(other) => other
+}
+
+pub live kept: Design? = collection.shelf.find(@id)?.design()
+live design = Design { name: unicode.trim(@name), threads: @threads }
+live has_changes = @is_open and @design != (@kept else blank)
 
 task rehearse {
   run while @verdict is none
@@ -38,11 +61,30 @@ task rehearse {
   rehearsals.ask_for(@threads)
 }
 
-pub fn open_blank() {
+task ask_before_leaving {
+  run while @has_changes
+
+  await router.ask_before_leaving("Leave the card?")
+}
+
+pub fn open_blank() { open(collection.new_id(), blank) }
+
+pub fn open_kept(kept_id: Str) {
+  if collection.shelf.find(kept_id) is some(own) { open(kept_id, own.design()) }
+}
+
+fn open(pattern_id: Str, shown: Design) {
   game.pause()
   controls.release_all()
-  @draft = Draft()
+  @draft = Draft.of(shown.threads) else panic("it's been drawn before")
+  @id = pattern_id
+  set_name(shown.name)
   @is_open = true
+}
+
+pub fn set_name(to: Str) {
+  @name = to
+  @setback = none
 }
 
 pub fn pick(hole: Hole) { @draft.pick(hole) }
@@ -50,9 +92,46 @@ pub fn take_back() { @draft.take_back() }
 pub fn remove(thread: Int) { @draft.remove(thread) }
 pub fn mirror(thread: Int) { @draft.mirror(thread) }
 
+pub action keep() {
+  skip if running
+
+  // The name and the room can't be judged until it's known which stored patterns count.
+  await until @verdict is not none and not collection.is_rehearsing
+  some(:playable(found)) = @verdict else return
+  @setback = collection.keep(@id, @design.name, found)
+  if @setback is not none { return Window.focus("pattern-name") }
+  @is_open = false
+  toasts.show("“{@design.name}” is kept.", kind: :success)
+}
+
+pub action delete() {
+  skip if running
+
+  keep.stop()
+  doomed = @kept else return
+  doomed_id = @id
+  if not await dialog.confirm(
+    "Delete “{doomed.name}”?",
+    detail: "Its stars will go too.",
+    accept: "Delete it",
+    decline: "Stay",
+    is_destructive: true,
+  ) {
+    return
+  }
+
+  if not collection.delete(doomed_id) {
+    return toasts.show("This browser couldn't delete it.", kind: :error)
+  }
+
+  @is_open = false
+  Window.focus("prick")
+}
+
 pub action close() {
   skip if running
 
+  keep.stop()
   if await may_discard() { @is_open = false }
 }
 

@@ -1,12 +1,15 @@
 // The player's own patterns, in the browser's store. Each has a key to itself, which is its id, so
 // that neither damage to one nor another tab's save can lose the rest.
 import json
+import page
 import storage
 import widgets/toasts
+import ./design { Design }
 import ./memory
 import ./pattern { Pattern }
+import ./playable { Playable }
 import ./rehearsals
-import ./shelf { Kept, Shelf }
+import ./shelf { Kept, Refusal, Shelf }
 import ./tally { Stars }
 
 const prefix = "pattern/"
@@ -46,11 +49,27 @@ fn read_all() -> Map<Text, Kept> {
 }
 
 // Returns false if the browser wouldn't store it.
-fn write(id: Str, kept: Kept) -> Bool {
-  is_stored = Storage.set(:local, id, json.encode(kept))
+fn write(id: Str, kept: Kept?) -> Bool {
+  is_stored = Storage.set(:local, id, kept.map(each => json.encode(each)))
   @stored = read_all()
   is_stored
 }
+
+// An id is never used twice, so a new pattern can't be taken for one that was deleted.
+pub fn new_id() -> Text { prefix + page.uuid() }
+
+// Adds a pattern, or changes the one that has this id. Returns none if it's been kept. The caller
+// has to wait until no stored pattern is being rehearsed.
+pub fn keep(id: Str, name: Str, playable: Playable) -> Refusal? {
+  if @shelf.refusal(id, name) is some(refusal) { return refusal }
+  place = @stored.values().last()?.place.saturating_add(1) else 0
+  var kept = read(id) else Kept { name, threads: playable.threads, stars: 0, place }
+  kept.change_to(Design { name, threads: playable.threads })
+  if write(id, kept) { none } else { :no_storage }
+}
+
+// Returns false if the browser wouldn't do it.
+pub fn delete(id: Str) -> Bool { write(id, none) }
 
 pub fn find(id: Str) -> Pattern? { @patterns.first_where(each => each.id == id) }
 

@@ -11,7 +11,9 @@
   --side: min(100dvh - 1.5rem, 100vw - 23.5rem, 54rem);
   --mark: #ffffffb0;
   display: grid;
-  grid-template: "mount title" auto "mount notes" minmax(0, 1fr) / var(--side) 22rem;
+  grid-template:
+    "mount title" auto "mount notes" minmax(0, 1fr) "mount keeping" auto
+    / var(--side) 22rem;
   height: max(var(--side), min(100dvh - 1.5rem, 42rem));
 }
 
@@ -28,11 +30,11 @@ header {
   grid-area: title;
   display: flex;
   align-items: center;
-  justify-content: space-between;
+  gap: 0.3rem;
   padding: 0.7rem 0.7rem 0.3rem 1.1rem;
 }
 
-h2 { margin: 0; font-size: 1.6rem; }
+h2 { flex: 1; margin: 0; font-size: 1.6rem; }
 h2 em { font-weight: 400; color: #855c1c; }
 p { margin: 0; }
 
@@ -41,7 +43,7 @@ p { margin: 0; }
   display: flex;
   flex-direction: column;
   gap: 0.6rem;
-  padding: 0.25rem 1.1rem 1rem;
+  padding: 0.25rem 1.1rem 0.6rem;
   overflow-y: auto;
 }
 
@@ -84,6 +86,20 @@ figure { flex: 1; display: grid; grid-template-rows: minmax(0, 1fr) auto; min-he
 figure :global(svg) { width: 100%; height: 100%; }
 figcaption { margin-top: 0.2rem; font-style: italic; text-align: center; color: #665a45; }
 
+form {
+  grid-area: keeping;
+  display: grid;
+  grid-template-columns: minmax(0, 1fr) auto;
+  gap: 0.4rem 0.5rem;
+  max-width: none;
+  padding: 0.7rem 1.1rem;
+  border-top: 1px solid var(--rule);
+  background: #f3ead4;
+}
+
+form > * { margin: 0; }
+#refusal { grid-column: 1 / -1; font-weight: 600; line-height: 1.25; color: #a12f2a; }
+
 @media (orientation: portrait) {
   .editor { width: min(100vw, 70dvh); max-width: none; max-height: 100dvh; }
   .desk { display: block; height: auto; }
@@ -91,4 +107,5 @@ figcaption { margin-top: 0.2rem; font-style: italic; text-align: center; color: 
   header { padding-block: 0.3rem; }
   .notes { padding-top: 0.6rem; }
   figure { flex: none; height: 13rem; }
+  form { position: sticky; bottom: 0; }
 }

@@ -17,6 +17,9 @@ pub view Editor() {
     <div class="desk" class.flawed={card.needs_mending}>
       <header>
         <h2>"Prick " <em>"your own"</em></h2>
+        if card.kept is not none {
+          <button type="button" class="small" on.click={card.delete()}>"Delete"</button>
+        }
         <button type="button" class="plain tool" aria-label="Close" on.click={card.close()}>
           <Icon name={icons.x}/>
         </button>
@@ -36,6 +39,7 @@ pub view Editor() {
         </ol>
         <Preview/>
       </div>
+      <Keeping/>
     </div>
   </dialog.Dialog>
 }
@@ -102,4 +106,22 @@ view Preview() {
       {card.pattern.requests.size.with_noun("crossing", "crossings")}
     </figcaption>
   </figure>
+}
+
+view Keeping() {
+  <form on.submit={card.keep()}>
+    if card.refusal is some(refusal) { <p id="refusal" role="alert">{refusal.words()}</p> }
+    <input
+      id="pattern-name"
+      aria-label="Name"
+      aria-describedby="refusal"
+      placeholder="Name your pattern"
+      autocomplete="off"
+      value={card.name}
+      on.input={card.set_name(value)}
+    />
+    <button class="primary" aria-describedby="flaw" disabled={card.first_flaw is not none}>
+      "Keep it"
+    </button>
+  </form>
 }

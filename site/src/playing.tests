@@ -132,3 +132,8 @@ pub fn wait_for_the_verdict(tab: BrowserTab) {
 pub fn threads_on_the_card(tab: BrowserTab) -> Text {
   tab.texts(css(".editor li strong")).join(", ")
 }
+
+pub fn keep_as(tab: BrowserTab, name: Str) {
+  tab.type("Name", name)
+  tab.click("Keep it")
+}

@@ -60,6 +60,8 @@ pub fn Refusal.words(self) -> Text {
 // `key` is what a name is compared by.
 pub data Own { id: Text, name: Text, key: Text, stars: Stars, playable: Playable }
 
+pub fn Own.design(self) -> Design { Design { name: @name, threads: @playable.threads } }
+
 pub type Shelf { pub readonly own: List<Own> }
   claim @own.size <= most_patterns
   claim every later in 0..@own.size {

@@ -1,0 +1,223 @@
+import test_tabs { BrowserTab, css, open_blank_tab, open_tab, role, wait }
+import ./playing {
+  be_shown, bobbin, follow_the_dots, keep_as, open_doily, open_game, own_patterns, points_of, prick,
+  store_pattern, threads_on_the_card, wait_for_the_hem,
+}
+import ./point { Point }
+import ./pricked { cloth, mine, too_tight, tracks }
+
+with test_tabs
+
+test "a pattern is kept by a name that's free, isn't started, and outlasts a reload" {
+  tab = open_game()
+  tab.click("Prick your own")
+  prick(tab, mine)
+  expect tab.count(css("#refusal")) == 0
+  for (name, why) in [
+    (" ", "Give it a name."),
+    (" twist ", "There's already a pattern named “Twist”. Choose another name."),
+    ("x".repeat(21), "A name can have at most 20 characters."),
+  ] {
+    keep_as(tab, name)
+    expect tab.texts(css("#refusal")) == [why] and tab.is_focused("Name")
+    expect own_patterns(tab).is_empty()
+  }
+
+  keep_as(tab, " Mine ")
+  expect tab.count(css("dialog")) == 0 and tab.texts(css("aside h2")) == ["Twist"]
+  tab.reload()
+  expect own_patterns(tab) == ["Mine ☆☆☆"] and tab.browser_messages().is_empty()
+}
+
+test "a pattern that has a flaw isn't kept, even by one who's quicker than its rehearsal" {
+  tab = open_game()
+  tab.click("Prick your own")
+  tab.type("Name", "Flawed")
+  for hole in each("E0 I12 I0 E12", too_tight).replace(",", "").words() { tab.click(hole) }
+  tab.press_in("Name", "enter")
+  wait(1s)
+  expect tab.is_disabled("Keep it") and tab.stored_keys(:local) == ["sound"]
+}
+
+test "the cloth can be drawn and kept by keys alone" {
+  set_time_limit(120s)
+  tab = open_game()
+  while not tab.is_focused("Prick your own") { tab.press("shift+tab") }
+  tab.press("enter")
+  var at = pricked.hole("G0")
+  for next in tracks(cloth).flat_map(thread => thread.holes) {
+    for _ in next.column..at.column { tab.press("left") }
+    for _ in at.column..next.column { tab.press("right") }
+    for _ in at.row..next.row { tab.press("down") }
+    tab.press("enter")
+    at = Hole { ..next, row: next.row % 12 }
+  }
+
+  while not tab.is_focused("Name") { tab.press("tab") }
+  for key in "shift+c l o t h enter".words() { tab.press(key) }
+  wait(1s)
+  expect own_patterns(tab) == ["Cloth ☆☆☆"] and tab.is_focused("Prick your own")
+  tab.click("Change or share Cloth")
+  expect threads_on_the_card(tab) == cloth
+}
+
+test "the cloth can be drawn and kept by a finger on a phone" {
+  set_time_limit(180s)
+  tab = open_blank_tab()
+  tab.add_touch_screen()
+  tab.resize(390, 800)
+  tab.visit("/")
+  tab.tap("Prick your own")
+  for hole in cloth.replace(",", "").words() { tab.tap(hole) }
+  expect threads_on_the_card(tab) == cloth and not tab.overflows_horizontally(css("dialog"))
+
+  // Each button is large enough to hit, and lies on the hole that it names.
+  for (hole, drawn) in [("A0", "1"), ("M12", "169")] {
+    (button, dot) = (tab.bounding_box(hole), tab.bounding_box(css(":nth-child({drawn} of .hole)")))
+    expect button.width >= 24.0 and button.height >= 24.0
+    expect (button.x + button.width / 2.0).is_near(dot.x + dot.width / 2.0, 1.0)
+    expect (button.y + button.height / 2.0).is_near(dot.y + dot.height / 2.0, 1.0)
+  }
+
+  tab.type("Name", "Cloth")
+  tab.tap("Keep it")
+  wait(1s)
+  expect own_patterns(tab) == ["Cloth ☆☆☆"] and not tab.overflows_horizontally(css("html"))
+}
+
+// Lays a thread by the mouse, without help.
+fn lay(tab: BrowserTab, threads: Str, thread: Int, lifts: Str) {
+  follow_the_dots(tab, track.pattern_of(tracks(threads)).routes[thread], lifts)
+}
+
+// The piece as it's drawn, and all that's said of it.
+fn piece_shown(tab: BrowserTab) -> (List<Point>, List<Text>) {
+  (
+    points_of(tab, "#pillow .layer-under .edge") + [bobbin(tab)],
+    tab.texts(css("aside h2, aside dl")),
+  )
+}
+
+test "a piece goes on as it began while its pattern is changed, and then earns it no stars" {
+  set_time_limit(400s)
+  tab = open_game()
+  store_pattern(tab, 1, "Cloth", cloth)
+  tab.click("Cloth")
+  for thread in 0..3 { lay(tab, cloth, thread, "ououou") }
+  tab.click("Pull the pins")
+  tab.click("Change or share Cloth")
+  keep_as(tab, "Linen")
+  expect own_patterns(tab) == ["Linen ★★★"] and tab.texts(css("aside h2")) == ["Cloth"]
+
+  tab.click("Start again")
+  for thread in 0..2 { lay(tab, cloth, thread, "") }
+  tab.click("Let go")
+  wait(200ms)
+  tab.click("Change or share Linen")
+  paused = piece_shown(tab)
+  tab.type("Name", "")
+  for key in "a space s a d space s a w".words() { tab.press(key) }
+  wait(1s)
+  expect tab.value("Name") == "a sad saw" and piece_shown(tab) == paused
+  for _ in 0..2 { tab.click("Take back") }
+  prick(tab, "D12")
+  keep_as(tab, "Linen")
+  expect own_patterns(tab) == ["Linen ☆☆☆"] and piece_shown(tab) == paused
+
+  lay(tab, cloth, 2, "ououou")
+  open_doily(tab)
+  expect tab.texts(css(".figures dd")) == ["6 of 6", "15 of 15"]
+  tab.click("Try again")
+  expect own_patterns(tab) == ["Linen ☆☆☆"] and tab.texts(css(".figures dd")) == ["0 of 4"]
+  be_shown(tab, 3)
+  tab.click("Pull the pins")
+  expect tab.texts(css(".figures dd")) == ["4 of 4", "11 of 11"]
+}
+
+test "a pattern is deleted after a question, and a piece of it can still be finished" {
+  set_time_limit(180s)
+  tab = open_game()
+  store_pattern(tab, 1, "Linen", cloth, stars: 3)
+  tab.click("Linen")
+  be_shown(tab, 1)
+  tab.click("Change or share Linen")
+  tab.click("Delete")
+  tab.click("Stay")
+  expect tab.stored(:local, "pattern/1") is not none
+  tab.click("Delete")
+  tab.click("Delete it")
+  expect own_patterns(tab).is_empty() and tab.is_focused("Prick your own")
+  if each(true, false) {
+    be_shown(tab, 2)
+    open_doily(tab)
+    expect tab.texts(css("dialog h2")) == ["Your Linen ★★★"]
+    tab.click("Try again")
+  } else {
+    tab.click("Start again")
+    tab.click("Leave it")
+  }
+
+  expect tab.texts(css("aside h2")) == ["Twist"]
+  tab.click("Prick your own")
+  prick(tab, cloth)
+  keep_as(tab, "Linen")
+  expect own_patterns(tab) == ["Linen ☆☆☆"]
+}
+
+test "the card says when there's no room for a 25th, and a changed pattern keeps its place" {
+  set_time_limit(180s)
+  tab = open_game()
+  for place in 1..=24 { store_pattern(tab, u32(place), "No. {place}", mine) }
+  tab.click("Prick your own")
+  expect tab.has_text(css("#refusal"), "can't keep more than 24 patterns")
+  prick(tab, cloth)
+  keep_as(tab, "Cloth")
+  expect own_patterns(tab).size == 24 and threads_on_the_card(tab) == cloth
+  tab.store(:local, "pattern/1", none)
+  tab.click("Keep it")
+  tab.click("Change or share No. 2")
+  keep_as(tab, "Second")
+  listed = own_patterns(tab)
+  expect (listed.size, listed[0], listed[23]) == (24, "Second ☆☆☆", "Cloth ☆☆☆")
+}
+
+test "the card says when the browser won't store a pattern, and stays open" {
+  tab = open_game()
+  tab.click("Prick your own")
+  prick(tab, mine)
+  tab.set_storage_full(true)
+  keep_as(tab, "Mine")
+  expect tab.has_text(css("#refusal"), "couldn't keep it") and own_patterns(tab).is_empty()
+  tab.set_storage_full(false)
+  tab.click("Keep it")
+  expect own_patterns(tab) == ["Mine ☆☆☆"]
+}
+
+test "two tabs that prick at once lose neither pattern, and can't take the same name" {
+  set_time_limit(120s)
+  (one, other) = (open_game(), open_tab("/"))
+  for (tab, threads) in [(one, mine), (other, cloth)] {
+    tab.click("Prick your own")
+    prick(tab, threads)
+    tab.type("Name", "Ours")
+  }
+
+  for tab in [one, other] { tab.click("Keep it") }
+  wait(1s)
+  expect other.has_text(css("#refusal"), "already a pattern named “Ours”")
+  keep_as(other, "Theirs")
+  for tab in [one, other] { expect own_patterns(tab) == ["Ours ☆☆☆", "Theirs ☆☆☆"] }
+}
+
+test "a changed name or thread is asked about before it's lost, and the pattern is left as it was" {
+  tab = open_game()
+  store_pattern(tab, 1, "Cloth", cloth, stars: 2)
+  tab.click("Change or share Cloth")
+  tab.click("Close")
+  tab.click("Change or share Cloth")
+  if each(true, false) { tab.type("Name", "Linen") } else { tab.click("Take back") }
+  tab.click("Close")
+  tab.click("Stay")
+  tab.reload()
+  expect tab.browser_messages() == ["Leave site?"] and own_patterns(tab) == ["Cloth ★★☆"]
+}
