@@ -16,6 +16,8 @@ import ./track { Hole }
 
 const blank: Design = Design { name: "", threads: [] }
 
+const damaged_link = "That pattern's link is damaged. Ask for it again, and copy all of it."
+
 pub var is_open = false
 pub var draft = Draft()
 pub var name = ""
@@ -51,8 +53,8 @@ pub live refusal: Refusal? = match collection.shelf.refusal(@id, @name) {
 }
 
 pub live kept: Design? = collection.shelf.find(@id)?.design()
-live design = Design { name: unicode.trim(@name), threads: @threads }
-live has_changes = @is_open and @design != (@kept else blank)
+live drawn = Design { name: unicode.trim(@name), threads: @threads }
+pub live has_changes = @is_open and @drawn != (@kept else blank)
 
 task rehearse {
   run while @verdict is none
@@ -65,6 +67,27 @@ task ask_before_leaving {
   run while @has_changes
 
   await router.ask_before_leaving("Leave the card?")
+}
+
+task watch_for_links {
+  restart on router.fragment()
+
+  if not design.is_link(router.fragment()) { return }
+  shown = Design.from_fragment(router.fragment())
+  if shown is some(found) and Draft.of(found.threads) is not none {
+    // A change of address declines any question, so this one waits for that to be over.
+    if @has_changes { await sleep(100ms) }
+    if await may_discard() { return open(collection.new_id(), found) }
+  } else {
+    toasts.show(damaged_link, kind: :error, duration: 0s)
+  }
+
+  forget_link()
+}
+
+// A link stays in the address for as long as its pattern is on the card.
+fn forget_link() {
+  if design.is_link(router.fragment()) { router.replace("/") }
 }
 
 pub fn open_blank() { open(collection.new_id(), blank) }
@@ -80,6 +103,11 @@ fn open(pattern_id: Str, shown: Design) {
   @id = pattern_id
   set_name(shown.name)
   @is_open = true
+}
+
+fn shut() {
+  @is_open = false
+  forget_link()
 }
 
 pub fn set_name(to: Str) {
@@ -98,10 +126,10 @@ pub action keep() {
   // The name and the room can't be judged until it's known which stored patterns count.
   await until @verdict is not none and not collection.is_rehearsing
   some(:playable(found)) = @verdict else return
-  @setback = collection.keep(@id, @design.name, found)
+  @setback = collection.keep(@id, @drawn.name, found)
   if @setback is not none { return Window.focus("pattern-name") }
-  @is_open = false
-  toasts.show("“{@design.name}” is kept.", kind: :success)
+  shut()
+  toasts.show("“{@drawn.name}” is kept.", kind: :success)
 }
 
 pub action delete() {
@@ -124,18 +152,18 @@ pub action delete() {
     return toasts.show("This browser couldn't delete it.", kind: :error)
   }
 
-  @is_open = false
+  shut()
   Window.focus("prick")
 }
 
 pub action close() {
   skip if running
 
-  keep.stop()
-  if await may_discard() { @is_open = false }
+  if await may_discard() { shut() }
 }
 
 fn may_discard() -> Bool {
+  keep.stop()
   not @has_changes
     or await dialog.confirm(
       "Close the card?",

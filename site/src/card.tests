@@ -221,3 +221,97 @@ test "a changed name or thread is asked about before it's lost, and the pattern 
   tab.reload()
   expect tab.browser_messages() == ["Leave site?"] and own_patterns(tab) == ["Cloth ★★☆"]
 }
+
+const awkward_name = "Zoë & <b>#1/2"
+
+fn link_to(name: Str, threads: Str) -> Text {
+  "/#{Design { name, threads: tracks(threads) }.fragment()}"
+}
+
+test "a copied link shows its pattern in a fresh browser, without stars, and keeps nothing" {
+  set_time_limit(120s)
+  sender = open_game()
+  store_pattern(sender, 1, awkward_name, cloth, stars: 3)
+  sender.click("Change or share {awkward_name}")
+  sender.click("Copy link")
+  link = sender.copied() else panic("it was copied")
+  expect link.starts_with("http") and link == sender.value("Link") and sender.is_visible("Copied.")
+
+  tab = open_tab("/" + link.split('/').list()[3], browser: "fresh")
+  expect tab.value("Name") == awkward_name and threads_on_the_card(tab) == cloth
+  expect own_patterns(tab).is_empty() and tab.stored_keys(:local).is_empty()
+  tab.click("Keep it")
+  wait(1s)
+  expect tab.address() == "/"
+  tab.reload()
+  expect own_patterns(tab) == ["{awkward_name} ☆☆☆"] and tab.count(css("dialog")) == 0
+
+  // A link that left out unkept changes would surprise whoever sent it.
+  sender.click("Take back")
+  expect not sender.is_visible("Copy link")
+}
+
+test "a link's pattern can't take a name that's in use, even as the page opens" {
+  tab = open_game()
+  store_pattern(tab, 1, awkward_name, mine, stars: 2)
+  before = tab.stored(:local, "pattern/1")
+  linked = open_tab(link_to(awkward_name, cloth))
+  linked.press_in("Name", "enter")
+  wait(1s)
+  expect linked.has_text(css("#refusal"), "Choose another name.")
+  keep_as(linked, "Cloth")
+  expect own_patterns(linked) == ["{awkward_name} ★★☆", "Cloth ☆☆☆"]
+  expect tab.stored(:local, "pattern/1") == before
+}
+
+test "a link's threads are judged as any others are" {
+  (sent, said) = each(
+    (too_tight, "too tight"),
+    ("E0 I12, I0 E12", "wouldn't hold"),
+    ("D0 A6 D12, F0 A7 F12", "can be kept"),
+  )
+
+  tab = open_tab(link_to("Sent", sent))
+  wait(1s)
+  expect tab.has_text(css("#flaw"), said) and tab.is_enabled("Keep it") == (said == "can be kept")
+  tab.click("Close")
+  tab.click("Discard it")
+  expect tab.address() == "/" and own_patterns(tab).is_empty()
+}
+
+test "a damaged link says so, and the game still plays" {
+  whole = link_to("Cloth", cloth)
+  tab = open_tab(
+    each(
+      whole.first_bytes(whole.size - 1),
+      whole.first_bytes(5),
+      "{whole}%",
+      link_to("Seven", "{cloth}, {mine}, {mine}"),
+      link_to("Short", "A0 A4, C0 C12"),
+    )
+  )
+
+  tab.store(:local, "sound", "false")
+  tab.set_frame_rate(15)
+  expect tab.count(css("dialog")) == 0
+  tab.press("down")
+  wait(2s)
+  expect bobbin(tab).y > 150.0 and tab.has_text(css(".toast"), "link is damaged")
+}
+
+test "a link that's pasted in pauses the run, and asks before it replaces what's on the card" {
+  tab = open_game()
+  tab.click("Let go")
+  wait(1s)
+  tab.visit(link_to("Cloth", cloth))
+  paused = piece_shown(tab)
+  tab.visit(link_to("Mine", mine))
+  wait(1s)
+  tab.click("Stay")
+  expect threads_on_the_card(tab) == cloth
+  tab.visit(link_to("Mine", mine))
+  wait(1s)
+  tab.click("Discard it")
+  wait(1s)
+  expect threads_on_the_card(tab) == mine and piece_shown(tab) == paused and bobbin(tab).y > 100.0
+}

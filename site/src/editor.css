@@ -86,6 +86,10 @@ figure { flex: 1; display: grid; grid-template-rows: minmax(0, 1fr) auto; min-he
 figure :global(svg) { width: 100%; height: 100%; }
 figcaption { margin-top: 0.2rem; font-style: italic; text-align: center; color: #665a45; }
 
+.sharing { display: grid; grid-template-columns: minmax(0, 1fr) auto; gap: 0 0.5rem; }
+.sharing p { grid-column: 1 / -1; font-size: 0.92rem; font-style: italic; color: #665a45; }
+.sharing input { color: #665a45; }
+
 form {
   grid-area: keeping;
   display: grid;

@@ -1,8 +1,10 @@
 // The card, and what's beside it: its threads, why it can't be kept yet, and the doily it would
 // make.
+import browser
 import icons { Icon }
 import widgets/dialog
 import ./card
+import ./design { Design }
 import ./doily { Doily }
 import ./pricking { Pricking }
 import ./sag
@@ -38,6 +40,7 @@ pub view Editor() {
           for number, thread in card.threads key number { <Row number={number} thread={thread}/> }
         </ol>
         <Preview/>
+        if card.kept is some(kept) { <Sharing kept={kept}/> }
       </div>
       <Keeping/>
     </div>
@@ -106,6 +109,34 @@ view Preview() {
       {card.pattern.requests.size.with_noun("crossing", "crossings")}
     </figcaption>
   </figure>
+}
+
+view Sharing(kept: Design) {
+  var origin = window.origin
+  var outcome = ""
+
+  live link = "{@origin}/#{kept.fragment()}"
+
+  action copy_link() {
+    skip if running
+
+    is_copied = await Clipboard.write(@link)
+    @outcome = if is_copied {
+      "Copied."
+    } else {
+      "This browser wouldn't copy it. Select it, and copy it."
+    }
+  }
+
+  <div class="sharing">
+    if card.has_changes {
+      <p>"Keep your changes, and they'll have a link to share."</p>
+    } else {
+      <input aria-label="Link" readonly value={@link}/>
+      <button type="button" on.click={copy_link()}><Icon name={icons.link}/>"Copy link"</button>
+      <p role="status">{@outcome}</p>
+    }
+  </div>
 }
 
 view Keeping() {
