@@ -22,31 +22,34 @@ pub view Chalk() {
 
 // These lie on top of everything. The faults stay once the pins are out, to show why the lace sags.
 pub view Marks() {
+  live marks = game.upcoming.map(request => aim(request).middle)
+  live labels = label.spread(@marks).map(at => clear_of_the_bobbin(at))
+
   if not game.is_unpinned {
     for i, made in game.score.right key i {
       <circle class="right" transform={moved_to(made.at)} r="12"/>
     }
   }
   <Faults crossings={game.score.flipped + game.score.stray}/>
-  for request in game.upcoming key "{request.at.y}" { <Tie request={request}/> }
   for i, request in game.upcoming key "{request.at.y}" {
-    <Request at={label_at(request)} level={request.crossing.pass()} is_next={i == 0}/>
+    <Tie mark={@marks[i]} to={@labels[i]} level={request.crossing.pass()}/>
+  }
+  for i, request in game.upcoming key "{request.at.y}" {
+    <Request at={@labels[i]} level={request.crossing.pass()} is_next={i == 0}/>
   }
 }
 
 fn aim(request: Placed) -> guide.Aim { guide.aim(game.chosen, game.piece.lace, request) }
 
-fn label_at(request: Placed) -> Point {
+fn clear_of_the_bobbin(at: Point) -> Point {
   working = game.piece.lace.working()
-  label.place(aim(request).middle, working.pivot(), working.end)
+  label.place(at, working.pivot(), working.end)
 }
 
-// A line from a mark to its label, which hides it until the label gives way to the bobbin.
-view Tie(request: Placed) {
-  mark = aim(request).middle
-
-  <g class="tie wants-{request.crossing.pass().name}">
-    <path d={strokes.path([mark, label_at(request)])}/>
+// A line from a mark to its label, which hides it until the label gives way.
+view Tie(mark: Point, to: Point, level: Level) {
+  <g class="tie wants-{level.name}">
+    <path d={strokes.path([mark, to])}/>
     <circle transform={moved_to(mark)} r="4"/>
   </g>
 }

@@ -1,7 +1,8 @@
 import random
 import test_tabs { BoundingBox, BrowserTab, css, role, wait }
 import ./playing {
-  be_shown, bobbin, hold, lay_twist, open_game, place_of, points_of, wait_for_the_hem, zigzag,
+  be_shown, bobbin, hold, lay_twist, open_game, place_of, points_of, store_pattern,
+  wait_for_the_hem, zigzag,
 }
 import ./point { Point }
 import ./sampler { patterns }
@@ -202,4 +203,25 @@ test "a label that has given way to the bobbin is tied to its crossing by a line
   label = place_of(tab, ".request.next")
   expect tab.texts(css(".request.next")) == ["under"] and label.x < 340.0
   expect points_of(tab, ".tie.wants-under path") == [Point(390.0, 382.0), label]
+}
+
+test "in a pricked pattern whose crossings are close, the labels keep clear of each other too" {
+  set_time_limit(120s)
+  tab = open_game()
+  store_pattern(tab, 1, "Close", "F0 H4 G10 I12, C0 G4 F7 D9 G12, K0 I2 H8 K12, H0 F5 I8 F12")
+  tab.click("Close")
+  be_shown(tab, 3)
+  marks = List.filled_by(7, i => place_of(tab, ":nth-child({i + 1} of .tie) circle").y)
+  expect any i in 1..7 { marks[i] - marks[i - 1] < 24.0 }
+  tab.click("Show me")
+  while tab.count(css("#next-step")) == 0 {
+    expect_labels_clear(tab)
+    rows = List.filled_by(
+      tab.count(css(".request")),
+      i => place_of(tab, ":nth-child({i + 1} of .request)").y,
+    )
+
+    expect every i in 1..rows.size { rows[i] - rows[i - 1] > 37.8 }
+    wait(400ms)
+  }
 }

@@ -14,6 +14,17 @@ const discs = [0.0, 22.0, 44.0, 66.0]
 // A label starts to give way early, by this much for each unit that the bobbin comes down.
 const slope = 1.5
 
+// Gives each label a row to itself, by moving down any that's too close to the one before.
+pub fn spread(marks: [Point]) -> List<Point> {
+  var places = List<Point>()
+  for mark in marks {
+    highest = places.last().map(above => above.y + 2.0 * half_height) else mark.y
+    places.push(Point(mark.x, max(mark.y, highest)))
+  }
+
+  places
+}
+
 // The bobbin hangs from `pivot`, with its neck at `end`.
 pub fn place(mark: Point, pivot: Point, end: Point) -> Point {
   along = Point.toward((end - pivot).angle())
@@ -34,6 +45,11 @@ pub fn place(mark: Point, pivot: Point, end: Point) -> Point {
   // It keeps ahead of the bobbin, unless that would take it off the pillow.
   goes_right = if mark.x > pivot.x { right <= pillow.width - half_width } else { left < half_width }
   Point(if goes_right { right } else { left }, mark.y)
+}
+
+test "labels that would overlap are moved apart, and the others stay on their marks" {
+  marks = [100.0, 120.0, 140.0, 300.0].map(y => Point(y / 2.0, y))
+  expect spread(marks) == [marks[0], Point(60.0, 138.0), Point(70.0, 176.0), marks[3]]
 }
 
 test "a label stays on its mark until the bobbin is near, and then keeps ahead of it" {
