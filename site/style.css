@@ -35,6 +35,12 @@ h1 em { font-size: 0.68em; font-weight: 400; white-space: nowrap; color: #855c1c
 /* The margin is for the buttons and hints that hang over the pillow's lower edge. */
 .stage { grid-area: stage; position: relative; align-self: start; margin-bottom: 1rem; }
 
+/* A pattern's name may be one long word. */
+dialog { overflow-wrap: anywhere; }
+
+/* This is as wide as the panel, so that a toast leaves the pillow clear. */
+@media (orientation: landscape) { .toasts { width: 15rem; } }
+
 :where(button:not(.plain, .primary)) {
   background: #fffcf4;
   box-shadow: inset 0 0 0 1px var(--rule);

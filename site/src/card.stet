@@ -79,10 +79,16 @@ task watch_for_links {
     if @has_changes { await sleep(100ms) }
     if await may_discard() { return open(collection.new_id(), found) }
   } else {
-    toasts.show(damaged_link, kind: :error, duration: 0s)
+    report_damage()
   }
 
   forget_link()
+}
+
+action report_damage() {
+  restart if running
+
+  _ = await toasts.show_with_button(damaged_link, "OK", kind: :error, duration: 0s)
 }
 
 // A link stays in the address for as long as its pattern is on the card.
@@ -97,6 +103,7 @@ pub fn open_kept(kept_id: Str) {
 }
 
 fn open(pattern_id: Str, shown: Design) {
+  report_damage.stop()
   game.pause()
   controls.release_all()
   @draft = Draft.of(shown.threads) else panic("it's been drawn before")
@@ -129,7 +136,9 @@ pub action keep() {
   @setback = collection.keep(@id, @drawn.name, found)
   if @setback is not none { return Window.focus("pattern-name") }
   shut()
-  toasts.show("“{@drawn.name}” is kept.", kind: :success)
+  if collection.patterns.find_where(each => each.id == @id) is some(place) {
+    Window.scroll_into_view("entry-{place}")
+  }
 }
 
 pub action delete() {

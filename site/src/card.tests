@@ -82,6 +82,7 @@ test "the cloth can be drawn and kept by a finger on a phone" {
   tab.type("Name", "Cloth")
   tab.tap("Keep it")
   wait(1s)
+  expect tab.bounding_box("Cloth").y < 760.0
   expect own_patterns(tab) == ["Cloth ☆☆☆"] and not tab.overflows_horizontally(css("html"))
 }
 
@@ -297,6 +298,11 @@ test "a damaged link says so, and the game still plays" {
   tab.press("down")
   wait(2s)
   expect bobbin(tab).y > 150.0 and tab.has_text(css(".toast"), "link is damaged")
+
+  // It would cover the card's buttons, and might be taken for news of a later link.
+  tab.click("Prick your own")
+  wait(1s)
+  expect tab.count(css(".toast")) == 0
 }
 
 test "a link that's pasted in pauses the run, and asks before it replaces what's on the card" {

@@ -8,12 +8,13 @@
 }
 
 .desk {
-  --side: min(100dvh - 1.5rem, 100vw - 23.5rem, 54rem);
+  --notes: min(22rem, 50vw);
+  --side: min(100dvh - 1.5rem, 100vw - var(--notes) - 1.5rem, 54rem);
   --mark: #ffffffb0;
   display: grid;
   grid-template:
     "mount title" auto "mount notes" minmax(0, 1fr) "mount keeping" auto
-    / var(--side) 22rem;
+    / var(--side) var(--notes);
   height: max(var(--side), min(100dvh - 1.5rem, 42rem));
 }
 

@@ -1,6 +1,7 @@
 import test_tabs { BrowserTab, css, wait }
 import ./playing {
-  bobbin, hold, open_game, points_of, prick, threads_on_the_card, wait_for_the_verdict,
+  be_shown, bobbin, hold, open_doily, store_pattern, open_game, points_of, prick,
+  threads_on_the_card, wait_for_the_verdict,
 }
 import ./point { Point }
 import ./pricked { cloth, mine, too_tight }
@@ -120,4 +121,40 @@ test "closing the card asks first, just if there's something to lose" {
   tab.click("Discard it")
   tab.click("Prick your own")
   expect threads_on_the_card(tab) == ""
+}
+
+fn expect_in_sight(tab: BrowserTab, target: Str, width: Int, height: Int) {
+  box = tab.bounding_box(target)
+  expect (target, width, box.x >= 0.0 and box.x + box.width <= F64(width)) == (target, width, true)
+  expect (target, height, box.y >= 0.0 and box.y + box.height <= F64(height))
+    == (target, height, true)
+}
+
+test "the card, the longest name and a thread at the pillow's edge fit every screen" {
+  set_time_limit(240s)
+  (width, height) = each((1280, 800), (1366, 640), (390, 800), (320, 568), (568, 320), (820, 1180))
+  (name, next) = ("W".repeat(20), "M".repeat(20))
+  tab = open_game()
+  tab.resize(width, height)
+  store_pattern(tab, 1, name, "A0 D3 A6 D9 A12, D0 A3 D6 A9 D12")
+  store_pattern(tab, 2, next, mine)
+  tab.click(name)
+  expect_in_sight(tab, "Let go", width, height)
+  expect not tab.overflows_horizontally(css("html"))
+  tab.click("Change or share {name}")
+  tab.type("Name", next)
+  for target in ["A0", "M12", "Close", "Delete", "Name", "Keep it", css("#refusal")] {
+    expect_in_sight(tab, target, width, height)
+  }
+
+  expect not tab.overflows_horizontally(css(".editor"))
+    and not tab.overflows_horizontally(css(".notes"))
+  tab.click("Delete")
+  expect not tab.overflows_horizontally(css("dialog.confirm"))
+  tab.click("Stay")
+  tab.click("Close")
+  tab.click("Discard it")
+  be_shown(tab, 2)
+  open_doily(tab)
+  expect tab.is_visible("On to {next}") and not tab.overflows_horizontally(css("dialog"))
 }

@@ -25,6 +25,7 @@ p { margin: 0; font-style: italic; color: #665a45; }
 }
 
 footer { display: flex; flex-wrap: wrap; gap: 0.5rem; justify-content: center; margin: 0; }
+footer button { max-width: 100%; white-space: normal; }
 
 @keyframes unfold { from { rotate: -70deg; scale: 0.4; opacity: 0; } }
 @media (prefers-reduced-motion: reduce) { .mount :global(svg) { animation: none; } }

@@ -1,5 +1,5 @@
 aside { grid-area: panel; display: flex; flex-direction: column; gap: 0.9rem; }
-h2 { font-size: 1.6rem; }
+h2 { font-size: 1.6rem; overflow-wrap: anywhere; }
 hgroup p { font-style: italic; color: #665a45; }
 [role="status"] { min-height: 3em; font-weight: 600; }
 

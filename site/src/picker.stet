@@ -13,7 +13,7 @@ pub view Picker() {
     <div class="entries">
       // A name can hold any character, so the ids on the page go by place in the list.
       for i, each in collection.patterns {
-        <div class="entry">
+        <div class="entry" id="entry-{i}">
           <button
             class="plain choice"
             aria-label={each.name}
