@@ -5,6 +5,7 @@ import ./bench
 import ./board { Board }
 import ./card
 import ./coach { Coach }
+import ./collection
 import ./controls
 import ./editor { Editor }
 import ./game
@@ -26,6 +27,14 @@ claim never uses Piece.new except [bench.begin, bench.opening_piece, playable.re
 claim before game.begin(_) {
   Piece.is_half_made returned false or dialog.confirm returned true
 }
+
+// Only the game's own keys, controls and clock work a piece, so nothing on the card can.
+claim never uses bench.release except [press_key, board.Board, prompt.Prompt, panel.Panel]
+claim never uses bench.advance except [game.swing]
+claim never uses bench.pull_pins except [prompt.Prompt]
+
+// A pattern is deleted only after a yes.
+claim before collection.delete(_) { dialog.confirm returned true }
 
 view Page() {
   <main class="table light" on.keydown={press_key(event)} on.keyup={release_key(event)}>

@@ -18,7 +18,9 @@ pub type Verdict = playable(Playable) | flawed(Flaw)
 // The threads have to be trimmed. This can take a few tenths of a second.
 pub fn judge(threads: [Track]) -> Verdict {
   claim if result is :playable(found) {
-    found.threads == threads and is_faultless(rehearse(found.pattern))
+    found.threads == threads
+      and identical(found.pattern.routes, track.pattern_of(threads).routes)
+      and is_faultless(rehearse(found.pattern))
   }
 
   if flaw.first_in(threads) is some(found) { return :flawed(found) }

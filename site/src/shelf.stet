@@ -64,6 +64,11 @@ pub fn Own.design(self) -> Design { Design { name: @name, threads: @playable.thr
 
 pub type Shelf { pub readonly own: List<Own> }
   claim @own.size <= most_patterns
+  // No two patterns have the same name, ignoring case, and nor has one the name of any of the six.
+  claim every each in @own {
+    each.key == unicode.name_key(each.name)
+      and every other in sampler.patterns { unicode.name_key(other.name) != each.key }
+  }
   claim every later in 0..@own.size {
     every earlier in 0..later { @own[earlier].key != @own[later].key }
   }
@@ -88,8 +93,9 @@ pub fn Shelf.refusal(self, id: Str, name: Str) -> Refusal? {
 pub fn Shelf.add(edit self, id: Str, name: Str, stars: Stars, playable: Playable) {
   claim (old @own).is_prefix_of(@own)
 
-  if @find(id) is not none or @refusal(id, name) is not none { return }
-  @own.push(Own { id, name: unicode.trim(name), key: unicode.name_key(name), stars, playable })
+  trimmed = unicode.trim(name)
+  if @find(id) is not none or @refusal(id, trimmed) is not none { return }
+  @own.push(Own { id, name: trimmed, key: unicode.name_key(trimmed), stars, playable })
 }
 
 pub fn Shelf.find(self, id: Str) -> read Own? {
