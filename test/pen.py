@@ -9,6 +9,7 @@ import shutil
 import subprocess
 import tempfile
 import threading
+import time
 import unittest
 
 # The page gets a frame only when a test gives it one, so each run goes the same way.
@@ -93,8 +94,10 @@ class Tab:
     def wait(self, frames):
         self.read(f"frames_pass({frames})")
 
-    def wait_for(self, selector):
+    def wait_for(self, selector, pause=0):
+        """A worker doesn't go by the page's frames, so it needs a real pause between them."""
         for _ in range(300):
+            time.sleep(pause)
             self.wait(1)
             if self.texts(selector):
                 return
@@ -170,6 +173,29 @@ class Pen(unittest.TestCase):
 
     def test_a_mouse_goes_over_with_its_button_held(self):
         self.assertEqual(self.first_crossing("mouse"), "over")
+
+    def tap(self, selector):
+        at = self.tab.read(f"""(({{x, y, width, height}}) => ({{x: x + width / 2, y: y + height / 2}}))(
+          document.querySelector('{selector}').getBoundingClientRect())""")
+        for change in "Pressed", "Released":
+            self.tab.point("pen", change, {**at, "clickCount": 1})
+        self.tab.wait(1)
+
+    def test_a_pen_pricks_a_pattern_that_a_real_worker_rehearses(self):
+        tab = self.tab
+        tab.open()
+        self.addCleanup(tab.read, "localStorage.clear()")
+        self.tap("#prick")
+        for hole in "F0 F12 H0 H12 E0 I4 E8 I12".split():
+            self.tap(f"#hole-{hole}")
+        self.assertEqual(tab.texts(".editor li strong"), ["F0 F12", "H0 H12", "E0 I4 E8 I12"])
+        self.tap("#pattern-name")
+        tab.call("Input.insertText", text="Cloth")
+        self.tap(".editor .primary")
+        tab.wait_for("#entry-6", pause=0.1)
+        tab.open()
+        tab.wait_for("#entry-6", pause=0.1)
+        self.assertEqual(tab.texts("#entry-6 strong"), ["Cloth"])
 
     def play(self, seed, has_pen):
         """Takes random steps with two hands and the keys, and lists what shows after each."""
