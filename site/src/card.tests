@@ -269,12 +269,13 @@ test "a link's threads are judged as any others are" {
   (sent, said) = each(
     (too_tight, "too tight"),
     ("E0 I12, I0 E12", "wouldn't hold"),
-    ("D0 A6 D12, F0 A7 F12", "can be kept"),
+    ("D0 A6 D12, F0 A7 F12", "It holds in one piece."),
   )
 
   tab = open_tab(link_to("Sent", sent))
   wait(1s)
-  expect tab.has_text(css("#flaw"), said) and tab.is_enabled("Keep it") == (said == "can be kept")
+  expect tab.has_text(css("#flaw"), said)
+    and tab.is_enabled("Keep it") == (said == "It holds in one piece.")
   tab.click("Close")
   tab.click("Discard it")
   expect tab.address() == "/" and own_patterns(tab).is_empty()

@@ -59,7 +59,7 @@ fn next_step() -> Text {
 fn standing() -> Text {
   match card.verdict {
     some(:flawed(found)) => found.words()
-    some(:playable(_)) => "It holds in one piece, and can be kept."
+    some(:playable(_)) => "It holds in one piece."
     none => "Trying it out…"
   }
 }

@@ -22,7 +22,7 @@ test "a thread and its mirror image make the twist, with its pins, crossings and
   wait_for_the_verdict(tab)
   expect threads_on_the_card(tab) == mine and tab.count(css(".pricking .pin")) == 4
   expect tab.texts(css(".editor li small, .editor figcaption, #flaw"))
-    == ["It holds in one piece, and can be kept.", "over, under, over", "4 pins and 3 crossings"]
+    == ["It holds in one piece.", "over, under, over", "4 pins and 3 crossings"]
   expect tab.count(css(".crossing.wants-over")) == 2 and tab.count(css(".crossing")) == 3
   expect points_of(tab, ".pricking .layer-over .thread-0").has(Point(390.0, 382.0))
   expect not points_of(tab, ".pricking .layer-over .thread-1").has(Point(390.0, 382.0))

@@ -1,5 +1,6 @@
 import test_tabs { css, wait }
-import ./playing { lay_twist, open_doily, open_game, points_of }
+import ./playing { be_shown, lay_twist, open_doily, open_game, points_of, store_pattern }
+import ./pricked { mine }
 
 with test_tabs
 
@@ -45,4 +46,17 @@ test "the doily is saved as a picture that stands by itself" {
   expect saved.name == "twist-doily.svg"
   expect saved.text().starts_with(`<svg xmlns="http://www.w3.org/2000/svg"`)
   expect saved.text().contains(`id="wedge-yours"`) and saved.text().contains(`href="#wedge-yours"`)
+}
+
+test "the doily of a pattern is saved, whatever characters its name has" {
+  set_time_limit(120s)
+  tab = open_game()
+  store_pattern(tab, 1, "Zoë & <b>#1/2", mine)
+  tab.click("Zoë & <b>#1/2")
+  be_shown(tab, 2)
+  open_doily(tab)
+  tab.click("Save picture")
+  saved = tab.downloads()[0]
+  expect saved.name.starts_with("zoë & ") and saved.name.ends_with("2-doily.svg")
+  expect saved.text().contains(`href="#wedge-yours"`)
 }
