@@ -2,8 +2,8 @@
 
 A game of making lace, in HTML and SVG. Swing a bobbin down the pillow, whip its thread round the
 pins, and take it over or under the threads that you've already laid. Then pull the pins, and see
-what holds. There are six patterns, and each piece can be worked round into a doily and saved as a
-picture, flaws and all.
+what holds. There are six patterns, and you can prick your own and swap them. Each piece can be
+worked round into a doily and saved as a picture, flaws and all.
 
 ## Playing
 
@@ -33,16 +33,20 @@ half-made one is lost if a phone closes the tab. A finished one goes without a q
 picture wasn't saved, and so does a first thread that's still running.
 
 An "over" or "under" label sits on each crossing that's still to make. It slides aside as the bobbin
-comes near, and a line then ties it to its place. A crossing that's the wrong way up, or not asked
-for, keeps a ring where it was made until the next piece, but not in the doily. No button or hint
-covers a resting bobbin.
+comes near, or down from another label, and a line then ties it to its place. A crossing that's the
+wrong way up, or not asked for, keeps a ring where it was made until the next piece, but not in the
+doily. No button or hint covers a resting bobbin.
 
 ## Patterns of your own
 
 **Prick your own** opens a card of holes, with columns A to M and rows 0 to 12. A pattern has two to
-six threads, worked in the order drawn. Each runs from row 0 to row 12, and each pick is at least two
-rows below the last, no more columns aside than rows down, and never in row 11. A hole where a
+six threads, worked in the order drawn. Each runs from row 0 to row 12, and each pick is at least
+two rows below the last, no more columns aside than rows down, and never in row 11. A hole where a
 thread turns gets a pin, and one that it runs straight through is dropped.
+
+Click or tap a bright hole to pick it. Or move by the arrow keys, pick by Enter or Space, and take a
+pick back by Backspace. A mirror image goes after the finished threads. A filled ring marks a
+crossing where the later thread goes over, and a hollow one where it goes under.
 
 A pattern can't be kept while any of these is so. The card gives the first, and marks its threads.
 
@@ -53,18 +57,28 @@ A pattern can't be kept while any of these is so. The card gives the first, and 
 5. Worked as asked, it wouldn't hold in one piece.
 6. It's too tight for **Show me** to work.
 
+Reason 3 takes a thread straight from hole to hole. Reason 4 takes the crossings where the card
+shows them, with each thread round the outside of its pins. For reason 6, the page rehearses **Show
+me** out of sight, with its usual swing and then with a steadier hand. That refuses about one random
+pattern in a hundred, and three in a hundred of those with six threads.
+
 A name has 1 to 20 characters once trimmed, and differs from every other pattern's, ignoring case.
-The browser keeps up to 24 patterns, which follow Spider in the order first kept. A stored one that's
-damaged is left out. Renaming a pattern keeps its stars, and changing its threads clears them. The
-card asks before it deletes a pattern, or closes with unkept changes.
+An accented letter or an emoji is one character. The browser keeps up to 24 patterns, which follow
+Spider in the order first kept. Each is rehearsed again on every visit before it's listed, which
+takes about five seconds for 24 large ones. A stored one that's damaged, or that the card wouldn't
+keep, is left out, though it isn't erased.
+
+The pencil on a pattern's picture opens it, to change, share or delete. Renaming it keeps its stars,
+and changing its threads clears them. The card asks before it deletes a pattern, or closes with
+anything unkept on it, such as a link's pattern. If two tabs change one pattern, the later wins.
 
 Opening the card pauses a run, and the game's keys do nothing while it's open. A piece goes on as it
 began, even if its pattern is changed or deleted, and its stars are kept only if that pattern still
 has the same threads. **Start again** and **Try again** take the pattern as it now is, or Twist if
 it's gone.
 
-A kept pattern has a link, which holds its name and threads. Opening that shows them on the card, and
-keeps nothing. A damaged link says so.
+A kept pattern has a link, which holds its name and threads after the `#`. Opening that shows them
+on the card, and keeps nothing. A damaged link says so.
 
 ## The rules
 
@@ -101,8 +115,8 @@ half made, which it is from when its first thread is tied off until its pins are
 then asks before the page is left or reloaded, too.
 
 - Checked by the compiler: no other view, key or timer calls `game.start_over`, and only that and
-  the page's opening make a new piece. Only bench.stet can replace the piece. Other files change it
-  just by its own methods, which undo nothing.
+  the page's opening make a new piece, apart from a rehearsal's. Only bench.stet can replace the
+  piece. Other files change it just by its own methods, which undo nothing.
 - Proved, on Stet's experimental model of a page: those controls leave a piece only after finding
   that it isn't half made, or getting a yes. One that has a crossing counts as half made until its
   pins are out.
@@ -129,9 +143,34 @@ stars.
 
 Threads that are caught together make one piece. If every strand holds but there are several pieces,
 the verdict says how many. If any crossing doesn't bind, it adds that threads which only lie on one
-another aren't caught. The last tune rises only for lace that holds in one piece. The verdict has no
-say in the stars. Counting the pieces is proved, and so is
-finding whether any crossing doesn't bind. Choosing the words from those is only tested.
+another aren't caught. The last tune rises only for lace that holds in one piece. The verdict has
+no say in the stars. Counting the pieces is proved, and so is finding whether any crossing doesn't
+bind. Choosing the words and the tune from those is only tested.
+
+**Every pattern that can be played is worked by Show me without a fault, and holds in one piece.**
+That's when it lays every thread from the start.
+
+- Checked for each pattern of your own, whether drawn, stored or from a link, by the rehearsal. It's
+  proved that the judge passes only a pattern of the threads that it was given, whose rehearsal
+  ended with three stars, every strand holding, and one piece.
+- Only tested: that **Show me** on the page does as it did in the rehearsal, that the six patterns
+  pass, and which reason the card gives. Reasons 2 to 5 are compared with a slow model.
+
+**Nothing that's done on the card changes the piece on the pillow.**
+
+- Checked by the compiler: the card can't begin a piece, let a bobbin go, move one or pull the pins.
+- Only tested: that opening it pauses a run, and that the game's keys then do nothing.
+
+**A link gives back exactly the name and threads that it was made from.**
+
+- Proved: the part after the `#` reads back as that name and those threads.
+- Only tested: its trip through the clipboard and the address, and that damage is noticed.
+
+Of your own patterns, it's proved that at most 24 are listed, and that no name is listed twice; that
+a change keeps the stars just if the threads are the same; that a piece's stars count only if its
+routes are those of the pattern's threads; and that the page deletes one only after a yes. Each
+thread is checked against the rules for picks whenever one is made or read. Dropping holes, the
+length of a name, the order of the list, and storing and loading are only tested.
 
 It's also proved that the score counts each crossing that was made just once, and that its counts
 add up to the crossings asked for; that a crossing is scored as right only if the pattern somewhere
@@ -141,29 +180,32 @@ controls, the doily, the saved stars, the rings, that labels, buttons and hints 
 sight, and that each pattern can be worked without a fault. The tests check which notes are chosen,
 but not how they sound.
 
-The two main tests of the geometry steer whole pieces, at random and along the threads already laid,
-and check every tick by soundness.tests. Some of the bugs that they found were in fewer than one
-piece in 10,000, and the gate tries about 400. So after a change to how threads move, run them for
-longer:
+The main tests of the geometry steer whole pieces, at random and along the threads already laid, in
+the six patterns and in random pricked ones. They check every tick by soundness.tests. Some of the
+bugs that they found were in fewer than one piece in 10,000, and the gate tries about 600. So after
+a change to how threads move, run them for longer:
 
     stet test site/src/piece.tests --only "any tick" --for 20m
 
 ## The code
 
 It's all in site/src, with each file's tests beside it, and its lemmas in site/src/proofs. A page
-test has no pen, so test/pen.py plays the built page in Chromium.
+test has no pen or real worker, so test/pen.py plays the built page in Chromium.
 
 | Part | Files |
 |-|-|
 | The three rules | winding, ledger, caught, grip |
 | Threads and their motion | point, pillow, course, thread, lace, run, strands |
 | Patterns and scores | pattern, sampler, tally, guide, piece |
+| Patterns of your own | track, draft, flaw, playable, design, shelf |
 | Shapes and notes | strokes, label, sag, rosette, tune |
-| State | bench, game, controls, memory, speaker |
-| Views | app, board, things, cues, coach, prompt, panel, picker, doily, keepsake |
+| State | bench, game, controls, memory, speaker, collection, rehearsals, card |
+| Views | app, board, things, cues, coach, prompt, panel, picker, doily, keepsake, editor, pricking |
 
 To add a pattern, give its routes in sampler.stet. Its pins and crossings follow from those.
 
-The page uses Stet's look and widgets/dialog. It leaves out widgets/shortcuts, which hears presses
-and not held keys; widgets/tabs, since choosing a pattern starts a new piece and the arrow keys
-steer; and widgets/toasts, since what the page has to say should stay in view.
+The page uses Stet's look, icons, widgets/dialog, widgets/list_keys for the card's holes, and
+widgets/toasts for a damaged link or a failed save. It leaves out widgets/shortcuts, which hears
+presses and not held keys; widgets/tabs, since choosing a pattern starts a new piece and the arrow
+keys steer; extra/undo, since **Take back** removes a pick, even from a pattern that's just been
+opened; and widgets/tooltips, since the card's buttons need only a plain title.
