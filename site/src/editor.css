@@ -84,7 +84,7 @@ li.marked .spool { box-shadow: 0 0 0 4px var(--mark); }
 .tool:hover:enabled { background: #1c285014; }
 
 figure { flex: 1; display: grid; grid-template-rows: minmax(0, 1fr) auto; min-height: 9rem; margin: 0; }
-figure :global(svg) { width: 100%; height: 100%; }
+figure :global(svg) { width: 100%; height: 100%; overflow: visible; }
 figcaption { margin-top: 0.2rem; font-style: italic; text-align: center; color: #665a45; }
 
 .sharing { display: grid; grid-template-columns: minmax(0, 1fr) auto; gap: 0 0.5rem; }

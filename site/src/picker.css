@@ -2,7 +2,8 @@ nav, .entries { display: flex; flex-direction: column; gap: 0.15rem; }
 nav { grid-area: patterns; }
 
 /* A long list scrolls by itself, to stay beside the pillow. The padding is for the outlines. */
-.entries { max-height: max(100dvh - 18.5rem, 27rem); margin: -4px; padding: 4px; overflow-y: auto; }
+.entries { max-height: max(100dvh - 19rem, 27rem); margin: -4px; padding: 4px; overflow-y: auto; }
+.entries:has(.change) { margin-bottom: 0.2rem; border-bottom: 1px solid #c9a45c; }
 .entry { position: relative; display: grid; }
 
 .choice {
