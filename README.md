@@ -28,14 +28,27 @@ that's as asked, and one that wasn't asked for counts against it. The first cros
 within two rows of a mark answers it, even if it's the wrong way up, and a second try is "Not asked
 for".
 
-The browser keeps the best stars that you've earned without help, but a piece isn't saved. A
-half-made one is lost if a phone closes the tab. A finished one goes without a question, even if its
-picture wasn't saved, and so does a first thread that's still running.
+The browser keeps the best stars that you've earned without help. A finished piece is replaced
+without a question, even if its picture wasn't saved, and so is a first thread that's still running.
 
 An "over" or "under" label sits on each crossing that's still to make. It slides aside as the bobbin
 comes near, or down from another label, and a line then ties it to its place. A crossing that's the
 wrong way up, or not asked for, keeps a ring where it was made until the next piece, but not in the
 doily. No button or hint covers a resting bobbin.
+
+## Coming back
+
+The browser keeps one piece, and the page opens on it, still and silent. That's the piece that you
+last chose or worked, even if it wasn't begun or its pins are out. One that had help still keeps no
+stars. A thread that was running comes back paused, with its crossings, since a reload mustn't be a
+way to undo one.
+
+The browser asks before you leave a half-made piece only if it hasn't kept it. That's so if its
+storage is full or turned off, or if another tab has since chosen or worked a piece. A tab that's
+only opened or closed replaces nothing. If a save fails, that tab's older copy is erased, so that
+neither a piece that you've left nor one that's short of crossings comes back.
+
+If the stored piece is damaged, the page says so once, erases it, and opens on a fresh Twist.
 
 ## Patterns of your own
 
@@ -45,8 +58,8 @@ two rows below the last, no more columns aside than rows down, and never in row 
 thread turns gets a pin, and one that it runs straight through is dropped.
 
 Click or tap a bright hole to pick it. Or move by the arrow keys, pick by Enter or Space, and take a
-pick back by Backspace. A mirror image goes after the finished threads. A filled ring marks a
-crossing where the later thread goes over, and a hollow one where it goes under.
+pick back by Backspace. A mirror image goes after the finished threads. As the card says, a filled
+ring marks a crossing where the later thread goes over, and a hollow one where it goes under.
 
 A pattern can't be kept while any of these is so. The card gives the first, and marks its threads.
 
@@ -73,9 +86,9 @@ and changing its threads clears them. The card asks before it deletes a pattern,
 anything unkept on it, such as a link's pattern. If two tabs change one pattern, the later wins.
 
 Opening the card pauses a run, and the game's keys do nothing while it's open. A piece goes on as it
-began, even if its pattern is changed or deleted, and its stars are kept only if that pattern still
-has the same threads. **Start again** and **Try again** take the pattern as it now is, or Twist if
-it's gone.
+began, on this visit or a later one, even if its pattern is changed or deleted. Its stars are kept
+only if that pattern still has the same threads. **Start again** and **Try again** take the pattern
+as it now is, or Twist if it's gone. Early in a visit, they wait for it to be rehearsed.
 
 A kept pattern has a link, which holds its name and threads after the `#`. Opening that shows them
 on the card, and keeps nothing. A damaged link says so.
@@ -111,8 +124,7 @@ within a hair of another thread's knot can be pushed out round it, which crosses
 
 **There's no undo, only a fresh piece.** Four controls throw a piece away: a pattern's button,
 **Start again**, and the doily's **Try again** and **On to**. The page asks first if the piece is
-half made, which it is from when its first thread is tied off until its pins are out. The browser
-then asks before the page is left or reloaded, too.
+half made, which it is from when its first thread is tied off until its pins are out.
 
 - Checked by the compiler: no other view, key or timer calls `game.start_over`, and only that and
   the page's opening make a new piece, apart from a rehearsal's. Only bench.stet can replace the
