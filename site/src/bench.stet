@@ -11,6 +11,7 @@ pub var piece = opening_piece()
 fn opening_piece() -> Piece { Piece(sampler.patterns[0]) }
 
 pub fn begin(pattern: Pattern) { @piece = Piece(pattern) }
+pub fn hand_to_the_guide() { @piece.hand_to_the_guide() }
 pub fn release() { @piece.release() }
 pub fn advance(hand: Hand) { @piece.advance(hand) }
 pub fn pull_pins() { @piece.pull_pins() }

@@ -22,14 +22,11 @@ const settling_time = 2.0
 pub var is_paused = false
 var seconds_unpinned = 0.0
 
-// The latest thread of this piece that was handed to the guide.
-var guided_thread: Int? = none
-
 pub live piece = bench.piece
 pub live chosen = @piece.pattern
 pub live is_moving = @piece.phase is :running(_) and not @is_paused
-pub live was_helped = @guided_thread is not none
-pub live is_guided = @guided_thread == @piece.working() and @piece.has_thread_to_lay()
+pub live was_helped = @piece.was_helped()
+pub live is_guided = @piece.is_guided()
 pub live hand = if @is_guided { guide.hand(@chosen, @piece.lace) } else { controls.hand }
 pub live woven = strands.of(@piece.lace)
 pub live is_unpinned = @piece.phase == :unpinned
@@ -80,7 +77,6 @@ fn begin(pattern: Pattern) {
   bench.begin(pattern)
   @is_paused = false
   @seconds_unpinned = 0.0
-  @guided_thread = none
   Window.scroll("html", 0, 0)
   Window.focus("next-step")
 }
@@ -98,7 +94,7 @@ pub fn go() {
 
 // Has the guide lay the rest of the working thread.
 pub fn show_me() {
-  @guided_thread = @piece.working()
+  bench.hand_to_the_guide()
   go()
 }
 

@@ -5,7 +5,14 @@ import ./run { Hand, Run }
 
 pub type Phase = ready | running(Run) | laid | unpinned
 
-pub type Piece { pub readonly pattern: Pattern, pub readonly lace: Lace, pub readonly phase: Phase }
+pub type Piece {
+  pub readonly pattern: Pattern,
+  pub readonly lace: Lace,
+  pub readonly phase: Phase,
+
+  // The latest thread that was handed to the guide.
+  guided_thread: Int? = none,
+}
   // Nothing that a player does to a piece changes or removes a crossing, moves a laid thread or
   // anything above a knot, or rewrites a thread's history.
   claim every method {
@@ -19,6 +26,10 @@ pub type Piece { pub readonly pattern: Pattern, pub readonly lace: Lace, pub rea
   }
   // Only a bobbin's run moves a thread or makes a crossing.
   claim every pub method except [advance] { identical(@lace, old @lace) }
+  // Help is never forgotten.
+  claim every method {
+    if old @was_helped() { @was_helped() }
+  }
   // The pins stay in until all of the pattern's threads are there.
   claim 1 <= @lace.threads.size <= @pattern.routes.size
   claim if @phase is :laid | :unpinned { @lace.threads.size == @pattern.routes.size }
@@ -33,6 +44,15 @@ pub fn Piece.new(take pattern: Pattern) -> Piece {
 pub fn Piece.working(self) -> Int { @lace.threads.size - 1 }
 pub fn Piece.route(self) -> read Route { @pattern.routes[@working()] }
 pub fn Piece.has_thread_to_lay(self) -> Bool { @phase is :ready | :running(_) }
+
+pub fn Piece.was_helped(self) -> Bool { @guided_thread is not none }
+pub fn Piece.is_guided(self) -> Bool { @guided_thread == @working() and @has_thread_to_lay() }
+
+pub fn Piece.hand_to_the_guide(edit self) {
+  claim @was_helped()
+
+  @guided_thread = @working()
+}
 
 pub fn Piece.is_half_made(self) -> Bool {
   // A piece that has a crossing to lose is half made until its pins are out.

@@ -23,6 +23,16 @@ test "a bobbin waits until it's released, and so does the next" {
   expect piece.phase == :ready and piece.working() == 1
 }
 
+test "the guide has just the thread that it was handed, but the piece has had help for good" {
+  var piece = Piece(sampler.patterns[0])
+  expect not piece.was_helped() and not piece.is_guided()
+  piece.hand_to_the_guide()
+  piece.release()
+  expect piece.is_guided()
+  for _ in 0..2000 { piece.advance(Hand {}) }
+  expect piece.was_helped() and not piece.is_guided()
+}
+
 test "the pins stay in until every thread is laid" {
   var early = Piece(sampler.patterns[0]), late = helpers.laid(sampler.patterns[0])
   early.pull_pins()
