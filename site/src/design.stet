@@ -1,7 +1,6 @@
 // All that a lacemaker chooses for a pattern, and the link that carries it to another.
 import bytes { Bytes }
-import codec
-import crc
+import ./seal
 import ./track { Track }
 
 // Links that have been sent have to go on opening, so this is a saved type.
@@ -14,18 +13,12 @@ const prefix = "pattern="
 pub fn Design.fragment(self) -> Text {
   claim Design.from_fragment(result) == self
 
-  var body = bytes.encode(self)
-  body.put_be32(crc.crc32(0, body))
-  prefix + codec.base64_url(body)
+  prefix + seal.close(bytes.encode(self))
 }
 
 // Returns none if the link is damaged.
 pub fn Design.from_fragment(fragment: Str) -> Design? {
-  sealed = try codec.from_base64_exact(try fragment.strip_prefix(prefix), codec.base64_url_safe)
-  if sealed.size < 4 { return none }
-  body = sealed[..sealed.size - 4]
-  if sealed.be32(body.size) != crc.crc32(0, body) { return none }
-  bytes.try_decode<Design>(body)
+  bytes.try_decode<Design>(try seal.open(try fragment.strip_prefix(prefix)))
 }
 
 // Whether a fragment was meant as a pattern's link, however short it's been cut.

@@ -1,6 +1,7 @@
 // A piece of lace: its pins, its threads, and the ledger of their crossings. Only the newest thread
 // moves, and it's never allowed to slide off a thread that it has crossed. So the nth place where
 // two threads meet is always the nth crossing that's recorded between them.
+import bytes { Bytes }
 import ./course
 import ./ledger { Crossing, Ledger }
 import ./pillow
@@ -25,6 +26,8 @@ pub type Lace {
   }
   claim if @threads.last() is some(newest) { newest.lies_against(@pegs) }
   claim every method { @continues(old self) }
+
+pub Lace is Bytes
 
 // This is what may become of a lace. Its crossings are only added to, no thread is lost, and none
 // moves but the newest, which keeps its history and its knots.

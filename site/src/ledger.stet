@@ -1,4 +1,5 @@
 // The second rule: every crossing records one thread above and one below, permanently.
+import bytes { Bytes }
 
 // Threads are numbered from 0, in the order that they're laid.
 pub data Crossing { above: Int, below: Int } where above != below
@@ -33,6 +34,8 @@ pub fn Crossing.pass(self) -> Level {
 pub type Ledger { pub readonly crossings: List<Crossing> }
   // No method changes or removes a crossing, including any that's added later.
   claim every method { @crossings.starts_with(old @crossings) }
+
+pub Ledger is Bytes
 
 pub fn Ledger.new() -> Ledger { Ledger { crossings: [] } }
 

@@ -1,7 +1,9 @@
 // One attempt at a pattern, from hanging the first bobbin to pulling the pins.
+import bytes { Bytes }
 import ./lace { Lace }
 import ./pattern { Pattern, Route }
 import ./run { Hand, Run }
+import ./seal
 
 pub type Phase = ready | running(Run) | laid | unpinned
 
@@ -39,6 +41,19 @@ pub fn Piece.new(take pattern: Pattern) -> Piece {
   lace.hang(pattern.routes[0].start())
   Piece { pattern, lace, phase: :ready }
 }
+
+// A piece is stored whole, with its own copy of its pattern. So it comes back the same whatever has
+// become of that pattern, or of the swing that laid its threads.
+Piece is Bytes
+
+pub fn Piece.stored(self) -> Text {
+  claim identical(Piece.from_stored(result), some(self))
+
+  seal.close(bytes.encode(self))
+}
+
+// Returns none if the text is damaged.
+pub fn Piece.from_stored(text: Str) -> Piece? { bytes.try_decode<Piece>(try seal.open(text)) }
 
 // The number of the newest thread.
 pub fn Piece.working(self) -> Int { @lace.threads.size - 1 }

@@ -71,6 +71,40 @@ test "wild steering or tracing in a pricked pattern breaks no rule at any tick" 
   expect_painted_as_recorded(piece.lace)
 }
 
+test "a piece that's stored in the middle of a run goes on just as it would have" (ticks: u16) {
+  var piece = Piece(sampler.patterns[0])
+  for _ in 0..ticks % 2500 { follow_the_guide(edit piece) }
+  var brought_back = Piece.from_stored(piece.stored()) else panic("it reads back")
+  while piece.has_thread_to_lay() {
+    follow_the_guide(edit piece)
+    follow_the_guide(edit brought_back)
+  }
+
+  expect brought_back == piece
+}
+
+fn follow_the_guide(edit piece: Piece) {
+  piece.release()
+  piece.advance(guide.hand(piece.pattern, piece.lace))
+}
+
+test "a piece that's full of knots is read back" {
+  piece = traced(each(0, 803))
+  expect piece.lace.threads.sum(thread => thread.knots.size) > 5
+  expect Piece.from_stored(piece.stored()) == piece
+}
+
+test "a stored piece that's cut short anywhere, or has a character changed or added, is damaged" {
+  whole = helpers.laid(sampler.patterns[0]).stored()
+  for at in 0..whole.size {
+    other = if whole[at] == 'A' { "B" } else { "A" }
+    expect Piece.from_stored(whole[..at]) is none
+    expect Piece.from_stored(whole[..at] + other + whole[at + 1..]) is none
+  }
+
+  expect Piece.from_stored("{whole}A") is none
+}
+
 type Source = sampler | pricked
 
 fn any_pattern(edit rng: random.Rng, source: Source) -> Pattern {

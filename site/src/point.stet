@@ -4,6 +4,13 @@ pub Point is vector
 
 pub fn Point.new(x: F64, y: F64) -> Point { Point { x, y } }
 
+// This is `identical` for the claims that are tested as a stored piece is read, which have to run.
+pub fn Point.is_exactly(self, other: Point) -> Bool {
+  claim result == identical(self, other)
+
+  @x.bits() == other.x.bits() and @y.bits() == other.y.bits()
+}
+
 // Angles are in radians from straight downhill, and those to the right are positive.
 pub fn Point.toward(angle: F64) -> Point { Point(angle.sin(), angle.cos()) }
 pub fn Point.angle(self) -> F64 { @x.atan2(@y) }

@@ -1,5 +1,6 @@
 // One bobbin's trip down the pillow. It's a pendulum whose thread pays out steadily. It keeps its
 // speed when the thread catches a pin, so the shorter swing turns it faster.
+import bytes { Bytes }
 import ./lace { Lace }
 import ./pillow
 import ./point { Point }
@@ -35,6 +36,7 @@ pub data Hand { steering: Steering = :lean(0.0), is_lifted: Bool = false }
 pub type Stage = swinging | settling | tied
 
 pub type Run { eyelet: Point, speed: F64, seconds: F64, pub readonly stage: Stage }
+pub Run is Bytes
 
 pub fn Run.new(eyelet: Point) -> Run { Run { eyelet, speed: 0.0, seconds: 0.0, stage: :swinging } }
 

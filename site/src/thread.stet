@@ -1,4 +1,5 @@
 // A taut thread, which catches on pegs and comes free of them as its end is moved.
+import bytes { Bytes }
 import ./course
 import ./point { Point }
 import ./winding { Side, Winding, Wrap }
@@ -28,11 +29,15 @@ pub type Thread {
   claim @corners.size == 1 + @winding.wraps.size + @knots.size
   // The fixed part runs down to the newest knot and no further, and has all the others in it.
   claim if @knots.is_empty() { @fixed().size == 1 }
-  claim if @knots.last() is some(knot) { identical(@fixed().last(), some(knot)) }
+  claim if @knots.size > 0 {
+    @fixed()[@fixed().size - 1].is_exactly(@knots[@knots.size - 1])
+  }
   claim every knot in @knots {
-    any corner in @fixed() { identical(corner, knot) }
+    any corner in @fixed() { corner.is_exactly(knot) }
   }
   claim every method { @continues(old self) }
+
+pub Thread is Bytes
 
 // The corners from the thread's start down to its newest knot.
 spec fn Thread.fixed(self) -> [Point] { @corners[..1 + @winding.locked + @knots.size] }
@@ -52,7 +57,7 @@ pub spec fn Thread.continues(self, earlier: Thread) -> Bool {
 pub spec fn Thread.lies_against(self, pegs: [Peg]) -> Bool {
   every i in @winding.locked..@winding.wraps.size {
     pegs.get(@winding.wraps[i].peg) is some(peg)
-      and identical(@corners[1 + @knots.size + i], peg.edge(@winding.wraps[i].side))
+      and @corners[1 + @knots.size + i].is_exactly(peg.edge(@winding.wraps[i].side))
   }
 }
 

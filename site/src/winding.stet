@@ -31,6 +31,47 @@ pub type Winding {
   claim every method { @turns.starts_with(old @turns) }
   claim 0 <= @locked <= @wraps.size
 
+// A winding is stored as its history, so one that's read back has kept to the rule too.
+pub data History { turns: List<Turn>, locked: Int }
+
+pub Winding is StandIn {
+  fn stand_in(self) -> History { History { turns: @turns, locked: @locked } }
+  fn from_stand_in(take history: History) -> Winding? { Winding.after(history) }
+}
+
+fn Winding.after(history: History) -> Winding? {
+  claim (result is not none)
+    == (replay(history.turns) is some(wraps) and 0 <= history.locked <= wraps.size)
+  claim if result is some(found) {
+    found.turns == history.turns and found.locked == history.locked
+  }
+
+  var winding = Winding()
+  for i, turn in history.turns {
+    invariant winding.turns == history.turns[..i] and winding.locked == 0
+
+    match turn {
+      :wrapped(wrap) => winding.wrap(wrap)
+      :unwrapped(wrap) if winding.loosest() == wrap => winding.unwrap()
+      :unwrapped(_) => {
+        proof stays_broken(history.turns, i + 1)
+        return none
+      }
+    }
+  }
+
+  if not (0 <= history.locked <= winding.wraps.size) { return none }
+  Winding { ..winding, locked: history.locked }
+}
+
+// No later turn mends a history whose first turns break the rule.
+proof fn stays_broken(turns: [Turn], count: Int) {
+  require 0 <= count <= turns.size and replay(turns[..count]) is none
+  claim replay(turns) is none
+
+  if count < turns.size { stays_broken(turns[..turns.size - 1], count) }
+}
+
 pub fn Winding.new() -> Winding { Winding { wraps: [], turns: [], locked: 0 } }
 
 pub fn Winding.wrap(edit self, wrap: Wrap) {

@@ -19,3 +19,10 @@ test "a knot keeps the wraps above it on, but not later ones" {
   winding.wrap(second)
   expect winding.loosest() == second
 }
+
+test "a stored history is refused if it unwraps out of order, or locks a wrap that isn't on" {
+  both: List<Turn> = [:wrapped(first), :wrapped(second)]
+  expect Winding.after(History { turns: both + [:unwrapped(second)], locked: 1 })?.wraps == [first]
+  expect Winding.after(History { turns: both + [:unwrapped(second)], locked: 2 }) is none
+  expect Winding.after(History { turns: both + [:unwrapped(first)], locked: 0 }) is none
+}
