@@ -15,6 +15,7 @@ import unittest
 # The page gets a frame only when a test gives it one, so each run goes the same way.
 STEPPED_FRAMES = """
 localStorage.setItem("sound", "false");
+if (location.search == "?fresh") localStorage.removeItem("piece");
 let now = 0, waiting = [];
 window.requestAnimationFrame = callback => waiting.push(callback);
 window.frames_pass = async count => {
@@ -81,8 +82,8 @@ class Tab:
             "Runtime.evaluate", expression=script, awaitPromise=True, returnByValue=True)
         return answer["result"].get("value")
 
-    def open(self):
-        self.send("Page.navigate", url=self.address)
+    def open(self, is_fresh=True):
+        self.send("Page.navigate", url=self.address + ("?fresh" if is_fresh else ""))
         self.receive(lambda message: message.get("method") == "Page.loadEventFired")
         self.wait_for("#next-step")
 

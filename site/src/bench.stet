@@ -1,6 +1,7 @@
-// Holds the piece that's being worked. Only a var's own file can change it, so no other can put
-// back an older copy. They can begin a new piece, or call these methods, which are proved to undo
-// nothing.
+// Holds the piece that's being worked, and has it kept. Only a var's own file can change it, so no
+// other can put back an older copy. They can begin a new piece, or call these methods, which are
+// proved to undo nothing.
+import ./cover
 import ./pattern { Pattern }
 import ./piece { Piece }
 import ./run { Hand }
@@ -8,10 +9,32 @@ import ./sampler
 
 pub var piece = opening_piece()
 
-fn opening_piece() -> Piece { Piece(sampler.patterns[0]) }
+fn opening_piece() -> Piece { cover.bring_back() else Piece(sampler.patterns[0]) }
 
-pub fn begin(pattern: Pattern) { @piece = Piece(pattern) }
-pub fn hand_to_the_guide() { @piece.hand_to_the_guide() }
+pub fn begin(pattern: Pattern) {
+  @piece = Piece(pattern)
+  keep()
+}
+
+pub fn hand_to_the_guide() {
+  @piece.hand_to_the_guide()
+  keep()
+}
+
 pub fn release() { @piece.release() }
-pub fn advance(hand: Hand) { @piece.advance(hand) }
-pub fn pull_pins() { @piece.pull_pins() }
+
+pub fn advance(hand: Hand) {
+  if @piece.phase is not :running(_) { return }
+  @piece.advance(hand)
+  if @piece.phase is not :running(_) { keep() }
+}
+
+pub fn pull_pins() {
+  @piece.pull_pins()
+  keep()
+}
+
+// Follows a step that can't be undone. If that can't be stored, the older copy mustn't come back.
+fn keep() {
+  if not cover.keep(@piece) { cover.forget() }
+}

@@ -4,6 +4,7 @@ import widgets/dialog
 import ./bench
 import ./collection
 import ./controls
+import ./cover
 import ./guide
 import ./memory
 import ./pattern { Pattern }
@@ -18,9 +19,11 @@ import ./tune { Sounding }
 // The seconds that the pins take to come out, and that the lace then takes to come to rest.
 const pulling_time = 1.1
 const settling_time = 2.0
+const resting_time: F64 = pulling_time + settling_time
 
-pub var is_paused = false
-var seconds_unpinned = 0.0
+// A piece that's been brought back is still, until the player asks.
+pub var is_paused = bench.piece.phase is :running(_)
+var seconds_unpinned = if bench.piece.phase is :unpinned { resting_time } else { 0.0 }
 
 pub live piece = bench.piece
 pub live chosen = @piece.pattern
@@ -31,7 +34,7 @@ pub live hand = if @is_guided { guide.hand(@chosen, @piece.lace) } else { contro
 pub live woven = strands.of(@piece.lace)
 pub live is_unpinned = @piece.phase == :unpinned
 
-pub live is_at_rest = @seconds_unpinned >= pulling_time + settling_time
+pub live is_at_rest = @seconds_unpinned >= resting_time
 
 pub live shown = if @is_unpinned {
   sag.hang(@woven, sag.progress_at(@seconds_unpinned - pulling_time))
@@ -108,9 +111,8 @@ pub fn pull_pins() {
   if not @was_helped { collection.record(@chosen, @score.stars()) }
 }
 
-// A piece isn't saved, so it goes with the page.
 task ask_before_leaving {
-  run while @piece.is_half_made()
+  run while @piece.is_half_made() and not cover.is_kept
 
   await router.ask_before_leaving("Leave this piece?")
 }
@@ -121,7 +123,9 @@ task let_it_hang {
   start = await Window.next_frame()
   while not @is_at_rest {
     now = await Window.next_frame()
-    @seconds_unpinned = (now - start) / 1000.0
+
+    // It stops at the same moment whenever the last frame comes, so it always hangs the same way.
+    @seconds_unpinned = min((now - start) / 1000.0, resting_time)
   }
 }
 

@@ -147,13 +147,16 @@ test "a whole piece can be played with the sound on" {
 }
 
 test "the browser asks before a reload loses a half-made piece, and only then" {
+  set_time_limit(120s)
   (stage, asks) = each(("new", false), ("begun", true), ("laid", true), ("unpinned", false))
+  is_full = each(true, false)
   tab = open_game()
+  tab.set_storage_full(is_full)
   if stage != "new" { zigzag(tab, "left", "right", "uuu") }
   if stage is "laid" | "unpinned" { zigzag(tab, "right", "left", "ouo") }
   if stage == "unpinned" { tab.click("Pull the pins") }
   tab.reload()
-  expect tab.browser_messages() == if asks { ["Leave site?"] } else { [] }
+  expect tab.browser_messages() == if asks and is_full { ["Leave site?"] } else { [] }
 }
 
 // The threads as they're drawn, and the count of crossings.

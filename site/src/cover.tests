@@ -1,0 +1,146 @@
+import test_tabs { BrowserTab, css, open_blank_tab, open_tab, role, wait }
+import ./playing { be_shown, lay_twist, open_doily, open_game, zigzag }
+
+with test_tabs
+
+fn reload(tab: BrowserTab) {
+  tab.reload()
+  tab.set_frame_rate(15)
+}
+
+// The line of each thread, ring and bobbin on the pillow, and all that's said beside it.
+fn pillow_shown(tab: BrowserTab) -> List<Text?> {
+  drawn(tab, "#pillow .layer-under", "d")
+    + drawn(tab, "#pillow .layer-over", "d")
+    + drawn(tab, "#pillow", "transform")
+    + tab.texts(css("aside, #next-step")).map(text => some(text))
+}
+
+fn drawn(tab: BrowserTab, parent: Str, attribute: Str) -> List<Text?> {
+  List.filled_by(
+    tab.count(css("{parent} > [{attribute}]")),
+    i => tab.attribute(css("{parent} > :nth-child({i + 1} of [{attribute}])"), attribute),
+  )
+}
+
+fn expect_the_same_after_a_reload(tab: BrowserTab) {
+  before = pillow_shown(tab)
+  reload(tab)
+  expect pillow_shown(tab) == before
+  wait(5s)
+  expect pillow_shown(tab) == before and tab.browser_messages().is_empty()
+}
+
+fn stars(tab: BrowserTab) -> Text { tab.texts(css("nav .stars"))[0] }
+
+test "a thread lies where it did after a reload, and the piece is carried on" {
+  tab = open_game()
+  zigzag(tab, "left", "right", "uuu")
+  expect_the_same_after_a_reload(tab)
+  expect tab.texts(role(:status)) == ["Thread 2 of 2. Go over, under, over."]
+  zigzag(tab, "right", "left", "ouo")
+  tab.click("Pull the pins")
+  expect tab.texts(css(".figures dd")) == ["3 of 3", "8 of 8"] and stars(tab) == "★★★"
+}
+
+test "a piece is there when its tab has been closed and another opened" {
+  tab = open_game()
+  zigzag(tab, "left", "right", "uuu")
+  before = pillow_shown(tab)
+  tab.close()
+  expect pillow_shown(open_tab("/")) == before
+  expect open_tab("/", browser: "other").has_text(role(:status), "Thread 1 of 2.")
+}
+
+test "a laid piece comes back with its faults, and an unpinned one at rest with its doily" {
+  set_time_limit(120s)
+  tab = open_game()
+  lay_twist(tab, "ouu")
+  expect_the_same_after_a_reload(tab)
+  expect tab.texts(css(".figures div")) == ["Crossed as asked 2 of 3", "Wrong way up 1"]
+  expect playing.place_of(tab, "#pillow .fault").y.is_near(602.0, 1.0)
+
+  open_doily(tab)
+  doily = drawn(tab, "#wedge-yours", "d")
+  tab.click("Back")
+  expect_the_same_after_a_reload(tab)
+  expect tab.has_text(role(:status), "It sags in places.") and stars(tab) == "★★☆"
+  expect tab.texts(css(".figures dd")) == ["2 of 3", "1", "4 of 8"]
+  tab.click("Make it a doily")
+  expect doily.size > 2 and drawn(tab, "#wedge-yours", "d") == doily
+}
+
+test "a piece that had help still keeps no stars, and the next has had none" {
+  note = "You had help, so this piece's stars won't be kept."
+  tab = open_game()
+  be_shown(tab, 1)
+  reload(tab)
+  expect tab.is_visible(note)
+  zigzag(tab, "right", "left", "ouo")
+  open_doily(tab)
+  expect tab.texts(css(".figures dd")) == ["3 of 3", "8 of 8"] and stars(tab) == "☆☆☆"
+  tab.click("Try again")
+  reload(tab)
+  expect not tab.is_visible(note) and stars(tab) == "☆☆☆"
+}
+
+test "the pattern that was last chosen comes back, and its piece is left only after a yes" {
+  set_time_limit(120s)
+  tab = open_game()
+  tab.click("Fishnet")
+  reload(tab)
+  expect tab.has_text(role(:status), "Thread 1 of 4.")
+  be_shown(tab, 2)
+  expect_the_same_after_a_reload(tab)
+  expect tab.has_text(role(:status), "Thread 3 of 4.")
+
+  tab.click("Spider")
+  expect tab.is_visible("Leave this piece?")
+  tab.click("Stay")
+  expect_the_same_after_a_reload(tab)
+  expect tab.has_text(role(:status), "Thread 3 of 4.")
+
+  tab.click("Spider")
+  tab.click("Leave it")
+  reload(tab)
+  expect tab.texts(css("nav [aria-pressed=true] strong, aside h2")) == ["Spider", "Spider"]
+  expect tab.has_text(role(:status), "Thread 1 of 6.")
+}
+
+test "a piece can be finished in a browser that stores nothing" {
+  tab = open_blank_tab()
+  tab.store(:local, "sound", "false")
+  tab.set_storage_full(true)
+  tab.visit("/")
+  tab.set_frame_rate(15)
+  lay_twist(tab, "ouo")
+  tab.click("Pull the pins")
+  expect tab.texts(css(".figures dd")) == ["3 of 3", "8 of 8"]
+  expect tab.stored_keys(:local) == ["sound"]
+}
+
+test "once the store is full, neither an older copy nor a piece that was left comes back" {
+  tab = open_game()
+  zigzag(tab, "left", "right", "uuu")
+  tab.set_storage_full(true)
+  is_left = each(false, true)
+  if is_left {
+    tab.click("Plait")
+    tab.click("Leave it")
+  } else {
+    zigzag(tab, "right", "left", "uuu")
+  }
+
+  reload(tab)
+  expect tab.browser_messages() == if is_left { [] } else { ["Leave site?"] }
+  expect tab.has_text(role(:status), "Thread 1 of 2.")
+}
+
+test "a piece is kept again once there's room" {
+  tab = open_game()
+  tab.set_storage_full(true)
+  zigzag(tab, "left", "right", "uuu")
+  tab.set_storage_full(false)
+  zigzag(tab, "right", "left", "ouo")
+  expect_the_same_after_a_reload(tab)
+}
