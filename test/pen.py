@@ -1,5 +1,6 @@
 #!/usr/bin/env python3
-"""Plays the built page with a pen. A page test has no pen, so this drives Chromium itself."""
+"""Plays the built page with a pen, and leaves it and comes back. A page test has no pen, and can't
+see an animation, so this drives Chromium itself."""
 import functools
 import http.server
 import json
@@ -25,6 +26,18 @@ window.frames_pass = async count => {
     await new Promise(done => setTimeout(done));
   }
 };
+"""
+
+# Turns the sound on, counts its notes, and lists what's animated as the pillow is first drawn.
+WATCHED = """
+localStorage.setItem("sound", "true");
+window.notes = 0;
+OscillatorNode.prototype.start = () => notes++;
+OscillatorNode.prototype.stop = () => {};
+window.moving = () => pillow.getAnimations({subtree: true})
+  .filter(it => it.playState == "running").map(it => it.animationName ?? it.transitionProperty);
+new MutationObserver(() => window.pillow && (window.animations ??= moving()))
+  .observe(document, {childList: true, subtree: true});
 """
 
 
@@ -174,6 +187,43 @@ class Pen(unittest.TestCase):
 
     def test_a_mouse_goes_over_with_its_button_held(self):
         self.assertEqual(self.first_crossing("mouse"), "over")
+
+    def come_back(self):
+        """Leaves the page, and checks that it opens again on the same pillow, still and silent."""
+        tab = self.tab
+        shapes = """[...pillow.querySelectorAll('.thread, .bobbin, .right, .fault')]
+          .map(it => it.getAttribute('d') ?? it.getAttribute('transform'))"""
+        before = tab.read(shapes)
+        tab.open(is_fresh=False)
+        self.assertEqual(tab.read("animations"), [])
+        tab.wait(20)
+        self.assertEqual(tab.read(shapes), before)
+        self.assertEqual(tab.read("notes"), 0)
+
+    def test_a_piece_comes_back_still_and_silent_at_every_stage(self):
+        tab = self.tab
+        tab.open()
+        loud = tab.call("Page.addScriptToEvaluateOnNewDocument", source=WATCHED)
+        self.addCleanup(tab.call, "Page.removeScriptToEvaluateOnNewDocument", **loud)
+        tab.click("Show me")
+        tab.wait_for("#next-step")
+        self.come_back()
+
+        # This thread is still running as the page is left.
+        tab.click("Show me")
+        tab.wait_for("#pillow .ping")
+        tab.wait(5)
+        self.come_back()
+        tab.click("Carry on")
+        tab.wait_for("#next-step")
+        self.come_back()
+        tab.click("Pull the pins")
+        tab.wait(1)
+        self.assertIn("pull", " ".join(tab.read("moving()")))
+        self.assertEqual(tab.read("notes"), 6)
+        tab.wait_for("#next-step")
+        self.come_back()
+        self.assertEqual(tab.texts("#next-step"), ["Make it a doily"])
 
     def tap(self, selector):
         at = self.tab.read(f"""(({{x, y, width, height}}) => ({{x: x + width / 2, y: y + height / 2}}))(

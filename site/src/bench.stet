@@ -25,14 +25,18 @@ pub fn release() { @piece.release() }
 
 pub fn advance(hand: Hand) {
   if @piece.phase is not :running(_) { return }
+  before = @piece.lace.ledger.crossings.size
   @piece.advance(hand)
-  if @piece.phase is not :running(_) { keep() }
+  if @piece.phase is not :running(_) or @piece.lace.ledger.crossings.size > before { keep() }
 }
 
 pub fn pull_pins() {
   @piece.pull_pins()
   keep()
 }
+
+// If this can't be stored, the older copy will do, since it has every crossing and laid thread.
+pub fn keep_the_bobbins_place() { _ = cover.keep(@piece) }
 
 // Follows a step that can't be undone. If that can't be stored, the older copy mustn't come back.
 fn keep() {

@@ -26,6 +26,9 @@
 .ring { fill: none; stroke: var(--under); stroke-width: 2; }
 .ring.raised { fill: var(--over); fill-opacity: 0.45; stroke: var(--over); stroke-width: 3; }
 
+/* Otherwise a piece that's brought back would ring its pins, or pull them, all over again. */
+.still :global(*) { animation-duration: 0s !important; animation-delay: 0s !important; }
+
 .steerable { touch-action: none; cursor: crosshair; }
 
 #lift-pad {

@@ -14,6 +14,7 @@ pub view Board() {
     role="img"
     aria-label="The lace pillow"
     class.unpinned={game.is_unpinned}
+    class.still={game.is_paused or game.piece.phase == :laid or game.is_at_rest}
     class.steerable={game.piece.has_thread_to_lay()}
     on.pointerdown={
       // A finger would take too long to get here from the button.

@@ -1,5 +1,8 @@
 import test_tabs { BrowserTab, css, open_blank_tab, open_tab, role, wait }
-import ./playing { be_shown, lay_twist, open_doily, open_game, zigzag }
+import ./playing {
+  be_shown, bobbin, hold, lay_twist, open_doily, open_game, wait_for_the_hem, zigzag,
+}
+import ./point { Point }
 
 with test_tabs
 
@@ -105,6 +108,66 @@ test "the pattern that was last chosen comes back, and its piece is left only af
   reload(tab)
   expect tab.texts(css("nav [aria-pressed=true] strong, aside h2")) == ["Spider", "Spider"]
   expect tab.has_text(role(:status), "Thread 1 of 6.")
+}
+
+// Stops a little way past the twist's first crossing, which is made the wrong way up.
+fn open_mid_run() -> BrowserTab {
+  tab = open_game()
+  zigzag(tab, "left", "right", "uuu")
+  tab.press("down")
+  hold(tab, ["right"], 3s)
+  tab
+}
+
+test "a paused thread comes back just where it was, and waits to be carried on" {
+  tab = open_mid_run()
+  tab.press("escape")
+  paused = bobbin(tab)
+  expect_the_same_after_a_reload(tab)
+  expect bobbin(tab) == paused
+  tab.click("Carry on")
+  wait(1s)
+  expect bobbin(tab).y > paused.y + 50.0
+}
+
+test "a crossing isn't undone by a reload, or by a tab that's killed without warning" {
+  tab = open_mid_run()
+  stored = tab.stored(:local, "piece")
+  reload(tab)
+  expect tab.browser_messages().is_empty()
+  if each(true, false) {
+    tab.store(:local, "piece", stored)
+    reload(tab)
+  }
+
+  expect tab.texts(css(".figures div")) == ["Crossed as asked 0 of 3", "Wrong way up 1"]
+  expect tab.is_visible("Carry on") and tab.count(css("#pillow .fault")) == 1
+}
+
+test "help that's asked for in a run is remembered at once, and the guide carries on" {
+  tab = open_game()
+  tab.click("Let go")
+  wait(200ms)
+  tab.click("Show me")
+  other = open_tab("/")
+  tab.close()
+  other.set_frame_rate(15)
+  expect other.is_visible(css(".note")) and other.is_disabled("Show me")
+  other.click("Carry on")
+  wait_for_the_hem(other)
+  expect playing.points_of(other, "#pillow .thread-0").has(Point(507.0, 490.0))
+}
+
+test "a laid thread isn't lost just because a bobbin's place can't be stored" {
+  tab = open_game()
+  zigzag(tab, "left", "right", "uuu")
+  before = pillow_shown(tab)
+  tab.set_storage_full(true)
+  tab.click("Let go")
+  wait(500ms)
+  tab.press("escape")
+  reload(tab)
+  expect pillow_shown(tab) == before and tab.browser_messages().is_empty()
 }
 
 test "a piece can be finished in a browser that stores nothing" {

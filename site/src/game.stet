@@ -102,7 +102,9 @@ pub fn show_me() {
 }
 
 pub fn pause() {
-  if @is_moving { @is_paused = true }
+  if not @is_moving { return }
+  @is_paused = true
+  bench.keep_the_bobbins_place()
 }
 
 pub fn pull_pins() {
@@ -148,11 +150,11 @@ task swing {
   }
 }
 
-// A crossing can't be undone, so the bobbin stops when the player goes to another window. Keys that
-// are let go there are never reported.
+// A crossing can't be undone, so the bobbin stops when the player goes to another window or leaves
+// the page. Keys that are let go elsewhere are never reported.
 task pause_when_away {
   loop {
-    await Window.wait_for(["blur"])
+    await Window.wait_for(["blur", "visibilitychange", "pagehide"])
     controls.release_all()
     pause()
   }
