@@ -1,8 +1,11 @@
 import test_tabs { BrowserTab, css, open_blank_tab, open_tab, role, wait }
 import ./playing {
-  be_shown, bobbin, hold, lay_twist, open_doily, open_game, wait_for_the_hem, zigzag,
+  be_shown, bobbin, own_patterns, store_pattern, hold, lay_twist, open_doily, open_game,
+  wait_for_the_hem, zigzag,
 }
 import ./point { Point }
+import ./pricked { cloth }
+import ./seal
 
 with test_tabs
 
@@ -132,11 +135,11 @@ test "a paused thread comes back just where it was, and waits to be carried on" 
 
 test "a crossing isn't undone by a reload, or by a tab that's killed without warning" {
   tab = open_mid_run()
-  stored = tab.stored(:local, "piece")
+  stored = tab.stored(:local, key)
   reload(tab)
   expect tab.browser_messages().is_empty()
   if each(true, false) {
-    tab.store(:local, "piece", stored)
+    tab.store(:local, key, stored)
     reload(tab)
   }
 
@@ -206,4 +209,33 @@ test "a piece is kept again once there's room" {
   tab.set_storage_full(false)
   zigzag(tab, "right", "left", "ouo")
   expect_the_same_after_a_reload(tab)
+}
+
+// All that's in the store, apart from the piece.
+fn rest_stored(tab: BrowserTab) -> List<(Text, Text?)> {
+  tab.stored_keys(:local).filter(each => each != key).map(each => (each, tab.stored(:local, each)))
+}
+
+test "a damaged piece is reported once, and leaves the stars and patterns as they were" {
+  set_time_limit(120s)
+  tab = open_game()
+  lay_twist(tab, "ouo")
+  tab.click("Pull the pins")
+  store_pattern(tab, 1, "Cloth", cloth)
+  rest = rest_stored(tab)
+  tab.click("Plait")
+  be_shown(tab, 1)
+  whole = tab.stored(:local, key) else panic("it's been kept")
+
+  for damaged in [whole[..whole.size / 2], "", "null", seal.close([1, 2, 3])] {
+    tab.store(:local, key, damaged)
+    reload(tab)
+    expect tab.count(css(".toast", showing: "Your piece couldn't be brought back")) == 1
+    expect tab.texts(css("aside h2")) == ["Twist"] and tab.has_text(role(:status), "Thread 1 of 2.")
+    expect stars(tab) == "★★★" and own_patterns(tab) == ["Cloth ☆☆☆"]
+    reload(tab)
+    expect tab.count(css(".toast")) == 0
+  }
+
+  expect rest_stored(tab).filter(each => each.0 != "pace") == rest
 }
