@@ -1,6 +1,6 @@
 import test_tabs { BrowserTab, css, open_blank_tab, open_tab, role, wait }
 import ./playing {
-  be_shown, bobbin, follow_the_dots, keep_as, open_doily, open_game, own_patterns, points_of, prick,
+  be_shown, bobbin, keep_as, lay, open_doily, open_game, own_patterns, points_of, prick,
   store_pattern, threads_on_the_card, wait_for_the_hem,
 }
 import ./point { Point }
@@ -84,11 +84,6 @@ test "the cloth can be drawn and kept by a finger on a phone" {
   wait(1s)
   expect tab.bounding_box("Cloth").y < 760.0
   expect own_patterns(tab) == ["Cloth ☆☆☆"] and not tab.overflows_horizontally(css("html"))
-}
-
-// Lays a thread by the mouse, without help.
-fn lay(tab: BrowserTab, threads: Str, thread: Int, lifts: Str) {
-  follow_the_dots(tab, track.pattern_of(tracks(threads)).routes[thread], lifts)
 }
 
 // The piece as it's drawn, and all that's said of it.

@@ -1,10 +1,10 @@
 import test_tabs { BrowserTab, css, open_blank_tab, open_tab, role, wait }
 import ./playing {
-  be_shown, bobbin, own_patterns, store_pattern, hold, lay_twist, open_doily, open_game,
-  wait_for_the_hem, zigzag,
+  be_shown, bobbin, keep_as, lay, prick, own_patterns, store_pattern, hold, lay_twist, open_doily,
+  open_game, wait_for_the_hem, zigzag,
 }
 import ./point { Point }
-import ./pricked { cloth }
+import ./pricked { cloth, mine }
 import ./seal
 
 with test_tabs
@@ -238,4 +238,63 @@ test "a damaged piece is reported once, and leaves the stars and patterns as the
   }
 
   expect rest_stored(tab).filter(each => each.0 != "pace") == rest
+}
+
+test "a piece comes back as it began, though its pattern has been changed or deleted" {
+  set_time_limit(400s)
+  is_deleted = each(false, true)
+  tab = open_game()
+  store_pattern(tab, 1, "Cloth", cloth)
+  tab.click("Cloth")
+  for thread in 0..2 { lay(tab, cloth, thread, "") }
+  tab.click("Change or share Cloth")
+  if is_deleted {
+    tab.click("Delete")
+    tab.click("Delete it")
+  } else {
+    for _ in 0..2 { tab.click("Take back") }
+    prick(tab, "D12")
+    keep_as(tab, "Cloth")
+  }
+
+  rest = rest_stored(tab)
+  expect_the_same_after_a_reload(tab)
+  expect tab.texts(css("aside h2, .figures dd")) == ["Cloth", "0 of 6"]
+  lay(tab, cloth, 2, "ououou")
+  open_doily(tab)
+  expect tab.texts(css(".figures dd")) == ["6 of 6", "15 of 15"]
+  tab.click("Try again")
+  expect own_patterns(tab) == if is_deleted { [] } else { ["Cloth ☆☆☆"] }
+  expect tab.texts(css("aside h2, .figures dd"))
+    == if is_deleted { ["Twist", "0 of 3"] } else { ["Cloth", "0 of 4"] }
+  expect rest_stored(tab) == rest
+}
+
+test "a piece of an own pattern earns its stars after a reload, and only as its pins are pulled" {
+  set_time_limit(120s)
+  tab = open_game()
+  store_pattern(tab, 1, "Mine", mine)
+  tab.click("Mine")
+  lay_twist(tab, "ouo")
+  reload(tab)
+  tab.click("Pull the pins")
+  expect own_patterns(tab) == ["Mine ★★★"] and stars(tab) == "☆☆☆"
+
+  // Changing its threads, and changing them back, clears its stars.
+  store_pattern(tab, 1, "Mine", mine, stars: 0)
+  reload(tab)
+  expect own_patterns(tab) == ["Mine ☆☆☆"]
+}
+
+test "starting again before an own pattern has been rehearsed doesn't take it for deleted" {
+  tab = open_game()
+  store_pattern(tab, 1, "Mine", mine)
+  tab.click("Mine")
+  tab.reload()
+  expect tab.is_visible("Laying out your patterns…")
+  tab.click("Start again")
+  chosen = each("Mine", "Plait")
+  if chosen != "Mine" { tab.click(chosen) }
+  wait(1s)
+  expect tab.texts(css("aside h2")) == [chosen]
 }

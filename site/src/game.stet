@@ -58,9 +58,14 @@ pub live next_gate = if @piece.has_thread_to_lay() {
 
 // Clears the pillow for a new piece. app.stet says which controls may, and when they have to ask.
 pub action start_over(id: Text) {
-  skip if running
+  restart if running
 
+  // Until it's been rehearsed, an own pattern would be taken for a deleted one. The player may
+  // carry on meanwhile.
   pause()
+  await until collection.find(id) is not none or not collection.is_rehearsing
+  pause()
+
   if @piece.is_half_made() {
     detail = "The threads that you've laid will be taken off the pillow."
     if not await dialog.confirm(

@@ -6,6 +6,7 @@ import ./pattern { Route }
 import ./point { Point }
 import ./pricked { tracks }
 import ./shelf { Kept }
+import ./track
 
 // The simulated browser has no sound, and is far quicker than Chromium.
 pub fn open_game() -> BrowserTab {
@@ -89,6 +90,11 @@ pub fn follow_the_dots(tab: BrowserTab, route: Route, lifts: Str) {
       if is_lifted { hold(tab, ["up"], 200ms) } else { wait(200ms) }
     }
   }
+}
+
+// Lays a thread of a pricked pattern by the mouse, without help.
+pub fn lay(tab: BrowserTab, threads: Str, thread: Int, lifts: Str) {
+  follow_the_dots(tab, track.pattern_of(tracks(threads)).routes[thread], lifts)
 }
 
 fn arrow_place(tab: BrowserTab) -> Point? {
