@@ -8,8 +8,18 @@ const key = "piece"
 // What this tab last found in the store, or left there.
 var ours = Storage.get(:local, key)
 
-// Whether this tab's piece would come back.
-pub live is_kept = @ours is not none
+// Whether this tab's piece would come back. Another tab may have put its own there.
+pub var is_kept = @ours is not none
+
+// A tab that's frozen doesn't hear of another's saves, so it looks again when it's shown.
+task watch_other_tabs {
+  loop {
+    await Window.wait_for(["storage", "visibilitychange", "pageshow"])
+    @is_kept = holds_ours()
+  }
+}
+
+fn holds_ours() -> Bool { @ours is not none and Storage.get(:local, key) == @ours }
 
 pub fn bring_back() -> Piece? { Piece.from_stored(try @ours) }
 
@@ -28,10 +38,13 @@ pub fn keep(piece: Piece) -> Bool {
   text = piece.stored()
   if not Storage.set(:local, key, text) { return false }
   @ours = text
+  @is_kept = true
   true
 }
 
+// Leaves another tab's piece alone.
 pub fn forget() {
-  _ = Storage.set(:local, key, none)
+  if holds_ours() { _ = Storage.set(:local, key, none) }
   @ours = none
+  @is_kept = false
 }

@@ -298,3 +298,55 @@ test "starting again before an own pattern has been rehearsed doesn't take it fo
   wait(1s)
   expect tab.texts(css("aside h2")) == [chosen]
 }
+
+fn open_another() -> BrowserTab {
+  tab = open_tab("/")
+  tab.set_frame_rate(15)
+  tab
+}
+
+test "a tab that's only opened and closed doesn't put back its older copy" {
+  tab = open_mid_run()
+  idle = open_another()
+  tab.press("down")
+  wait_for_the_hem(tab)
+  idle.hide()
+  idle.close()
+  asked = tab.browser_messages()
+  before = pillow_shown(tab)
+  reload(tab)
+  expect pillow_shown(tab) == before and tab.browser_messages() == asked
+}
+
+test "of two tabs that lay threads at once, the later is kept, and the other asks before it's left" {
+  set_time_limit(120s)
+  (early, late) = (open_game(), open_another())
+  late.click("Plait")
+  early.click("Show me")
+  wait(4s)
+  late.click("Show me")
+  for tab in [early, late] { wait_for_the_hem(tab) }
+  expect early.has_text(role(:status), "Thread 2 of 2.")
+  expect_the_same_after_a_reload(late)
+  reload(early)
+  expect early.browser_messages() == ["Leave site?"] and pillow_shown(early) == pillow_shown(late)
+}
+
+test "a tab that can't store its piece doesn't erase another's" {
+  (tab, other) = (open_game(), open_another())
+  other.click("Plait")
+  zigzag(tab, "left", "right", "uuu")
+  other.set_storage_full(true)
+  other.click("Spider")
+  expect_the_same_after_a_reload(tab)
+}
+
+test "the browser asks again if its store is cleared, even while the tab was frozen" {
+  tab = open_game()
+  zigzag(tab, "left", "right", "uuu")
+  tab.hide()
+  tab.store(:local, key, none, is_heard: each(true, false))
+  tab.show()
+  reload(tab)
+  expect tab.browser_messages() == ["Leave site?"]
+}
