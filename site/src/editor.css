@@ -62,6 +62,13 @@ p { margin: 0; }
 
 .flawed #flaw { background: #d8362c1c; color: #a12f2a; }
 
+/* These rings are drawn as pricking.css draws the card's. */
+.legend { font-size: 0.85rem; line-height: 1.25; color: #665a45; }
+.legend span { display: flex; gap: 0.45rem; align-items: center; }
+.legend span::before { content: ""; flex: none; width: 0.9em; height: 0.9em; border-radius: 50%; }
+.filled::before { border: 1px solid #855c1c; background: var(--over); }
+.hollow::before { border: 2px solid #0f7f96; }
+
 ol { margin: 0; padding: 0; list-style: none; outline: none; }
 li { display: flex; align-items: center; margin: 0; border-bottom: 1px solid var(--rule); }
 li div { flex: 1; padding: 0.2rem 0.6rem; line-height: 1.15; }

@@ -36,6 +36,7 @@ pub view Editor() {
           </button>
         </div>
         <p id="flaw" role="status">{standing()}</p>
+        <Legend/>
         <ol aria-label="Threads" tabindex="-1">
           for number, thread in card.threads key number { <Row number={number} thread={thread}/> }
         </ol>
@@ -62,6 +63,13 @@ fn standing() -> Text {
     some(:playable(_)) => "It holds in one piece."
     none => "Trying it out…"
   }
+}
+
+view Legend() {
+  <p class="legend">
+    <span class="filled">"A filled ring is where the later thread goes over, "</span>
+    <span class="hollow">"and a hollow one where it goes under."</span>
+  </p>
 }
 
 view Row(number: Int, thread: Track) {

@@ -130,6 +130,18 @@ fn expect_in_sight(tab: BrowserTab, target: Str, width: Int, height: Int) {
     == (target, height, true)
 }
 
+test "the card says what its rings mean, in sight on a desk and on a phone" {
+  set_time_limit(120s)
+  width = each(1280, 390)
+  tab = open_card()
+  tab.resize(width, 800)
+  prick(tab, cloth)
+  expect tab.texts(css(".legend"))
+    == ["A filled ring is where the later thread goes over, and a hollow one where it goes under."]
+  expect_in_sight(tab, css(".legend"), width, 800)
+  expect not tab.bounding_box(css(".legend")).overlaps(tab.bounding_box(css(".editor form")))
+}
+
 test "the card, the longest name and a thread at the pillow's edge fit every screen" {
   set_time_limit(240s)
   (width, height) = each((1280, 800), (1366, 640), (390, 800), (320, 568), (568, 320), (820, 1180))
