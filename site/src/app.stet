@@ -7,6 +7,7 @@ import ./card
 import ./coach { Coach }
 import ./collection
 import ./controls
+import ./cover
 import ./editor { Editor }
 import ./game
 import ./keepsake
@@ -23,6 +24,10 @@ claim never uses game.begin except [game.start_over]
 claim never uses bench.begin except [game.begin]
 claim never uses Piece.new except [bench.begin, bench.opening_piece, playable.rehearse]
 
+// A stored piece reaches the pillow only as the page opens.
+claim never uses Piece.from_stored except [cover.bring_back]
+claim never uses cover.bring_back except [bench.opening_piece, cover.report_damage]
+
 // Whichever control it is, a half-made piece goes only if the player agrees.
 claim before game.begin(_) {
   Piece.is_half_made returned false or dialog.confirm returned true
@@ -32,6 +37,11 @@ claim before game.begin(_) {
 claim never uses bench.release except [press_key, board.Board, prompt.Prompt, panel.Panel]
 claim never uses bench.advance except [game.swing]
 claim never uses bench.pull_pins except [prompt.Prompt]
+
+// Only pulling the pins earns stars, so bringing a piece back doesn't. One that had help earns
+// none.
+claim never uses collection.record except [game.pull_pins]
+claim before collection.record(_, _) { Piece.was_helped returned false }
 
 // A pattern is deleted only after a yes.
 claim before collection.delete(_) { dialog.confirm returned true }

@@ -35,6 +35,9 @@ task report_damage {
 
 // Returns false, and leaves any older copy, if the browser wouldn't store it.
 pub fn keep(piece: Piece) -> Bool {
+  claim before Storage.set(_, written, _) { written == "piece" }
+  claim if result { Storage.set returned true }
+
   text = piece.stored()
   if not Storage.set(:local, key, text) { return false }
   @ours = text
@@ -44,6 +47,8 @@ pub fn keep(piece: Piece) -> Bool {
 
 // Leaves another tab's piece alone.
 pub fn forget() {
+  claim before Storage.set(_, written, _) { written == "piece" }
+
   if holds_ours() { _ = Storage.set(:local, key, none) }
   @ours = none
   @is_kept = false

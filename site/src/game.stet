@@ -113,9 +113,10 @@ pub fn pause() {
 }
 
 pub fn pull_pins() {
+  // The stars go first, since a piece that's stored with its pins out can't earn them again.
+  if not @piece.was_helped() { collection.record(@chosen, @score.stars()) }
   bench.pull_pins()
   speaker.play(tune.flourish(@piece, pulling_time))
-  if not @was_helped { collection.record(@chosen, @score.stars()) }
 }
 
 task ask_before_leaving {
