@@ -48,6 +48,11 @@ storage is full or turned off, or if another tab has since chosen or worked a pi
 only opened or closed replaces nothing. If a save fails, that tab's older copy is erased, so that
 neither a piece that you've left nor one that's short of crossings comes back.
 
+A piece is saved when it's begun, helped or paused, when a running page is left, at each crossing
+and tie-off, and as its pins are pulled. So a tab that's killed without warning has its bobbin back
+at the last of those. A whole browser that's killed can lose a minute of saves, as it can of stars.
+Each open tab works its own copy.
+
 If the stored piece is damaged, the page says so once, erases it, and opens on a fresh Twist.
 
 ## Patterns of your own
@@ -127,13 +132,28 @@ within a hair of another thread's knot can be pushed out round it, which crosses
 half made, which it is from when its first thread is tied off until its pins are out.
 
 - Checked by the compiler: no other view, key or timer calls `game.start_over`, and only that and
-  the page's opening make a new piece, apart from a rehearsal's. Only bench.stet can replace the
-  piece. Other files change it just by its own methods, which undo nothing.
+  the page's opening make a new piece, apart from a rehearsal's. A stored one is read only as the
+  page opens. Only bench.stet can replace the piece. Other files change it just by its own methods,
+  which undo nothing.
 - Proved, on Stet's experimental model of a page: those controls leave a piece only after finding
   that it isn't half made, or getting a yes. One that has a crossing counts as half made until its
   pins are out.
-- Only tested: the browser's question, that the other controls leave the piece as it was, and the
-  five one-line functions of bench.stet.
+- Only tested: the browser's question, that a reload undoes no crossing, that the other controls
+  leave the piece as it was, and the short functions of bench.stet.
+
+**Every thread that's been laid comes back exactly as it lay.**
+
+- Proved: a piece's stored text reads back as that very piece, with its threads, crossings, pattern
+  and help. Whatever else is read back also has a history that unwraps in reverse order.
+- Only tested: that the page saves at the right moments and opens on what it saved, that it's then
+  still and silent, that damage is noticed, and what two tabs do.
+
+**Remembering a piece never loses or changes a pattern, or stars that have been earned.**
+
+- Proved: saving or erasing a piece writes to no key but `piece`. A piece that's been handed to the
+  guide counts as helped for good, and the page records stars only after finding that it wasn't.
+- Checked by the compiler: only pulling the pins records stars, so bringing a piece back doesn't.
+- Only tested: that patterns and stars are under other keys, and that **Show me** counts as help.
 
 **Whether a strand holds is decided from the recorded crossings.** Two threads are *caught together*
 if a chain of crossings, each thread above the next, leads from one to the other, and another leads
@@ -164,7 +184,8 @@ That's when it lays every thread from the start.
 
 - Checked for each pattern of your own, whether drawn, stored or from a link, by the rehearsal. It's
   proved that the judge passes only a pattern of the threads that it was given, whose rehearsal
-  ended with three stars, every strand holding, and one piece.
+  ended with three stars, every strand holding, and one piece. A piece that's brought back has the
+  pattern that passed when it was begun, which isn't rehearsed again.
 - Only tested: that **Show me** on the page does as it did in the rehearsal, that the six patterns
   pass, and which reason the card gives. Reasons 2 to 5 are compared with a slow model.
 
@@ -202,7 +223,9 @@ a change to how threads move, run them for longer:
 ## The code
 
 It's all in site/src, with each file's tests beside it, and its lemmas in site/src/proofs. A page
-test has no pen or real worker, so test/pen.py plays the built page in Chromium.
+test has no pen or real worker, and can't see an animation, so test/pen.py plays the built page in
+Chromium. A piece is stored whole, so its types are saved ones, and a change to them needs
+`stet accept`.
 
 | Part | Files |
 |-|-|
@@ -210,14 +233,16 @@ test has no pen or real worker, so test/pen.py plays the built page in Chromium.
 | Threads and their motion | point, pillow, course, thread, lace, run, strands |
 | Patterns and scores | pattern, sampler, tally, guide, piece |
 | Patterns of your own | track, draft, flaw, playable, design, shelf |
+| Text for links and the store | seal |
 | Shapes and notes | strokes, label, sag, rosette, tune |
-| State | bench, game, controls, memory, speaker, collection, rehearsals, card |
+| State | bench, cover, game, controls, memory, speaker, collection, rehearsals, card |
 | Views | app, board, things, cues, coach, prompt, panel, picker, doily, keepsake, editor, pricking |
 
 To add a pattern, give its routes in sampler.stet. Its pins and crossings follow from those.
 
 The page uses Stet's look, icons, widgets/dialog, widgets/list_keys for the card's holes, and
-widgets/toasts for a damaged link or a failed save. It leaves out widgets/shortcuts, which hears
+widgets/toasts for damage or a failed save. It leaves out widgets/shortcuts, which hears
 presses and not held keys; widgets/tabs, since choosing a pattern starts a new piece and the arrow
 keys steer; extra/undo, since **Take back** removes a pick, even from a pattern that's just been
-opened; and widgets/tooltips, since the card's buttons need only a plain title.
+opened; and widgets/tooltips, since the card's buttons need only a plain title. The piece isn't in a
+`storage.slot`, which would follow other tabs' saves and show a notice whenever its own failed.
