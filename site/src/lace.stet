@@ -129,6 +129,8 @@ pub fn Lace.lead(edit self, to: Point, is_lifted: Bool) {
 
       @ledger.record(newest, laid, is_lifted)
     }
+
+    prove @has_recorded(laid, old @ledger)
   }
 }
 
