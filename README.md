@@ -100,8 +100,18 @@ on the card, and keeps nothing. A damaged link says so.
 
 ## The rules
 
-The proofs cover the bookkeeping, for calls that return. The geometry that feeds it, and what the
-views draw, are only tested.
+The proofs cover the game's records of wraps, crossings and scores, so long as the code doesn't
+crash or hang. Where the threads lie, what the page draws, and what the browser keeps are only
+tested.
+
+No proof covers a second copy of the page, a full store or a killed browser, and each can break the
+rules on undoing and remembering. REVIEWS.md has the cases.
+
+- An older copy of the page, in another tab or reached by Back, can retry a thread. If it's played,
+  or a pattern is chosen in it, it replaces the newer stored piece without asking.
+- A failed save erases the threads that were stored.
+- A killed browser can lose the last minute's threads. It can also lose stars and patterns that it
+  would have kept if no piece were being saved.
 
 **A thread unwraps from pins in exactly the reverse order that it wrapped them.**
 
@@ -121,8 +131,8 @@ within a hair of another thread's knot can be pushed out round it, which crosses
 - Proved: a crossing has two different threads, and the moving one is above just if it was lifted.
   Nothing that's done to a piece changes or removes a crossing, moves a laid thread, undoes a knot,
   or moves or unwraps anything above one.
-- Proved, given the places where threads are found to cross: leading a bobbin records a crossing
-  for each that has none, and no more.
+- Proved: as a bobbin moves, each new place where its thread is found to cross another gets one
+  record, and nothing else does.
 - Only tested: finding those places; that a thread knots before a crossing slides off; that a new
   crossing of two threads comes below their older ones, which is how each keeps its record; and
   that it's drawn the right way up.
@@ -138,22 +148,27 @@ half made, which it is from when its first thread is tied off until its pins are
 - Proved, on Stet's experimental model of a page: those controls leave a piece only after finding
   that it isn't half made, or getting a yes. One that has a crossing counts as half made until its
   pins are out.
-- Only tested: the browser's question, that a reload undoes no crossing, that the other controls
-  leave the piece as it was, and the short functions of bench.stet.
+- Only tested: that a laid thread with no crossing yet is asked about too, the browser's question,
+  that a reload undoes no crossing, that the other controls leave the piece as it was, and the short
+  functions of bench.stet.
 
 **Every thread that's been laid comes back exactly as it lay.**
 
 - Proved: a piece's stored text reads back as that very piece, with its threads, crossings, pattern
-  and help. Whatever else is read back also has a history that unwraps in reverse order.
+  and help. No stored text, even a damaged one, can give a thread that unwrapped out of order.
 - Only tested: that the page saves at the right moments and opens on what it saved, that it's then
   still and silent, that damage is noticed, and what two tabs do.
 
 **Remembering a piece never loses or changes a pattern, or stars that have been earned.**
 
-- Proved: saving or erasing a piece writes to no key but `piece`. A piece that's been handed to the
-  guide counts as helped for good, and the page records stars only after finding that it wasn't.
-- Checked by the compiler: only pulling the pins records stars, so bringing a piece back doesn't.
-- Only tested: that patterns and stars are under other keys, and that **Show me** counts as help.
+- Proved: saving or erasing a piece writes only to its own key in the browser's store.
+- Only tested: that patterns and stars are under other keys.
+
+**A piece that had help keeps no stars.**
+
+- Proved: once a piece is marked as helped, it stays so, and pulling its pins records no stars.
+- Only tested: that **Show me** marks it, and that nothing else gives stars, such as bringing a
+  piece back.
 
 **Whether a strand holds is decided from the recorded crossings.** Two threads are *caught together*
 if a chain of crossings, each thread above the next, leads from one to the other, and another leads
@@ -182,36 +197,45 @@ bind. Choosing the words and the tune from those is only tested.
 **Every pattern that can be played is worked by Show me without a fault, and holds in one piece.**
 That's when it lays every thread from the start.
 
-- Checked for each pattern of your own, whether drawn, stored or from a link, by the rehearsal. It's
-  proved that the judge passes only a pattern of the threads that it was given, whose rehearsal
-  ended with three stars, every strand holding, and one piece. A piece that's brought back has the
-  pattern that passed when it was begun, which isn't rehearsed again.
-- Only tested: that **Show me** on the page does as it did in the rehearsal, that the six patterns
-  pass, and which reason the card gives. Reasons 2 to 5 are compared with a slow model.
+- Checked at run time: each pattern of your own, whether drawn, stored or from a link, has to end a
+  rehearsal with three stars, every strand holding, and one piece. A piece that's brought back has
+  the pattern that passed when it was begun, which isn't rehearsed again.
+- Proved: no pattern of your own is passed without that check.
+- Only tested: the rehearsal and its check themselves, that **Show me** on the page does as it did
+  in the rehearsal, that the six patterns pass, and which reason the card gives. Reasons 2 to 5 are
+  compared with a slow model.
 
 **Nothing that's done on the card changes the piece on the pillow.**
 
 - Checked by the compiler: the card can't begin a piece, let a bobbin go, move one or pull the pins.
-- Only tested: that opening it pauses a run, and that the game's keys then do nothing.
+- Only tested: that it changes nothing else, that opening it pauses a run, and that the game's keys
+  then do nothing.
 
 **A link gives back exactly the name and threads that it was made from.**
 
 - Proved: the part after the `#` reads back as that name and those threads.
 - Only tested: its trip through the clipboard and the address, and that damage is noticed.
 
-Of your own patterns, it's proved that at most 24 are listed, and that no name is listed twice; that
-a change keeps the stars just if the threads are the same; that a piece's stars count only if its
-routes are those of the pattern's threads; and that the page deletes one only after a yes. Each
-thread is checked against the rules for picks whenever one is made or read. Dropping holes, the
-length of a name, the order of the list, and storing and loading are only tested.
+**Your own patterns keep to the limits and the rules for stars that are given above.**
 
-It's also proved that the score counts each crossing that was made just once, and that its counts
-add up to the crossings asked for; that a crossing is scored as right only if the pattern somewhere
-asks for that thread above that other; and that three stars go to a score with a right crossing and
-no fault, and to no other. Which request a crossing answers is only tested. So are the swing, the
-controls, the doily, the saved stars, the rings, that labels, buttons and hints leave the bobbins in
-sight, and that each pattern can be worked without a fault. The tests check which notes are chosen,
-but not how they sound.
+- Proved: at most 24 are listed, and no name is listed twice. A change keeps the stars just if the
+  threads are the same. The page deletes a pattern only after a yes.
+- Checked at run time: that each thread keeps to the rules for picks, whenever one is made or read,
+  and that a piece's pattern still has the same threads before its stars count.
+- Only tested: that comparison of threads, dropping holes, the length of a name, the order of the
+  list, and storing and loading.
+
+**A piece earns a star for each third of its crossings that's as asked.**
+
+- Proved: the score counts each crossing that was made just once, and its counts add up to the
+  crossings asked for. A crossing is scored as right only if the pattern somewhere asks for that
+  thread above that other. Three stars go to a score with a right crossing and no fault, and to no
+  other.
+- Only tested: which mark a crossing answers, and so that a good crossing is scored as right; when a
+  piece earns one star or two; and that your best stars are kept.
+
+The swing, the controls, the doily and the rings are only tested. Tests also check that labels,
+buttons and hints leave the bobbins in sight, and which notes are chosen, but not how they sound.
 
 The main tests of the geometry steer whole pieces, at random and along the threads already laid, in
 the six patterns and in random pricked ones. They check every tick by soundness.tests. Some of the
