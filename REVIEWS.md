@@ -76,3 +76,62 @@ README.md names each of these. Each was tried, and could hurt a player.
 4. **A bobbin can be given two crossings of a thread that it never passed,** as it's pushed round a
    knot or a pin. They're permanent, and are scored. It turned up within about 200 pieces that were
    led along their laid threads (`traced(3419171288)` in piece.tests).
+
+## 2027-01-08, a second review, at 94bb797
+
+One new bug was found: the game can tell a player to go the wrong way, and then mark them down for
+it. The code hasn't changed since the review above, so its two bugs weren't tried again.
+
+### What was tried
+
+This review looked at play, scoring, the card and the controls, more than at saving the piece. It
+used desktop Chromium with simulated touch, and no real phone. Nothing that matters went wrong in
+these:
+
+- 24 large patterns, half of them tight, each opened by its link, kept, and worked by **Show me**
+  through pauses and changes of pace and frame rate, and some through a reload.
+- Stars, a pattern and a link from before the ticket (11e3fa0), opened in today's `stet release`.
+  An older copy of the page, reached by Back, lost no stars or patterns.
+- A double tap on **Keep it**, a finger that lands on a label or the bobbin, a button that's let go
+  off the pillow, going offline before a rehearsal, dark mode, high contrast and reduced motion.
+- 24,000 pieces with the geometry checked at every tick. Either every thread was steered alike, even
+  toward points off the pillow, or **Show me** took over part way down.
+- Random cards, against their mirror images and with their threads in reverse order.
+
+### Bug 3: a crossing's label goes too soon, and doing as the page then says is scored as wrong
+
+**Input.** In a fresh browser, at Steady, lay thread 1 of Twist. Let thread 2 go, and wait two
+seconds before steering, as a newcomer might. Then do just what the hint under the pillow says.
+
+**Right answer.** The first "over" label stays, and the hint says "Hold to go over", since that
+crossing is still to make. README.md says that a label "sits on each crossing that's still to make",
+and that one "made within two rows of a mark answers it". The same run with the bobbin lifted there,
+against the hint, gives 3 of 3, 8 of 8 and three stars.
+
+**What it did.** With the bobbin at row 3, one row below the mark and with nothing yet crossed, the
+"over" label vanished. The hint became "Swing right" and "Don't lift, and slip under". Doing that
+crossed thread 1 about 0.4 s later, and was scored "Wrong way up". The piece ended with 2 of 3, "It
+sags in places", 4 of 8 and two stars. Each wait that was tried, from 1.6 to 2.2 s, did the same.
+
+It needs no late start in a pattern of your own. Keep J0 L7 J12, L0 I4 I6 L12, K0 K6 H12. Lead each
+thread by the mouse, three quarters of a column outside each pin, and lift just when the next label
+says "over". Thread 3's "over" vanishes half a second before its crossing, and leaves "under" as the
+next label. The piece ends with one crossing the wrong way up, "It all falls loose", and 0 of 13.
+
+### For the owner to decide
+
+README.md names or allows the first two. Each was seen in the built page.
+
+1. **Renaming a pattern can undo another tab's change, and clear its stars.** Open Cloth's card in
+   tab A. In tab B, change thread 3 to E0 I4 D12, keep it, and earn three stars. In A, change only
+   the name, and keep it. The old threads are back and the stars are gone, with no question.
+   README.md says that "the later wins", but also that renaming keeps the stars. Should it ask?
+2. **A piece can have three stars and no ring, and still sag.** Keep F0 D6 I12, E0 G2 F4 H10 G12,
+   H0 H7 E10 D12, D0 D3 J10 J12. Lead it by the mouse, a third of a column outside each pin, so that
+   thread 2 misses F4 and catches H7. It's 7 of 7 as asked, but 10 of 18 hold, and nothing shows
+   why. That came up in 2 of 1,200 random patterns, and never in 3,000 pieces of the six.
+3. **By touch, the first thread of a visit can be silent.** Lead it with one unbroken touch, under
+   Chromium's rule that sound needs a gesture. Its notes are held back, and are all let out together
+   during the second thread. This was read from the audio clock, and not heard.
+4. **The pillow is tiny in a small window that's wider than it's tall.** At 412 by 400, as on a
+   phone's split screen, it's 96 pixels wide.
