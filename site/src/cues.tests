@@ -1,11 +1,14 @@
 import random
 import test_tabs { BoundingBox, BrowserTab, css, role, wait }
 import ./playing {
-  be_shown, bobbin, hold, lay_twist, open_game, place_of, points_of, store_pattern,
+  be_shown, bobbin, hold, lay_twist, lead_by_mouse, open_game, place_of, points_of, store_pattern,
   wait_for_the_hem, zigzag,
 }
+import ./pillow
 import ./point { Point }
+import ./pricked { tracks }
 import ./sampler { patterns }
+import ./track
 
 with test_tabs
 
@@ -224,4 +227,23 @@ test "in a pricked pattern whose crossings are close, the labels keep clear of e
     expect every i in 1..rows.size { rows[i] - rows[i - 1] > 37.8 }
     wait(400ms)
   }
+}
+
+test "someone who swings wide, and lifts just as the next label says, makes no fault" {
+  set_time_limit(240s)
+  threads = "J0 L7 J12, L0 I4 I6 L12, K0 K6 H12"
+  tab = open_game()
+  store_pattern(tab, 1, "Wide", threads)
+  tab.click("Wide")
+  for route in track.pattern_of(tracks(threads)).routes {
+    lead_by_mouse(
+      tab,
+      route,
+      0.75 * pillow.spacing,
+      () => tab.texts(css(".request.next")) == ["over"],
+    )
+  }
+
+  tab.click("Pull the pins")
+  expect tab.texts(css(".figures dd")) == ["5 of 5", "13 of 13"]
 }

@@ -76,20 +76,23 @@ pub fn be_shown(tab: BrowserTab, threads: Int) {
   tab.set_frame_rate(15)
 }
 
-// Lays a thread of any pattern, by leading the mouse round the outside of each pin in turn. `lifts`
-// has an 'o' or a 'u' for each of its crossings.
-pub fn follow_the_dots(tab: BrowserTab, route: Route, lifts: Str) {
-  rings = css("#pillow .right, #pillow .fault")
-  before = tab.count(rings)
+// Lays a thread of any pattern, by leading the mouse this far outside each pin in turn.
+pub fn lead_by_mouse(tab: BrowserTab, route: Route, room: F64, is_lifted: fn() -> Bool) {
   tab.press("down")
-  for target in route.gates().map(gate => gate.beside(guide.berth)) + [route.finish()] {
+  for target in route.gates().map(gate => gate.beside(room)) + [route.finish()] {
     tab.point_at(css("#pillow"), target.x, target.y)
     arrow = arrow_place(tab)
     while tab.count(css("#next-step")) == 0 and arrow_place(tab) == arrow {
-      is_lifted = lifts.bytes.get(tab.count(rings) - before) == 'o'
-      if is_lifted { hold(tab, ["up"], 200ms) } else { wait(200ms) }
+      if is_lifted() { hold(tab, ["up"], 200ms) } else { wait(200ms) }
     }
   }
+}
+
+// `lifts` has an 'o' or a 'u' for each of the thread's crossings.
+pub fn follow_the_dots(tab: BrowserTab, route: Route, lifts: Str) {
+  rings = css("#pillow .right, #pillow .fault")
+  before = tab.count(rings)
+  lead_by_mouse(tab, route, guide.berth, () => lifts.bytes.get(tab.count(rings) - before) == 'o')
 }
 
 // Lays a thread of a pricked pattern by the mouse, without help.
