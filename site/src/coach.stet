@@ -13,7 +13,7 @@ pub view Coach() {
       :left => <span><kbd>"←"</kbd> " Swing left"</span>
       :right => <span><kbd>"→"</kbd> " Swing right"</span>
     }
-    if game.upcoming.first() is some(next) {
+    if game.next_request is some(next) {
       match next.crossing.pass() {
         :over => <span class="over"><kbd>"Space"</kbd> " Hold to go over"</span>
         :under => <span class="under">"Don't lift, and slip under"</span>

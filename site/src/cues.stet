@@ -9,7 +9,7 @@ import ./strokes { moved_to }
 
 // These lie on the cloth, beneath the threads.
 pub view Chalk() {
-  if game.upcoming.first() is some(next) {
+  if game.next_request is some(next) {
     <path class="glow wants-{next.crossing.pass().name}" d={strokes.path(aim(next).stretch)}/>
   }
   if game.next_gate is some(gate) {
@@ -35,7 +35,7 @@ pub view Marks() {
     <Tie mark={@marks[i]} to={@labels[i]} level={request.crossing.pass()}/>
   }
   for i, request in game.upcoming key "{request.at.y}" {
-    <Request at={@labels[i]} level={request.crossing.pass()} is_next={i == 0}/>
+    <Request at={@labels[i]} level={request.crossing.pass()} is_next={request == game.next_request}/>
   }
 }
 

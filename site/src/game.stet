@@ -50,6 +50,12 @@ pub live upcoming = if @piece.has_thread_to_lay() {
   []
 }
 
+pub live next_request = if @piece.has_thread_to_lay() {
+  guide.next_request(@piece.pattern, @piece.lace)
+} else {
+  none
+}
+
 pub live next_gate = if @piece.has_thread_to_lay() {
   guide.next_gate(@piece.pattern, @piece.lace)
 } else {

@@ -25,9 +25,22 @@ pub fn next_gate(pattern: Pattern, lace: Lace) -> Gate? {
 // The crossings that this run can still make, from the top down. One is given up when the bobbin is
 // well past it.
 pub fn upcoming(pattern: Pattern, lace: Lace) -> List<Placed> {
-  unmade = Tally.of(pattern.requests_for(lace.threads.size - 1), lace.placed()).unmade
-  unmade.filter(request => request.at.y + pillow.spacing > lace.working().end.y)
+  // No label goes while a crossing at the bobbin would be near enough to answer it.
+  claim every request in unmade(pattern, lace) {
+    if tally.is_in_reach(lace.working().end, request) {
+      any each in result { identical(each, request) }
+    }
+  }
+
+  unmade(pattern, lace).filter(request => request.at.y + pillow.spacing > lace.working().end.y)
 }
+
+fn unmade(pattern: Pattern, lace: Lace) -> List<Placed> {
+  Tally.of(pattern.requests_for(lace.threads.size - 1), lace.placed()).unmade
+}
+
+// The one that the page tells the player to make now.
+pub fn next_request(pattern: Pattern, lace: Lace) -> Placed? { upcoming(pattern, lace).first() }
 
 // The stretch of a laid thread to aim for, and its middle.
 pub data Aim { stretch: List<Point>, middle: Point }

@@ -1,6 +1,7 @@
 // Compares the crossings that were made with the ones that a pattern asks for.
 import ./lace { Placed }
 import ./pillow
+import ./point { Point }
 
 // How far above or below its mark a crossing may lie, and still count.
 const leeway: F64 = 2.0 * pillow.spacing
@@ -63,8 +64,11 @@ spec fn is_among(placed: Placed, all: [Placed]) -> Bool {
 }
 
 fn is_near(made: Placed, request: Placed) -> Bool {
-  has_same_threads(made, request) and (made.at.y - request.at.y).abs() < leeway
+  has_same_threads(made, request) and is_in_reach(made.at, request)
 }
+
+// Whether a crossing that lay here would be near enough to answer the request.
+pub fn is_in_reach(at: Point, request: Placed) -> Bool { (at.y - request.at.y).abs() < leeway }
 
 fn has_same_threads(one: Placed, other: Placed) -> Bool {
   one.crossing.joins(other.crossing.above, other.crossing.below)

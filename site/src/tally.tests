@@ -1,5 +1,4 @@
 import ./ledger { Crossing }
-import ./point { Point }
 
 fn at(y: F64, above: Int, below: Int) -> Placed {
   Placed { at: Point(0.0, y), crossing: Crossing { above, below } }
