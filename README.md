@@ -31,10 +31,19 @@ for".
 The browser keeps the best stars that you've earned without help. A finished piece is replaced
 without a question, even if its picture wasn't saved, and so is a first thread that's still running.
 
-An "over" or "under" label sits on each crossing that's still to make. It slides aside as the bobbin
-comes near, or down from another label, and a line then ties it to its place. A crossing that's the
-wrong way up, or not asked for, keeps a ring where it was made until the next piece, but not in the
-doily. No button or hint covers a resting bobbin.
+An "over" or "under" label sits on each crossing that's still to make, until the bobbin is two rows
+below its mark. It slides aside as the bobbin comes near, or down from another label, and a line
+then ties it to its place. A crossing that's the wrong way up, or not asked for, keeps a ring where
+it was made until the next piece, but not in the doily. No button or hint covers a resting bobbin.
+
+The *next* label is larger and has the glow, and Twist's hint goes by it. It's the highest that a
+crossing could answer, or, of several within two rows of the bobbin, the one on the nearest thread.
+Two threads swap sides and back by turns, so after a missed or extra crossing it may skip a label.
+
+**The limit of the labels.** They go by where a crossing is made. But it may slide as its thread
+swings on, and is scored where it ends up. So one that slides into or out of a mark's two rows can
+be scored against a label that wasn't the next, or that had gone. And where two laid threads are
+less than a quarter of a column apart, the next label may be for the one that isn't crossed first.
 
 ## Coming back
 
@@ -195,7 +204,9 @@ no say in the stars. Counting the pieces is proved, and so is finding whether an
 bind. Choosing the words and the tune from those is only tested.
 
 **Every pattern that can be played is worked by Show me without a fault, and holds in one piece.**
-That's when it lays every thread from the start.
+That's when it lays every thread from the start. It then lifts as it did in the rehearsal, where it
+gives up a crossing one row below its mark. If it takes over a running bobbin, it goes by the labels
+until the page is left.
 
 - Checked at run time: each pattern of your own, whether drawn, stored or from a link, has to end a
   rehearsal with three stars, every strand holding, and one piece. A piece that's brought back has
@@ -224,6 +235,13 @@ That's when it lays every thread from the start.
   and that a piece's pattern still has the same threads before its stars count.
 - Only tested: that comparison of threads, dropping holes, the length of a name, the order of the
   list, and storing and loading.
+
+**The page never tells one way for a crossing and scores it against the other,** within the limit of
+the labels that's given above.
+
+- Proved: a crossing that's still to make is listed for as long as the bobbin is within its reach.
+- Only tested: that the reach is two rows, which label is the next, that the page draws them, and
+  that a player who goes by the next label makes no crossing the wrong way up.
 
 **A piece earns a star for each third of its crossings that's as asked.**
 

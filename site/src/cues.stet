@@ -35,7 +35,11 @@ pub view Marks() {
     <Tie mark={@marks[i]} to={@labels[i]} level={request.crossing.pass()}/>
   }
   for i, request in game.upcoming key "{request.at.y}" {
-    <Request at={@labels[i]} level={request.crossing.pass()} is_next={request == game.next_request}/>
+    <Request
+      at={@labels[i]}
+      level={request.crossing.pass()}
+      is_next={request == game.next_request}
+    />
   }
 }
 

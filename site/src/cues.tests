@@ -168,7 +168,7 @@ fn expect_labels_clear(tab: BrowserTab) {
   degrees = transform.cut_last('(').1?.strip_suffix(")")?.to_float() else panic("it's rotated")
   (neck, along) = (bobbin(tab), Point.toward(-degrees.to_radians()))
   for i in 0..tab.count(css(".request")) {
-    label = place_of(tab, ".request.next" + " + .request".repeat(i))
+    label = place_of(tab, ":nth-child({i + 1} of .request)")
     expect 47.0 <= label.x <= 733.0
     expect gap(neck, label, 96.0, 38.0) > 17.0
     for distance in -10..=70 by 10 {

@@ -8,7 +8,7 @@ import ./cover
 import ./guide
 import ./memory
 import ./pattern { Pattern }
-import ./run { tick }
+import ./run { Hand, tick }
 import ./sag
 import ./sampler
 import ./speaker
@@ -25,12 +25,23 @@ const resting_time: F64 = pulling_time + settling_time
 pub var is_paused = bench.piece.phase is :running(_)
 var seconds_unpinned = if bench.piece.phase is :unpinned { resting_time } else { 0.0 }
 
+// A bobbin that's handed over part way down may be anywhere, so the guide then goes by the labels.
+var took_over = false
+
 pub live piece = bench.piece
 pub live chosen = @piece.pattern
 pub live is_moving = @piece.phase is :running(_) and not @is_paused
 pub live was_helped = @piece.was_helped()
 pub live is_guided = @piece.is_guided()
-pub live hand = if @is_guided { guide.hand(@chosen, @piece.lace) } else { controls.hand }
+
+pub live hand = if not @is_guided {
+  controls.hand
+} else if @took_over {
+  Hand { ..guide.hand(@chosen, @piece.lace), is_lifted: @next_request?.crossing.pass() == :over }
+} else {
+  guide.hand(@chosen, @piece.lace)
+}
+
 pub live woven = strands.of(@piece.lace)
 pub live is_unpinned = @piece.phase == :unpinned
 
@@ -108,6 +119,7 @@ pub fn go() {
 
 // Has the guide lay the rest of the working thread.
 pub fn show_me() {
+  @took_over = @piece.phase is :running(_)
   bench.hand_to_the_guide()
   go()
 }

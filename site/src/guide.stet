@@ -23,7 +23,7 @@ pub fn next_gate(pattern: Pattern, lace: Lace) -> Gate? {
 }
 
 // The crossings that this run can still make, from the top down. One is given up when the bobbin is
-// well past it.
+// too far below it to answer it.
 pub fn upcoming(pattern: Pattern, lace: Lace) -> List<Placed> {
   // No label goes while a crossing at the bobbin would be near enough to answer it.
   claim every request in unmade(pattern, lace) {
@@ -32,15 +32,29 @@ pub fn upcoming(pattern: Pattern, lace: Lace) -> List<Placed> {
     }
   }
 
-  unmade(pattern, lace).filter(request => request.at.y + pillow.spacing > lace.working().end.y)
+  end = lace.working().end
+  unmade(pattern, lace).filter(request => request.at.y > end.y or tally.is_in_reach(end, request))
 }
 
 fn unmade(pattern: Pattern, lace: Lace) -> List<Placed> {
   Tally.of(pattern.requests_for(lace.threads.size - 1), lace.placed()).unmade
 }
 
-// The one that the page tells the player to make now.
-pub fn next_request(pattern: Pattern, lace: Lace) -> Placed? { upcoming(pattern, lace).first() }
+// The one that the page tells the player to make now. That's the highest, unless the bobbin is in
+// reach of several. It's then the one on the nearest thread, since that's the first to be crossed.
+pub fn next_request(pattern: Pattern, lace: Lace) -> Placed? {
+  (end, made) = (lace.working().end, lace.placed())
+  due = upcoming(pattern, lace).filter(request => tally.is_in_turn(request, pattern.requests, made))
+  nearest = due
+    .filter(request => tally.is_in_reach(end, request))
+    .min_by(
+      request => (
+        course.x_at(lace.threads[request.crossing.earlier()].course(), end.y) - end.x
+      ).abs()
+    )
+
+  nearest else due.first()
+}
 
 // The stretch of a laid thread to aim for, and its middle.
 pub data Aim { stretch: List<Point>, middle: Point }
@@ -60,11 +74,15 @@ pub fn aim(pattern: Pattern, lace: Lace, request: Placed) -> Aim {
   }
 }
 
+// This hand is the one that's rehearsed, so a change to it could refuse a pattern that's been kept.
+// That's why it doesn't go by the labels, but gives up a crossing one row below its mark.
 pub fn hand(pattern: Pattern, lace: Lace) -> Hand {
   working = lace.threads.size - 1
   room = if pattern.is_tight { tight_berth } else { berth }
   target =
     next_gate(pattern, lace).map(gate => gate.beside(room)) else pattern.routes[working].finish()
-  is_lifted = upcoming(pattern, lace).first() is some(next) and next.crossing.above == working
+  next =
+    unmade(pattern, lace).first_where(each => each.at.y + pillow.spacing > lace.working().end.y)
+  is_lifted = next?.crossing.pass() == :over
   Hand { steering: if pattern.is_tight { :steadily(target) } else { :toward(target) }, is_lifted }
 }

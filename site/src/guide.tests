@@ -45,6 +45,36 @@ test "every pattern can be worked on the keys, by someone who decides five times
   expect faults(pattern, work(pattern, 24, lace => on_the_keys(pattern, lace))) == (0, 0, 0)
 }
 
+test "along the dots of the six patterns, the page always tells the highest label" {
+  pattern = sampler.patterns[each(0..6)]
+  _ = work(pattern, 6, lace => {
+    expect next_request(pattern, lace) == upcoming(pattern, lace).first()
+    hand(pattern, lace)
+  })
+}
+
+test "a label that's been missed goes when the bobbin is two rows below it" {
+  var piece = Piece(sampler.patterns[0])
+  while piece.working() == 0 or piece.lace.working().end.y < 300.0 {
+    y = piece.lace.working().end.y
+    if piece.working() == 1 {
+      expect upcoming(piece.pattern, piece.lace).size == if y < 270.0 { 3 } else { 2 }
+
+      // The next crossing can't answer the second mark, since the first hasn't been made.
+      expect next_request(piece.pattern, piece.lace)?.crossing.pass() == :over
+    }
+
+    piece.release()
+    piece.advance(
+      if piece.working() == 0 {
+        hand(piece.pattern, piece.lace)
+      } else {
+        Hand { steering: :lean(-1.0) }
+      }
+    )
+  }
+}
+
 // The player starts late, swings wide or close, and now and then wanders off.
 test "however a player steers, one who lifts as the page says never crosses the wrong way up" (
   seed: u32,
@@ -67,22 +97,21 @@ test "however a player steers, one who lifts as the page says never crosses the 
     piece.release()
     piece.advance(Hand { steering: :toward(target), is_lifted })
     for made in piece.lace.ledger.crossings[was.ledger.crossings.size..] {
-      if is_too_close_to_call(pattern, was, piece.lace) { continue }
       placed = piece.lace.placed()
       newest = placed.last_where(each => each.crossing == made) else panic("it has a place")
-      expect not Tally.of(pattern.requests, placed).flipped.has(newest)
+      if is_within_the_limit(pattern, was, newest) {
+        expect not Tally.of(pattern.requests, placed).flipped.has(newest)
+      }
     }
   }
 }
 
-// Whether this tick's step was near enough to meet two threads, or to cross one twice, or took the
-// bobbin over the edge of a mark's two rows.
-fn is_too_close_to_call(pattern: Pattern, was: Lace, now: Lace) -> Bool {
-  working = was.threads.size - 1
-  (from, to) = (was.working().end, now.threads[working].end)
+// This is README.md's limit. A crossing of threads that are nearly in line can slide a long way
+// from the bobbin in the very tick that it's made.
+fn is_within_the_limit(pattern: Pattern, was: Lace, made: Placed) -> Bool {
+  (working, from) = (was.threads.size - 1, was.working().end)
   gaps = was.threads[..working].map(each => (course.x_at(each.course(), from.y) - from.x).abs())
-  gaps.count(gap => gap < 12.0) > 1
-    or now.ledger.crossings.size > was.ledger.crossings.size + 1
-    or pattern.requests_for(working)
-      .any(each => ((from.y - each.at.y).abs() < 108.0) != ((to.y - each.at.y).abs() < 108.0))
+  gaps.count(gap => gap < 12.0) <= 1
+    and pattern.requests_for(working)
+      .all(each => ((from.y - each.at.y).abs() < 108.0) == ((made.at.y - each.at.y).abs() < 108.0))
 }

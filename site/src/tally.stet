@@ -80,6 +80,12 @@ fn is_outward(crossings: [Placed], index: Int) -> Bool {
   crossings[..index].count(each => has_same_threads(each, crossings[index])) % 2 == 0
 }
 
+// Whether the next crossing of a request's two threads would swap their sides the way that it does.
+pub fn is_in_turn(request: Placed, requests: [Placed], made: [Placed]) -> Bool {
+  earlier = requests.count(each => has_same_threads(each, request) and each.at.y < request.at.y)
+  earlier % 2 == made.count(each => has_same_threads(each, request)) % 2
+}
+
 pub type Stars = Int where 0 <= it <= 3
 
 // There's a star for each third of the crossings that's right. Strays count as wrong ones.
