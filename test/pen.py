@@ -1,158 +1,19 @@
 #!/usr/bin/env python3
 """Plays the built page with a pen, and leaves it and comes back. A page test has no pen, and can't
 see an animation, so this drives Chromium itself."""
-import functools
-import http.server
-import json
-import os
 import random
-import shutil
-import subprocess
 import tempfile
-import threading
-import time
 import unittest
 
-# The page gets a frame only when a test gives it one, so each run goes the same way.
-STEPPED_FRAMES = """
-localStorage.setItem("sound", "false");
-if (location.search == "?fresh") localStorage.removeItem("piece");
-let now = 0, waiting = [];
-window.requestAnimationFrame = callback => waiting.push(callback);
-window.frames_pass = async count => {
-  for (let i = 0; i < count; i++) {
-    now += 100;
-    for (const callback of waiting.splice(0)) callback(now);
-    await new Promise(done => setTimeout(done));
-  }
-};
-"""
-
-# Turns the sound on, counts its notes, and lists what's animated as the pillow is first drawn.
-WATCHED = """
-localStorage.setItem("sound", "true");
-window.notes = 0;
-OscillatorNode.prototype.start = () => notes++;
-OscillatorNode.prototype.stop = () => {};
-window.moving = () => pillow.getAnimations({subtree: true})
-  .filter(it => it.playState == "running").map(it => it.animationName ?? it.transitionProperty);
-new MutationObserver(() => window.pillow && (window.animations ??= moving()))
-  .observe(document, {childList: true, subtree: true});
-"""
-
-
-class Quiet(http.server.SimpleHTTPRequestHandler):
-    def log_message(self, *_):
-        pass
-
-
-class Tab:
-    def __init__(self, address, profile):
-        self.address, self.calls, self.unread, self.session = address, 0, b"", {}
-        chromium = os.environ.get("CHROME") or os.environ.get("CHROME_PATH")
-        chromium = chromium or shutil.which("chromium") or "google-chrome"
-        sandbox = ["--no-sandbox"] if os.geteuid() == 0 else []  # Root can't have one.
-
-        # Chromium reads its commands from descriptor 3, and answers on 4.
-        self.browser = subprocess.Popen(
-            ["sh", "-c", 'exec timeout 300 "$@" 3<&0 4>&1 >/dev/null 2>&1', "sh", chromium,
-             "--headless", *sandbox, "--remote-debugging-pipe", "--window-size=1280,1000",
-             "--disable-background-networking", f"--user-data-dir={profile}"],
-            stdin=subprocess.PIPE, stdout=subprocess.PIPE, bufsize=0)
-        target = self.call("Target.createTarget", url="about:blank")
-        self.session = self.call("Target.attachToTarget", flatten=True, **target)
-        self.call("Page.enable")
-        self.call("Page.addScriptToEvaluateOnNewDocument", source=STEPPED_FRAMES)
-        self.call("Emulation.setTouchEmulationEnabled", enabled=True, maxTouchPoints=5)
-
-    def send(self, method, **params):
-        self.calls += 1
-        message = {"id": self.calls, "method": method, "params": params, **self.session}
-        self.browser.stdin.write(json.dumps(message).encode() + b"\0")
-
-    def receive(self, is_wanted):
-        while True:
-            while b"\0" not in self.unread:
-                more = self.browser.stdout.read(65536)
-                assert more, "Chromium has gone"
-                self.unread += more
-            text, self.unread = self.unread.split(b"\0", 1)
-            message = json.loads(text)
-            if message.get("method") == "Page.javascriptDialogOpening":
-                self.send("Page.handleJavaScriptDialog", accept=True)
-            elif is_wanted(message):
-                return message
-
-    def call(self, method, **params):
-        self.send(method, **params)
-        asked = self.calls
-        answer = self.receive(lambda message: message.get("id") == asked)
-        assert "result" in answer and "exceptionDetails" not in answer["result"], answer
-        return answer["result"]
-
-    def read(self, script):
-        answer = self.call(
-            "Runtime.evaluate", expression=script, awaitPromise=True, returnByValue=True)
-        return answer["result"].get("value")
-
-    def open(self, is_fresh=True):
-        self.send("Page.navigate", url=self.address + ("?fresh" if is_fresh else ""))
-        self.receive(lambda message: message.get("method") == "Page.loadEventFired")
-        self.wait_for("#next-step")
-
-    def close(self):
-        self.session = {}
-        self.send("Browser.close")
-        self.browser.communicate()
-
-    def wait(self, frames):
-        self.read(f"frames_pass({frames})")
-
-    def wait_for(self, selector, pause=0):
-        """A worker doesn't go by the page's frames, so it needs a real pause between them."""
-        for _ in range(300):
-            time.sleep(pause)
-            self.wait(1)
-            if self.texts(selector):
-                return
-        raise AssertionError(f"{selector} never came")
-
-    def texts(self, selector):
-        return self.read(f"[...document.querySelectorAll('{selector}')].map(it => it.textContent)")
-
-    def click(self, label):
-        self.read(f"""[...document.querySelectorAll('button')]
-          .find(it => it.textContent == '{label}').click()""")
-
-    def place(self, x, y):
-        """Turns a place on the pillow into one in the window."""
-        return self.read(f"""(({{x, y}}) => ({{x: Math.round(x), y: Math.round(y)}}))(
-          new DOMPoint({x}, {y}).matrixTransform(pillow.getScreenCTM()))""")
-
-    def point(self, kind, change, at, button="left"):
-        """Presses, moves or releases a pen or a mouse. A pen's tip is its left button."""
-        force = 0.5 if change != "Released" and button == "left" else 0
-        self.call("Input.dispatchMouseEvent", type=f"mouse{change}", pointerType=kind,
-                  button=button, force=force, **at)
-
-    def touch(self, change, finger, at):
-        self.call("Input.dispatchTouchEvent", type=f"touch{change}",
-                  touchPoints=[{"id": finger, **at}])
-
-    def key(self, change, code):
-        key = " " if code == "Space" else code
-        self.call("Input.dispatchKeyEvent", type=f"key{change}", code=code, key=key)
+from chromium import WATCHED, Tab, serve
 
 
 class Pen(unittest.TestCase):
     @classmethod
     def setUpClass(cls):
-        files = functools.partial(Quiet, directory=os.environ["SITE"])
-        server = http.server.ThreadingHTTPServer(("127.0.0.1", 0), files)
-        threading.Thread(target=server.serve_forever, daemon=True).start()
         profile = tempfile.TemporaryDirectory(ignore_cleanup_errors=True)
         cls.addClassCleanup(profile.cleanup)
-        cls.tab = Tab(f"http://127.0.0.1:{server.server_port}/", profile.name)
+        cls.tab = Tab(serve(), profile.name)
         cls.addClassCleanup(cls.tab.close)
 
     def first_crossing(self, kind, holds_space=False):
