@@ -98,9 +98,12 @@ class Tab:
             "Runtime.evaluate", expression=script, awaitPromise=True, returnByValue=True)
         return answer["result"].get("value")
 
-    def open(self, is_fresh=True):
-        self.send("Page.navigate", url=self.address + ("?fresh" if is_fresh else ""))
+    def visit(self, address):
+        self.send("Page.navigate", url=address)
         self.receive(lambda message: message.get("method") == "Page.loadEventFired")
+
+    def open(self, is_fresh=True):
+        self.visit(self.address + ("?fresh" if is_fresh else ""))
         self.wait_for("#next-step")
 
     def close(self):
@@ -122,6 +125,10 @@ class Tab:
 
     def texts(self, selector):
         return self.read(f"[...document.querySelectorAll('{selector}')].map(it => it.textContent)")
+
+    def shapes(self):
+        return self.read("""[...pillow.querySelectorAll('.thread, .bobbin, .right, .fault')]
+          .map(it => it.getAttribute('d') ?? it.getAttribute('transform'))""")
 
     def click(self, label):
         self.read(f"""[...document.querySelectorAll('button')]

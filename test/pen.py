@@ -52,13 +52,11 @@ class Pen(unittest.TestCase):
     def come_back(self):
         """Leaves the page, and checks that it opens again on the same pillow, still and silent."""
         tab = self.tab
-        shapes = """[...pillow.querySelectorAll('.thread, .bobbin, .right, .fault')]
-          .map(it => it.getAttribute('d') ?? it.getAttribute('transform'))"""
-        before = tab.read(shapes)
+        before = tab.shapes()
         tab.open(is_fresh=False)
         self.assertEqual(tab.read("animations"), [])
         tab.wait(20)
-        self.assertEqual(tab.read(shapes), before)
+        self.assertEqual(tab.shapes(), before)
         self.assertEqual(tab.read("notes"), 0)
 
     def test_a_piece_comes_back_still_and_silent_at_every_stage(self):

@@ -350,3 +350,19 @@ test "the browser asks again if its store is cleared, even while the tab was fro
   reload(tab)
   expect tab.browser_messages() == ["Leave site?"]
 }
+
+test "a second tab can't retry a thread that was spoiled in the first" {
+  first = open_game()
+  zigzag(first, "left", "right", "uuu")
+  second = open_another()
+  zigzag(first, "right", "left", "uuu")
+  expect second.texts(css("#next-step")) == ["Pull the pins"]
+  first.close()
+  expect first.browser_messages().is_empty()
+  expect second.texts(css(".figures div")) == ["Crossed as asked 1 of 3", "Wrong way up 2"]
+  second.click("Plait")
+  expect second.is_visible("Leave this piece?")
+  second.click("Stay")
+  second.click("Pull the pins")
+  expect stars(second) == "★☆☆"
+}
