@@ -19,7 +19,9 @@ task watch_other_tabs {
   }
 }
 
-fn holds_ours() -> Bool { @ours is not none and Storage.get(:local, key) == @ours }
+fn holds_ours() -> Bool { @ours is not none and is_unchanged() }
+
+fn is_unchanged() -> Bool { Storage.get(:local, key) == @ours }
 
 pub fn bring_back() -> Piece? { Piece.from_stored(try @ours) }
 
@@ -37,6 +39,9 @@ task report_damage {
 pub fn keep(piece: Piece) -> Bool {
   claim before Storage.set(_, written, _) { written == "piece" }
   claim if result { Storage.set returned true }
+
+  // It never writes over a piece that this copy of the page hasn't seen.
+  claim before Storage.set(_, _, _) { last is_unchanged returned true }
 
   text = piece.stored()
   if not Storage.set(:local, key, text) { return false }

@@ -1,3 +1,4 @@
+import random
 import test_tabs { BrowserTab, css, open_blank_tab, open_tab, role, wait }
 import ./playing {
   be_shown, bobbin, keep_as, lay, prick, own_patterns, store_pattern, hold, lay_twist, open_doily,
@@ -365,4 +366,80 @@ test "a second tab can't retry a thread that was spoiled in the first" {
   second.click("Stay")
   second.click("Pull the pins")
   expect stars(second) == "★☆☆"
+}
+
+test "whichever of three tabs is used, and however, the others show the same piece" {
+  set_time_limit(180s)
+  var rng = random.new(each(0..4))
+  var tabs: List<BrowserTab> = [open_game(), open_another(), open_another()]
+  for _ in 0..16 {
+    at = rng.below(3)
+    tab = tabs[at]
+    match rng.below(8) {
+      0 => {
+        tab.click(["Twist", "Plait", "Start again"][rng.below(3)])
+        if tab.is_visible("Leave this piece?") { tab.click(["Stay", "Leave it"][rng.below(2)]) }
+      }
+      1 => {
+        before = tab.stored(:local, key)
+        tab.close()
+        expect tab.browser_messages().is_empty()
+        tabs[at] = open_another()
+        expect tabs[at].stored(:local, key) == before
+      }
+      2 => if tab.is_enabled("Show me") { tab.click("Show me") }
+      else => if not tab.is_visible("Make it a doily") { tab.click(css("#next-step")) }
+    }
+
+    hold(tabs[at], [["left", "right"][rng.below(2)]], 4s)
+    tabs[at].press("escape")
+    for other in tabs { expect pillow_shown(other) == pillow_shown(tabs[at]) }
+  }
+}
+
+// The piece that's stored by another browser, and all that it shows.
+fn spoiled_twist() -> (Text?, List<Text?>) {
+  tab = open_tab("/", browser: "other")
+  tab.store(:local, "sound", "false")
+  tab.set_frame_rate(15)
+  lay_twist(tab, "uuu")
+  (tab.stored(:local, key), pillow_shown(tab))
+}
+
+test "whatever is done in a copy that hasn't heard of a newer piece, it only shows that piece" {
+  set_time_limit(300s)
+  (newer, shown) = spoiled_twist()
+  tab = open_game()
+  for (stage, step) in [
+    ("ready", "Let go"),
+    ("ready", "Show me"),
+    ("ready", "Start again"),
+    ("ready", "Plait"),
+    ("running", "wait"),
+    ("running", "escape"),
+    ("paused", "Carry on"),
+    ("laid", "Pull the pins"),
+    ("asked", "Leave it"),
+    ("unpinned", "Try again"),
+  ] {
+    tab.click("Twist")
+    if tab.is_visible("Leave this piece?") { tab.click("Leave it") }
+    if stage is "running" | "paused" { tab.click("Let go") }
+    if stage == "paused" { tab.press("escape") }
+    if stage == "laid" { lay_twist(tab, "ouo") }
+    if stage is "asked" | "unpinned" { be_shown(tab, 2) }
+    if stage == "asked" { tab.click("Plait") }
+    if stage == "unpinned" { open_doily(tab) }
+
+    tab.store(:local, key, newer, is_heard: false)
+    match step {
+      "wait" => {}
+      "escape" => tab.press(step)
+      else => tab.click(step)
+    }
+
+    wait(1s)
+    expect (step, pillow_shown(tab), tab.stored(:local, key)) == (step, shown, newer)
+    expect tab.count(css("dialog")) == 0 and stars(tab) == "☆☆☆"
+  }
 }
