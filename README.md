@@ -10,7 +10,7 @@ worked round into a doily and saved as a picture, flaws and all.
 The game is written in Stet, whose pages are experimental. It has only been tried in Chromium.
 
     stet run --watch    # serves the page, and needs Node 22.15 or later
-    stet test --scripts # the script needs Python 3
+    stet test --scripts # the scripts need Python 3
     stet prove
 
 | To | Keys | Mouse | Finger or pen |
@@ -52,15 +52,22 @@ last chose or worked, even if it wasn't begun or its pins are out. One that had 
 stars. A thread that was running comes back paused, with its crossings, since a reload mustn't be a
 way to undo one.
 
-The browser asks before you leave a half-made piece only if it hasn't kept it. That's so if its
-storage is full or turned off, or if another tab has since chosen or worked a piece. A tab that's
-only opened or closed replaces nothing. If a save fails, that tab's older copy is erased, so that
-neither a piece that you've left nor one that's short of crossings comes back.
+The browser asks before you leave a half-made piece only if it hasn't kept it, as when its storage
+is full or turned off. A failed save erases that tab's older copy, so that neither a piece that
+you've left nor one that's short of crossings comes back.
 
-A piece is saved when it's begun, helped or paused, when a running page is left, at each crossing
-and tie-off, and as its pins are pulled. So a tab that's killed without warning has its bobbin back
-at the last of those. A whole browser that's killed can lose a minute of saves, as it can of stars.
-Each open tab works its own copy.
+A piece is saved when it's begun, let go, helped or paused, when a running page is left, at each
+crossing and tie-off, and as its pins are pulled. So a tab that's killed without warning has its
+bobbin back at the last of those. A whole browser that's killed can lose a minute of saves, as it
+can of stars.
+
+Every other copy of the page, in a tab or reached by Back, shows each save, still and silent. If it
+had missed one, the next thing that you do to its piece only shows the newer. A question about
+leaving the older is withdrawn. Only opening or closing a copy changes nothing.
+
+A half-made piece that the browser couldn't keep gives way to another copy's only after a yes. After
+**Stay**, its next save replaces the other, as the question says. No copy can show a step that
+wasn't stored, so after a failed save another tab still has the piece as it was before that.
 
 If the stored piece is damaged, the page says so once, erases it, and opens on a fresh Twist.
 
@@ -113,11 +120,9 @@ The proofs cover the game's records of wraps, crossings and scores, so long as t
 crash or hang. Where the threads lie, what the page draws, and what the browser keeps are only
 tested.
 
-No proof covers a second copy of the page, a full store or a killed browser, and each can break the
-rules on undoing and remembering. REVIEWS.md has the cases.
+No proof covers a full store or a killed browser, and each can break the rules on undoing and
+remembering.
 
-- An older copy of the page, in another tab or reached by Back, can retry a thread. If it's played,
-  or a pattern is chosen in it, it replaces the newer stored piece without asking.
 - A failed save erases the threads that were stored.
 - A killed browser can lose the last minute's threads. It can also lose stars and patterns that it
   would have kept if no piece were being saved.
@@ -151,9 +156,9 @@ within a hair of another thread's knot can be pushed out round it, which crosses
 half made, which it is from when its first thread is tied off until its pins are out.
 
 - Checked by the compiler: no other view, key or timer calls `game.start_over`, and only that and
-  the page's opening make a new piece, apart from a rehearsal's. A stored one is read only as the
-  page opens. Only bench.stet can replace the piece. Other files change it just by its own methods,
-  which undo nothing.
+  the page's opening make a new piece, apart from a rehearsal's. A stored one reaches the pillow
+  only as the page opens, or catches up with another copy. Only bench.stet can replace the piece.
+  Other files change it just by its own methods, which undo nothing.
 - Proved, on Stet's experimental model of a page: those controls leave a piece only after finding
   that it isn't half made, or getting a yes. One that has a crossing counts as half made until its
   pins are out.
@@ -166,7 +171,16 @@ half made, which it is from when its first thread is tied off until its pins are
 - Proved: a piece's stored text reads back as that very piece, with its threads, crossings, pattern
   and help. No stored text, even a damaged one, can give a thread that unwrapped out of order.
 - Only tested: that the page saves at the right moments and opens on what it saved, that it's then
-  still and silent, that damage is noticed, and what two tabs do.
+  still and silent, and that damage is noticed.
+
+**No older copy of the page takes away newer threads or crossings without asking.**
+
+- Proved: a piece is stored only just after a check of the store has passed. A copy looks for a
+  newer piece before it stores its own or takes stars for it. It takes up a stored piece only after
+  finding that its own isn't half made or is kept, or getting a yes.
+- Only tested: that those checks give the right answers, and that a copy then shows the newer piece.
+- A browser has no lock on its store. So if two copies save within a few milliseconds of each other,
+  the later save wins in both.
 
 **Remembering a piece never loses or changes a pattern, or stars that have been earned.**
 
@@ -266,8 +280,8 @@ a change to how threads move, run them for longer:
 
 It's all in site/src, with each file's tests beside it, and its lemmas in site/src/proofs. A page
 test has no pen or real worker, and can't see an animation, so test/pen.py plays the built page in
-Chromium. A piece is stored whole, so its types are saved ones, and a change to them needs
-`stet accept`.
+Chromium. test/leaving.py goes Back to a frozen copy of it. A piece is stored whole, so its types
+are saved ones, and a change to them needs `stet accept`.
 
 | Part | Files |
 |-|-|
@@ -287,4 +301,4 @@ widgets/toasts for damage or a failed save. It leaves out widgets/shortcuts, whi
 presses and not held keys; widgets/tabs, since choosing a pattern starts a new piece and the arrow
 keys steer; extra/undo, since **Take back** removes a pick, even from a pattern that's just been
 opened; and widgets/tooltips, since the card's buttons need only a plain title. The piece isn't in a
-`storage.slot`, which would follow other tabs' saves and show a notice whenever its own failed.
+`storage.slot`, which would follow other tabs' saves without asking.

@@ -24,9 +24,26 @@ claim never uses game.begin except [game.start_over]
 claim never uses bench.begin except [game.begin]
 claim never uses Piece.new except [bench.begin, bench.opening_piece, playable.rehearse]
 
-// A stored piece reaches the pillow only as the page opens.
+// A stored piece reaches the pillow only as the page opens, or to catch up with another copy.
 claim never uses Piece.from_stored except [cover.bring_back]
-claim never uses cover.bring_back except [bench.opening_piece, cover.report_damage]
+
+claim never uses cover.bring_back except [
+  bench.opening_piece,
+  cover.report_damage,
+  cover.has_newer,
+  cover.take_newer,
+]
+
+claim never uses cover.take_newer except [game.catch_up]
+
+// It replaces a half-made piece that isn't kept only if the player agrees.
+claim before bench.take_newer() {
+  Piece.is_half_made returned false or cover.is_kept returned true or dialog.confirm returned true
+}
+
+// A copy of the page looks for a newer piece before it stores its own, or takes stars for it.
+claim before cover.keep(_) { cover.has_newer returned false }
+claim before collection.record(_, _) { cover.has_newer returned false }
 
 // Whichever control it is, a half-made piece goes only if the player agrees.
 claim before game.begin(_) {

@@ -1,6 +1,6 @@
 // Holds the piece that's being worked, and has it kept. Only a var's own file can change it, so no
-// other can put back an older copy. They can begin a new piece, or call these methods, which are
-// proved to undo nothing.
+// other can put back an older copy. They can begin a new piece, take up the stored one, or call
+// these methods, which are proved to undo nothing.
 import ./cover
 import ./pattern { Pattern }
 import ./piece { Piece }
@@ -16,12 +16,20 @@ pub fn begin(pattern: Pattern) {
   keep()
 }
 
+pub fn take_newer() {
+  if cover.take_newer() is some(newer) { @piece = newer }
+}
+
 pub fn hand_to_the_guide() {
   @piece.hand_to_the_guide()
   keep()
 }
 
-pub fn release() { @piece.release() }
+pub fn release() {
+  if @piece.phase != :ready { return }
+  @piece.release()
+  keep_the_bobbins_place()
+}
 
 pub fn advance(hand: Hand) {
   if @piece.phase is not :running(_) { return }

@@ -27,7 +27,11 @@
 .ring.raised { fill: var(--over); fill-opacity: 0.45; stroke: var(--over); stroke-width: 3; }
 
 /* Otherwise a piece that's brought back would ring its pins, or pull them, all over again. */
-.still :global(*) { animation-duration: 0s !important; animation-delay: 0s !important; }
+.still :global(*) {
+  animation-duration: 0s !important;
+  animation-delay: 0s !important;
+  transition: none !important;
+}
 
 .steerable { touch-action: none; cursor: crosshair; }
 

@@ -6,27 +6,42 @@ import ./piece { Piece }
 const key = "piece"
 
 // What this tab last found in the store, or left there.
-var ours = Storage.get(:local, key)
+var seen = Storage.get(:local, key)
 
-// Whether this tab's piece would come back. Another tab may have put its own there.
-pub var is_kept = @ours is not none
+// Whether that's this tab's piece, which would then come back.
+var holds_ours = @seen is not none
 
-// A tab that's frozen doesn't hear of another's saves, so it looks again when it's shown.
-task watch_other_tabs {
-  loop {
-    await Window.wait_for(["storage", "visibilitychange", "pageshow"])
-    @is_kept = holds_ours()
-  }
+pub fn is_kept() -> Bool { @holds_ours }
+
+fn is_unchanged() -> Bool { Storage.get(:local, key) == @seen }
+
+pub fn bring_back() -> Piece? { Piece.from_stored(try Storage.get(:local, key)) }
+
+// Whether another copy of the page has stored a piece since this one last looked. If the store has
+// only been emptied or damaged, this tab's piece stays, but is no longer kept.
+pub fn has_newer() -> Bool {
+  if is_unchanged() { return false }
+  if bring_back() is not none { return true }
+  pass_over()
+  false
 }
 
-fn holds_ours() -> Bool { @ours is not none and is_unchanged() }
+// Makes the stored piece this tab's own.
+pub fn take_newer() -> Piece? {
+  newer = try bring_back()
+  @seen = Storage.get(:local, key)
+  @holds_ours = true
+  newer
+}
 
-fn is_unchanged() -> Bool { Storage.get(:local, key) == @ours }
-
-pub fn bring_back() -> Piece? { Piece.from_stored(try @ours) }
+// Lets this tab's next save replace what's stored.
+pub fn pass_over() {
+  @seen = Storage.get(:local, key)
+  @holds_ours = false
+}
 
 task report_damage {
-  if @ours is none or bring_back() is not none { return }
+  if @seen is none or bring_back() is not none { return }
   forget()
   toasts.show(
     "Your piece couldn't be brought back, so here's a fresh Twist.",
@@ -44,9 +59,9 @@ pub fn keep(piece: Piece) -> Bool {
   claim before Storage.set(_, _, _) { last is_unchanged returned true }
 
   text = piece.stored()
-  if not Storage.set(:local, key, text) { return false }
-  @ours = text
-  @is_kept = true
+  if not (is_unchanged() and Storage.set(:local, key, text)) { return false }
+  @seen = text
+  @holds_ours = true
   true
 }
 
@@ -54,7 +69,10 @@ pub fn keep(piece: Piece) -> Bool {
 pub fn forget() {
   claim before Storage.set(_, written, _) { written == "piece" }
 
-  if holds_ours() { _ = Storage.set(:local, key, none) }
-  @ours = none
-  @is_kept = false
+  if @holds_ours and is_unchanged() {
+    _ = Storage.set(:local, key, none)
+    @seen = none
+  }
+
+  @holds_ours = false
 }

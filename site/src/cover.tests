@@ -319,27 +319,85 @@ test "a tab that's only opened and closed doesn't put back its older copy" {
   expect pillow_shown(tab) == before and tab.browser_messages() == asked
 }
 
-test "of two tabs that lay threads at once, the later is kept, and the other asks before it's left" {
+test "of two tabs that run one thread at once, the first to cross goes on, and the other stops" {
   set_time_limit(120s)
   (early, late) = (open_game(), open_another())
-  late.click("Plait")
-  early.click("Show me")
-  wait(4s)
-  late.click("Show me")
-  for tab in [early, late] { wait_for_the_hem(tab) }
-  expect early.has_text(role(:status), "Thread 2 of 2.")
+  zigzag(late, "left", "right", "uuu")
+  early.click("Let go")
+  early.key_down("right")
+  wait(500ms)
+  late.click("Carry on")
+  hold(late, ["right", "up"], 3s)
+  expect late.is_visible("Carry on") and not early.is_visible("Carry on")
+  for tab in [early, late] {
+    expect tab.texts(css(".figures div")) == ["Crossed as asked 0 of 3", "Wrong way up 1"]
+  }
+
+  early.press("escape")
   expect_the_same_after_a_reload(late)
-  reload(early)
-  expect early.browser_messages() == ["Leave site?"] and pillow_shown(early) == pillow_shown(late)
+  expect pillow_shown(early) == pillow_shown(late)
+}
+
+// The first tab has a thread of Twist that couldn't be stored, and the second then chooses Plait.
+fn open_unkept_and_another() -> (BrowserTab, BrowserTab) {
+  tab = open_game()
+  tab.set_storage_full(true)
+  zigzag(tab, "left", "right", "uuu")
+  tab.set_storage_full(false)
+  other = open_another()
+  other.click("Plait")
+  (tab, other)
+}
+
+test "a half-made piece that couldn't be kept gives way to another tab's only after a yes" {
+  set_time_limit(120s)
+  (tab, other) = open_unkept_and_another()
+  expect tab.is_visible("Leave this piece?") and tab.has_text(css("aside"), "Thread 2 of 2.")
+  be_shown(other, 1)
+  plait = pillow_shown(other)
+  if each(true, false) {
+    tab.click("Leave it")
+    expect pillow_shown(tab) == plait
+  } else {
+    tab.click("Stay")
+    wait(5s)
+    expect tab.count(css("dialog")) == 0 and pillow_shown(other) == plait
+    zigzag(tab, "right", "left", "ouo")
+    expect tab.texts(css(".figures dd")) == ["3 of 3"] and pillow_shown(other) == pillow_shown(tab)
+  }
+
+  expect_the_same_after_a_reload(tab)
 }
 
 test "a tab that can't store its piece doesn't erase another's" {
+  set_time_limit(120s)
+  (tab, other) = open_unkept_and_another()
+  tab.click("Stay")
+  tab.set_storage_full(true)
+  zigzag(tab, "right", "left", "ouo")
+  expect other.texts(css("aside h2")) == ["Plait"]
+  expect_the_same_after_a_reload(other)
+  reload(tab)
+  expect tab.browser_messages() == ["Leave site?"]
+}
+
+test "a question about leaving a piece goes when another tab replaces that piece" {
   (tab, other) = (open_game(), open_another())
+  be_shown(tab, 1)
   other.click("Plait")
-  zigzag(tab, "left", "right", "uuu")
-  other.set_storage_full(true)
-  other.click("Spider")
-  expect_the_same_after_a_reload(tab)
+  expect other.is_visible("Leave this piece?")
+  be_shown(tab, 1)
+  expect other.count(css("dialog")) == 0 and pillow_shown(other) == pillow_shown(tab)
+}
+
+test "a piece whose pins are pulled in another tab is shown at rest" {
+  set_time_limit(120s)
+  (tab, other) = (open_game(), open_another())
+  lay_twist(tab, "ouu")
+  tab.click("Pull the pins")
+  at_once = pillow_shown(other)
+  wait(4s)
+  expect pillow_shown(other) == at_once and pillow_shown(tab) == at_once
 }
 
 test "the browser asks again if its store is cleared, even while the tab was frozen" {
@@ -359,7 +417,7 @@ test "a second tab can't retry a thread that was spoiled in the first" {
   zigzag(first, "right", "left", "uuu")
   expect second.texts(css("#next-step")) == ["Pull the pins"]
   first.close()
-  expect first.browser_messages().is_empty()
+  expect second.browser_messages().is_empty()
   expect second.texts(css(".figures div")) == ["Crossed as asked 1 of 3", "Wrong way up 2"]
   second.click("Plait")
   expect second.is_visible("Leave this piece?")
@@ -383,9 +441,8 @@ test "whichever of three tabs is used, and however, the others show the same pie
       1 => {
         before = tab.stored(:local, key)
         tab.close()
-        expect tab.browser_messages().is_empty()
         tabs[at] = open_another()
-        expect tabs[at].stored(:local, key) == before
+        expect tabs[at].stored(:local, key) == before and tabs[at].browser_messages().is_empty()
       }
       2 => if tab.is_enabled("Show me") { tab.click("Show me") }
       else => if not tab.is_visible("Make it a doily") { tab.click(css("#next-step")) }
@@ -442,4 +499,13 @@ test "whatever is done in a copy that hasn't heard of a newer piece, it only sho
     expect (step, pillow_shown(tab), tab.stored(:local, key)) == (step, shown, newer)
     expect tab.count(css("dialog")) == 0 and stars(tab) == "☆☆☆"
   }
+}
+
+test "a copy that was frozen shows the newer piece as soon as it's in sight" {
+  (newer, shown) = spoiled_twist()
+  tab = open_game()
+  tab.hide()
+  tab.store(:local, key, newer, is_heard: false)
+  tab.show()
+  expect pillow_shown(tab) == shown
 }

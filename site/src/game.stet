@@ -28,6 +28,9 @@ var seconds_unpinned = if bench.piece.phase is :unpinned { resting_time } else {
 // A bobbin that's handed over part way down may be anywhere, so the guide then goes by the labels.
 var took_over = false
 
+// How often another copy of the page has been found to have a newer piece.
+var times_overtaken = 0
+
 pub live piece = bench.piece
 pub live chosen = @piece.pattern
 pub live is_moving = @piece.phase is :running(_) and not @is_paused
@@ -77,6 +80,14 @@ pub live next_gate = if @piece.has_thread_to_lay() {
 pub action start_over(id: Text) {
   restart if running
 
+  if not is_up_to_date() { return }
+
+  // A question about this piece is withdrawn if another copy of the page replaces it.
+  before = @times_overtaken
+  await race(() => await ask_and_begin(id), () => { await until @times_overtaken > before })
+}
+
+fn ask_and_begin(id: Str) {
   // Until it's been rehearsed, an own pattern would be taken for a deleted one. The player may
   // carry on meanwhile.
   pause()
@@ -95,7 +106,7 @@ pub action start_over(id: Text) {
     }
   }
 
-  begin(collection.find(id) else sampler.patterns[0])
+  if is_up_to_date() { begin(collection.find(id) else sampler.patterns[0]) }
 }
 
 fn begin(pattern: Pattern) {
@@ -106,9 +117,47 @@ fn begin(pattern: Pattern) {
   Window.focus("next-step")
 }
 
+// A browser has one piece. If another copy of the page has a newer, this has it shown and returns
+// false, since whatever the player just did was meant for the older.
+fn is_up_to_date() -> Bool {
+  if not cover.has_newer() { return true }
+  catch_up()
+  false
+}
+
+action catch_up() {
+  skip if running
+
+  @times_overtaken += 1
+  @is_paused = @piece.phase is :running(_)
+  if @piece.is_half_made() and not cover.is_kept() {
+    if not await dialog.confirm(
+      "Leave this piece?",
+      detail: "This browser couldn't keep it, and has since kept another tab's. If you stay and work on this one, it will replace that.",
+      accept: "Leave it",
+      decline: "Stay",
+    ) {
+      return cover.pass_over()
+    }
+  }
+
+  bench.take_newer()
+  @is_paused = @piece.phase is :running(_)
+  @seconds_unpinned = if @is_unpinned { resting_time } else { 0.0 }
+  @took_over = false
+}
+
+// A tab that's frozen doesn't hear of another's saves, so it looks again when it's shown.
+task follow_other_tabs {
+  loop {
+    await Window.wait_for(["storage", "visibilitychange", "pageshow"])
+    _ = is_up_to_date()
+  }
+}
+
 // Lets a waiting bobbin go, or a paused one go on.
 pub fn go() {
-  if @is_moving { return }
+  if @is_moving or not is_up_to_date() { return }
 
   // The mouse may have been left anywhere, so it steers only once it moves again.
   controls.forget_target()
@@ -119,18 +168,21 @@ pub fn go() {
 
 // Has the guide lay the rest of the working thread.
 pub fn show_me() {
+  if not is_up_to_date() { return }
   @took_over = @piece.phase is :running(_)
   bench.hand_to_the_guide()
   go()
 }
 
 pub fn pause() {
-  if not @is_moving { return }
+  if not @is_moving or not is_up_to_date() { return }
   @is_paused = true
   bench.keep_the_bobbins_place()
 }
 
 pub fn pull_pins() {
+  if not is_up_to_date() { return }
+
   // The stars go first, since a piece that's stored with its pins out can't earn them again.
   if not @piece.was_helped() { collection.record(@chosen, @score.stars()) }
   bench.pull_pins()
@@ -138,16 +190,16 @@ pub fn pull_pins() {
 }
 
 task ask_before_leaving {
-  run while @piece.is_half_made() and not cover.is_kept
+  run while @piece.is_half_made() and not cover.is_kept()
 
   await router.ask_before_leaving("Leave this piece?")
 }
 
 task let_it_hang {
-  run while @is_unpinned
+  run while @is_unpinned and not @is_at_rest
 
   start = await Window.next_frame()
-  while not @is_at_rest {
+  loop {
     now = await Window.next_frame()
 
     // It stops at the same moment whenever the last frame comes, so it always hangs the same way.
@@ -161,6 +213,7 @@ task swing {
   var last_frame = await Window.next_frame(), seconds_due = 0.0
   loop {
     now = await Window.next_frame()
+    if not is_up_to_date() { return }
 
     // A hidden tab gets no frames, and the bobbin shouldn't leap when it's shown again.
     seconds_due += min(now - last_frame, 100.0) / 1000.0 * memory.pace.rate
