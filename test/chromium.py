@@ -4,6 +4,7 @@ import http.server
 import json
 import os
 import shutil
+import signal
 import subprocess
 import threading
 import time
@@ -61,7 +62,7 @@ class Tab:
             ["sh", "-c", 'exec timeout 300 "$@" 3<&0 4>&1 >/dev/null 2>&1', "sh", chromium,
              "--headless", *sandbox, "--remote-debugging-pipe", "--window-size=1280,1000",
              "--disable-background-networking", f"--user-data-dir={profile}"],
-            stdin=subprocess.PIPE, stdout=subprocess.PIPE, bufsize=0)
+            stdin=subprocess.PIPE, stdout=subprocess.PIPE, bufsize=0, start_new_session=True)
         target = self.call("Target.createTarget", url="about:blank")
         self.session = self.call("Target.attachToTarget", flatten=True, **target)
         self.call("Page.enable")
@@ -109,6 +110,11 @@ class Tab:
     def close(self):
         self.session = {}
         self.send("Browser.close")
+        self.browser.communicate()
+
+    def kill(self):
+        """Ends every process of this browser at once, as a crash or a forced stop does."""
+        os.killpg(self.browser.pid, signal.SIGKILL)
         self.browser.communicate()
 
     def wait(self, frames):

@@ -1,5 +1,6 @@
 #!/usr/bin/env python3
-"""Leaves the built page in ways that a page test can't: by Back, to a copy that Chromium froze."""
+"""Leaves the built page in ways that a page test can't: by Back, to a copy that Chromium froze, and
+by killing the whole browser."""
 import tempfile
 import time
 import unittest
@@ -13,8 +14,12 @@ class Leaving(unittest.TestCase):
     def setUp(self):
         profile = tempfile.TemporaryDirectory(ignore_cleanup_errors=True)
         self.addCleanup(profile.cleanup)
-        self.tab = Tab(ADDRESS, profile.name)
+        self.profile = profile.name
+        self.start()
         self.addCleanup(lambda: self.tab.close())
+
+    def start(self):
+        self.tab = Tab(ADDRESS, self.profile)
         self.tab.open(is_fresh=False)
 
     def be_shown(self, threads):
@@ -22,8 +27,8 @@ class Leaving(unittest.TestCase):
             self.tab.click("Show me")
             self.tab.wait_for("#next-step")
 
-    def choose(self, pattern):
-        self.tab.read(f"document.querySelector('nav [aria-label={pattern}]').click()")
+    def press(self, selector):
+        self.tab.read(f"document.querySelector('{selector}').click()")
         self.tab.wait(1)
 
     def status(self):
@@ -38,7 +43,7 @@ class Leaving(unittest.TestCase):
         tab = self.tab
         tab.call("Page.addScriptToEvaluateOnNewDocument", source=WATCHED)
         tab.open(is_fresh=False)
-        self.choose("Spider")
+        self.press("nav [aria-label=Spider]")
         self.be_shown(1)
         tab.read("notes = 0; window.is_the_older_copy = true")
         tab.visit(ADDRESS.replace("127.0.0.1", "localhost") + "icon.svg")
@@ -58,6 +63,57 @@ class Leaving(unittest.TestCase):
         tab.open(is_fresh=False)
         self.assertEqual(self.status(), "Every thread is laid")
         self.assertEqual(tab.texts(".figures dd"), ["18 of 18"])
+
+    def kill_after_five_seconds(self):
+        time.sleep(5)
+        self.tab.kill()
+        self.start()
+        time.sleep(1)
+
+    def use_up_the_prompt_write(self):
+        """Chromium writes a site's localStorage to disk five seconds after its first change, and
+        then about once a minute. So it's after this that a kill would lose something."""
+        self.tab.read("localStorage.setItem('changed', Date.now())")
+        time.sleep(6)
+
+    def zigzag(self, out, back, lifts):
+        self.tab.click("Let go")
+        for arrow, frames, lift in zip([out, back, out], [42, 34, 29], lifts):
+            keys = [arrow, "ArrowUp"] if lift == "o" else [arrow]
+            for key in keys:
+                self.tab.key("Down", key)
+            self.tab.wait(frames)
+            for key in keys:
+                self.tab.key("Up", key)
+        self.tab.wait_for("#next-step")
+
+    def keep_cloth(self):
+        self.press("#prick")
+        for hole in "F0 F12 H0 H12 E0 I4 E8 I12".split():
+            self.press(f"#hole-{hole}")
+        self.tab.read("document.getElementById('pattern-name').focus()")
+        self.tab.call("Input.insertText", text="Cloth")
+        self.press(".editor .primary")
+        self.tab.wait_for("#entry-6", pause=0.1)
+
+    def test_stars_threads_help_and_patterns_outlast_a_killed_browser(self):
+        self.use_up_the_prompt_write()
+        self.zigzag("ArrowLeft", "ArrowRight", "uuu")
+        self.zigzag("ArrowRight", "ArrowLeft", "ouo")
+        self.tab.click("Pull the pins")
+        self.kill_after_five_seconds()
+        self.assertEqual(self.tab.texts("#best-0, #next-step"), ["★★★", "Make it a doily"])
+
+        self.use_up_the_prompt_write()
+        self.keep_cloth()
+        self.press("nav [aria-label=Spider]")
+        self.be_shown(5)
+        before = self.tab.shapes()
+        self.kill_after_five_seconds()
+        self.assertEqual((self.status(), self.tab.shapes()), ("Thread 6 of 6", before))
+        self.assertEqual(len(self.tab.texts("aside .note")), 1)
+        self.tab.wait_for("#entry-6", pause=0.1)
+        self.assertEqual(self.tab.texts("#best-0, #entry-6 strong"), ["★★★", "Cloth"])
 
 
 unittest.main()
