@@ -63,6 +63,9 @@ claim before collection.record(_, _) { Piece.was_helped returned false }
 // A pattern is deleted only after a yes.
 claim before collection.delete(_) { dialog.confirm returned true }
 
+// Nothing is stored but in the one area that outlasts a killed browser.
+claim before Storage.set(area, _, text) { area == :unsent or text is none }
+
 view Page() {
   <main class="table light" on.keydown={press_key(event)} on.keyup={release_key(event)}>
     <header>
