@@ -58,8 +58,11 @@ you've left nor one that's short of crossings comes back.
 
 A piece is saved when it's begun, let go, helped or paused, when a running page is left, at each
 crossing and tie-off, and as its pins are pulled. So a tab that's killed without warning has its
-bobbin back at the last of those. A whole browser that's killed can lose a minute of saves, as it
-can of stars.
+bobbin back at the last of those.
+
+A whole browser that's killed keeps whatever was saved more than five seconds before: the piece,
+stars, patterns, pace and sound. For a moment after it's opened again, it may show something older.
+That needs IndexedDB, without which it can lose a minute of saves.
 
 Every other copy of the page, in a tab or reached by Back, shows each save, still and silent. If it
 had missed one, the next thing that you do to its piece only shows the newer. A question about
@@ -120,12 +123,8 @@ The proofs cover the game's records of wraps, crossings and scores, so long as t
 crash or hang. Where the threads lie, what the page draws, and what the browser keeps are only
 tested.
 
-No proof covers a full store or a killed browser, and each can break the rules on undoing and
-remembering.
-
-- A failed save erases the threads that were stored.
-- A killed browser can lose the last minute's threads. It can also lose stars and patterns that it
-  would have kept if no piece were being saved.
+No proof covers a full store or a killed browser. A failed save erases the threads that were stored,
+and a kill can undo the last five seconds.
 
 **A thread unwraps from pins in exactly the reverse order that it wrapped them.**
 
@@ -181,6 +180,14 @@ half made, which it is from when its first thread is tied off until its pins are
 - Only tested: that those checks give the right answers, and that a copy then shows the newer piece.
 - A browser has no lock on its store. So if two copies save within a few milliseconds of each other,
   the later save wins in both.
+
+**What's been kept for five seconds outlasts a killed browser.**
+
+- Checked by the compiler: the page stores nothing but through chest.stet, or as stars, pace and
+  sound.
+- Proved: the chest puts text only in Stet's `:unsent` area, which is copied to IndexedDB.
+- Only tested: that stars, pace and sound go there too, that it all outlasts a real kill, and that
+  what earlier versions stored comes back.
 
 **Remembering a piece never loses or changes a pattern, or stars that have been earned.**
 
@@ -280,8 +287,8 @@ a change to how threads move, run them for longer:
 
 It's all in site/src, with each file's tests beside it, and its lemmas in site/src/proofs. A page
 test has no pen or real worker, and can't see an animation, so test/pen.py plays the built page in
-Chromium. test/leaving.py goes Back to a frozen copy of it. A piece is stored whole, so its types
-are saved ones, and a change to them needs `stet accept`.
+Chromium. test/leaving.py goes Back to a frozen copy of it, and kills the browser. A piece is stored
+whole, so its types are saved ones, and a change to them needs `stet accept`.
 
 | Part | Files |
 |-|-|
@@ -291,7 +298,7 @@ are saved ones, and a change to them needs `stet accept`.
 | Patterns of your own | track, draft, flaw, playable, design, shelf |
 | Text for links and the store | seal |
 | Shapes and notes | strokes, label, sag, rosette, tune |
-| State | bench, cover, game, controls, memory, speaker, collection, rehearsals, card |
+| State | bench, cover, chest, game, controls, memory, speaker, collection, rehearsals, card |
 | Views | app, board, things, cues, coach, prompt, panel, picker, doily, keepsake, editor, pricking |
 
 To add a pattern, give its routes in sampler.stet. Its pins and crossings follow from those.

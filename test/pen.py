@@ -94,7 +94,6 @@ class Pen(unittest.TestCase):
     def test_a_pen_pricks_a_pattern_that_a_real_worker_rehearses(self):
         tab = self.tab
         tab.open()
-        self.addCleanup(tab.read, "localStorage.clear()")
         self.tap("#prick")
         for hole in "F0 F12 H0 H12 E0 I4 E8 I12".split():
             self.tap(f"#hole-{hole}")

@@ -4,6 +4,7 @@ import widgets/toasts
 import ./bench
 import ./board { Board }
 import ./card
+import ./chest
 import ./coach { Coach }
 import ./collection
 import ./controls
@@ -11,6 +12,7 @@ import ./cover
 import ./editor { Editor }
 import ./game
 import ./keepsake
+import ./memory
 import ./panel { Panel }
 import ./picker { Picker }
 import ./piece { Piece }
@@ -63,8 +65,8 @@ claim before collection.record(_, _) { Piece.was_helped returned false }
 // A pattern is deleted only after a yes.
 claim before collection.delete(_) { dialog.confirm returned true }
 
-// Nothing is stored but in the one area that outlasts a killed browser.
-claim before Storage.set(area, _, text) { area == :unsent or text is none }
+// Nothing is stored but through the chest or memory's slots, which outlast a killed browser.
+claim never uses Storage.set except [chest.set, memory.record, memory.set_pace, memory.set_sound]
 
 view Page() {
   <main class="table light" on.keydown={press_key(event)} on.keyup={release_key(event)}>

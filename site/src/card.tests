@@ -36,7 +36,7 @@ test "a pattern that has a flaw isn't kept, even by one who's quicker than its r
   for hole in each("E0 I12 I0 E12", too_tight).replace(",", "").words() { tab.click(hole) }
   tab.press_in("Name", "enter")
   wait(1s)
-  expect tab.is_disabled("Keep it") and tab.stored_keys(:local) == ["sound"]
+  expect tab.is_disabled("Keep it") and tab.stored_keys(:unsent) == ["sound"]
 }
 
 test "the cloth can be drawn and kept by keys alone" {
@@ -139,7 +139,7 @@ test "a pattern is deleted after a question, and a piece of it can still be fini
   tab.click("Change or share Linen")
   tab.click("Delete")
   tab.click("Stay")
-  expect tab.stored(:local, "pattern/1") is not none
+  expect tab.stored(:unsent, "pattern/1") is not none
   tab.click("Delete")
   tab.click("Delete it")
   expect own_patterns(tab).is_empty() and tab.is_focused("Prick your own")
@@ -169,7 +169,7 @@ test "the card says when there's no room for a 25th, and a changed pattern keeps
   prick(tab, cloth)
   keep_as(tab, "Cloth")
   expect own_patterns(tab).size == 24 and threads_on_the_card(tab) == cloth
-  tab.store(:local, "pattern/1", none)
+  tab.store(:unsent, "pattern/1", none)
   tab.click("Keep it")
   tab.click("Change or share No. 2")
   keep_as(tab, "Second")
@@ -235,7 +235,7 @@ test "a copied link shows its pattern in a fresh browser, without stars, and kee
 
   tab = open_tab("/" + link.split('/').list()[3], browser: "fresh")
   expect tab.value("Name") == awkward_name and threads_on_the_card(tab) == cloth
-  expect own_patterns(tab).is_empty() and tab.stored_keys(:local).is_empty()
+  expect own_patterns(tab).is_empty() and tab.stored_keys(:unsent).is_empty()
   tab.click("Keep it")
   wait(1s)
   expect tab.address() == "/"
@@ -250,14 +250,14 @@ test "a copied link shows its pattern in a fresh browser, without stars, and kee
 test "a link's pattern can't take a name that's in use, even as the page opens" {
   tab = open_game()
   store_pattern(tab, 1, awkward_name, mine, stars: 2)
-  before = tab.stored(:local, "pattern/1")
+  before = tab.stored(:unsent, "pattern/1")
   linked = open_tab(link_to(awkward_name, cloth))
   linked.press_in("Name", "enter")
   wait(1s)
   expect linked.has_text(css("#refusal"), "Choose another name.")
   keep_as(linked, "Cloth")
   expect own_patterns(linked) == ["{awkward_name} ★★☆", "Cloth ☆☆☆"]
-  expect tab.stored(:local, "pattern/1") == before
+  expect tab.stored(:unsent, "pattern/1") == before
 }
 
 test "a link's threads are judged as any others are" {
@@ -288,7 +288,7 @@ test "a damaged link says so, and the game still plays" {
     )
   )
 
-  tab.store(:local, "sound", "false")
+  tab.store(:unsent, "sound", "false")
   tab.set_frame_rate(15)
   expect tab.count(css("dialog")) == 0
   tab.press("down")

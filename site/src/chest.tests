@@ -1,7 +1,7 @@
 import json
-import test_tabs { BrowserTab, css, wait }
+import test_tabs { BrowserTab, css, open_tab, wait }
 import ./piece { Piece }
-import ./playing { be_shown, keep_as, lay_twist, open_game, own_patterns, prick }
+import ./playing { be_shown, keep_as, lay_twist, own_patterns, prick }
 import ./pricked { cloth, mine, tracks }
 import ./sampler
 import ./shelf { Kept }
@@ -10,7 +10,7 @@ with test_tabs
 
 // Opens the game in a browser that has what the page stored in `:local`, before it had a chest.
 fn open_older_browser() -> BrowserTab {
-  tab = open_game()
+  tab = open_tab("/")
   for place, name in ["Mine", "Yours"] {
     kept = Kept { name, threads: tracks(mine), stars: 2, place: u32(place) }
     tab.store(:local, "pattern/{place}", json.encode(kept))
@@ -19,6 +19,7 @@ fn open_older_browser() -> BrowserTab {
   tab.store(:local, "piece", Piece(sampler.patterns[1]).stored())
   tab.store(:local, "progress", `{"best":{"Twist":1,"Plait":2}}`)
   tab.store(:local, "pace", `"gentle"`)
+  tab.store(:local, "sound", "false")
   reload(tab)
   tab
 }
@@ -79,4 +80,12 @@ test "whatever was done, it stands though the browser has lost its last changes 
   for (key, text) in older { tab.store(:local, key, text, is_heard: false) }
   reload(tab)
   expect remembered(tab) == after
+}
+
+test "an earlier version's pattern is deleted, and its piece erased, even when the store is full" {
+  tab = open_older_browser()
+  tab.set_storage_full(true)
+  for label in ["Spider", "Change or share Mine", "Delete", "Delete it"] { tab.click(label) }
+  reload(tab)
+  expect own_patterns(tab) == ["Yours ★★☆"] and tab.texts(css("aside h2")) == ["Twist"]
 }

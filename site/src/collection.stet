@@ -4,6 +4,7 @@ import json
 import page
 import storage
 import widgets/toasts
+import ./chest
 import ./design { Design }
 import ./memory
 import ./pattern { Pattern }
@@ -40,17 +41,17 @@ task rehearse_all {
   for _, kept in @stored { rehearsals.ask_for(kept.threads) }
 }
 
-fn read(id: Str) -> Kept? { Kept.read(try Storage.get(:local, id)) }
+fn read(id: Str) -> Kept? { Kept.read(try chest.get(id)) }
 
 fn read_all() -> Map<Text, Kept> {
-  ids = Storage.keys(:local).filter(key => key.starts_with(prefix))
+  ids = chest.keys().filter(key => key.starts_with(prefix))
   found = ids.filter_map(id => read(id).map(kept => (id, kept)))
   Map.of(found.sorted_by(each => each.1.place), each => each)
 }
 
 // Returns false if the browser wouldn't store it.
 fn write(id: Str, kept: Kept?) -> Bool {
-  is_stored = Storage.set(:local, id, kept.map(each => json.encode(each)))
+  is_stored = chest.set(id, kept.map(each => json.encode(each)))
   @stored = read_all()
   is_stored
 }

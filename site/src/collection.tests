@@ -58,7 +58,7 @@ test "a stored pattern that's damaged, or couldn't be kept, is left out, and the
   tab = open_game()
   store_pattern(tab, 1, "First", mine, stars: 2)
   store_pattern(tab, 2, "Cut short", mine)
-  tab.store(:local, "pattern/2", tab.stored(:local, "pattern/2")?.first_bytes(60))
+  tab.store(:unsent, "pattern/2", tab.stored(:unsent, "pattern/2")?.first_bytes(60))
   store_pattern(tab, 3, "Too tight", too_tight)
   store_pattern(tab, 4, "One crossing", "E0 I12, I0 E12")
   store_pattern(tab, 5, "FIRST", cloth)
@@ -90,7 +90,7 @@ test "a piece keeps its stars through a renaming, but not if its threads change 
   match change {
     "renamed" => store_pattern(tab, 1, "Yours", mine)
     "changed" => store_pattern(tab, 1, "Mine", cloth)
-    else => tab.store(:local, "pattern/1", none)
+    else => tab.store(:unsent, "pattern/1", none)
   }
 
   if change == "replaced" { store_pattern(tab, 2, "Mine", mine) }

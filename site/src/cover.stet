@@ -1,21 +1,22 @@
 // Keeps one piece in the browser's store, as a cloth keeps a pillow between sittings. It has a key
 // to itself, so that neither saving it nor damage to it can touch a pattern or any stars.
 import widgets/toasts
+import ./chest
 import ./piece { Piece }
 
-const key = "piece"
+pub const key = "piece"
 
 // What this tab last found in the store, or left there.
-var seen = Storage.get(:local, key)
+var seen = chest.get(key)
 
 // Whether that's this tab's piece, which would then come back.
 var holds_ours = @seen is not none
 
 pub fn is_kept() -> Bool { @holds_ours }
 
-fn is_unchanged() -> Bool { Storage.get(:local, key) == @seen }
+fn is_unchanged() -> Bool { chest.get(key) == @seen }
 
-pub fn bring_back() -> Piece? { Piece.from_stored(try Storage.get(:local, key)) }
+pub fn bring_back() -> Piece? { Piece.from_stored(try chest.get(key)) }
 
 // Whether another copy of the page has stored a piece since this one last looked. If the store has
 // only been emptied or damaged, this tab's piece stays, but is no longer kept.
@@ -29,14 +30,14 @@ pub fn has_newer() -> Bool {
 // Makes the stored piece this tab's own.
 pub fn take_newer() -> Piece? {
   newer = try bring_back()
-  @seen = Storage.get(:local, key)
+  @seen = chest.get(key)
   @holds_ours = true
   newer
 }
 
 // Lets this tab's next save replace what's stored.
 pub fn pass_over() {
-  @seen = Storage.get(:local, key)
+  @seen = chest.get(key)
   @holds_ours = false
 }
 
@@ -59,7 +60,7 @@ pub fn keep(piece: Piece) -> Bool {
   claim before Storage.set(_, _, _) { last is_unchanged returned true }
 
   text = piece.stored()
-  if not (is_unchanged() and Storage.set(:local, key, text)) { return false }
+  if not (is_unchanged() and chest.set(key, text)) { return false }
   @seen = text
   @holds_ours = true
   true
@@ -70,7 +71,7 @@ pub fn forget() {
   claim before Storage.set(_, written, _) { written == "piece" }
 
   if @holds_ours and is_unchanged() {
-    _ = Storage.set(:local, key, none)
+    _ = chest.set(key, none)
     @seen = none
   }
 

@@ -136,11 +136,11 @@ test "a paused thread comes back just where it was, and waits to be carried on" 
 
 test "a crossing isn't undone by a reload, or by a tab that's killed without warning" {
   tab = open_mid_run()
-  stored = tab.stored(:local, key)
+  stored = tab.stored(:unsent, key)
   reload(tab)
   expect tab.browser_messages().is_empty()
   if each(true, false) {
-    tab.store(:local, key, stored)
+    tab.store(:unsent, key, stored)
     reload(tab)
   }
 
@@ -183,7 +183,7 @@ test "a piece can be finished in a browser that stores nothing" {
   lay_twist(tab, "ouo")
   tab.click("Pull the pins")
   expect tab.texts(css(".figures dd")) == ["3 of 3", "8 of 8"]
-  expect tab.stored_keys(:local) == ["sound"]
+  expect tab.stored_keys(:local) == ["sound"] and tab.stored_keys(:unsent).is_empty()
 }
 
 test "once the store is full, neither an older copy nor a piece that was left comes back" {
@@ -214,7 +214,9 @@ test "a piece is kept again once there's room" {
 
 // All that's in the store, apart from the piece.
 fn rest_stored(tab: BrowserTab) -> List<(Text, Text?)> {
-  tab.stored_keys(:local).filter(each => each != key).map(each => (each, tab.stored(:local, each)))
+  tab.stored_keys(:unsent)
+    .filter(each => each != key)
+    .map(each => (each, tab.stored(:unsent, each)))
 }
 
 test "a damaged piece is reported once, and leaves the stars and patterns as they were" {
@@ -226,10 +228,10 @@ test "a damaged piece is reported once, and leaves the stars and patterns as the
   rest = rest_stored(tab)
   tab.click("Plait")
   be_shown(tab, 1)
-  whole = tab.stored(:local, key) else panic("it's been kept")
+  whole = tab.stored(:unsent, key) else panic("it's been kept")
 
   for damaged in [whole[..whole.size / 2], "", "null", seal.close([1, 2, 3])] {
-    tab.store(:local, key, damaged)
+    tab.store(:unsent, key, damaged)
     reload(tab)
     expect tab.count(css(".toast", showing: "Your piece couldn't be brought back")) == 1
     expect tab.texts(css("aside h2")) == ["Twist"] and tab.has_text(role(:status), "Thread 1 of 2.")
@@ -404,7 +406,7 @@ test "the browser asks again if its store is cleared, even while the tab was fro
   tab = open_game()
   zigzag(tab, "left", "right", "uuu")
   tab.hide()
-  tab.store(:local, key, none, is_heard: each(true, false))
+  tab.store(:unsent, key, none, is_heard: each(true, false))
   tab.show()
   reload(tab)
   expect tab.browser_messages() == ["Leave site?"]
@@ -439,10 +441,10 @@ test "whichever of three tabs is used, and however, the others show the same pie
         if tab.is_visible("Leave this piece?") { tab.click(["Stay", "Leave it"][rng.below(2)]) }
       }
       1 => {
-        before = tab.stored(:local, key)
+        before = tab.stored(:unsent, key)
         tab.close()
         tabs[at] = open_another()
-        expect tabs[at].stored(:local, key) == before and tabs[at].browser_messages().is_empty()
+        expect tabs[at].stored(:unsent, key) == before and tabs[at].browser_messages().is_empty()
       }
       2 => if tab.is_enabled("Show me") { tab.click("Show me") }
       else => if not tab.is_visible("Make it a doily") { tab.click(css("#next-step")) }
@@ -457,10 +459,10 @@ test "whichever of three tabs is used, and however, the others show the same pie
 // The piece that's stored by another browser, and all that it shows.
 fn spoiled_twist() -> (Text?, List<Text?>) {
   tab = open_tab("/", browser: "other")
-  tab.store(:local, "sound", "false")
+  tab.store(:unsent, "sound", "false")
   tab.set_frame_rate(15)
   lay_twist(tab, "uuu")
-  (tab.stored(:local, key), pillow_shown(tab))
+  (tab.stored(:unsent, key), pillow_shown(tab))
 }
 
 test "whatever is done in a copy that hasn't heard of a newer piece, it only shows that piece" {
@@ -488,7 +490,7 @@ test "whatever is done in a copy that hasn't heard of a newer piece, it only sho
     if stage == "asked" { tab.click("Plait") }
     if stage == "unpinned" { open_doily(tab) }
 
-    tab.store(:local, key, newer, is_heard: false)
+    tab.store(:unsent, key, newer, is_heard: false)
     match step {
       "wait" => {}
       "escape" => tab.press(step)
@@ -496,7 +498,7 @@ test "whatever is done in a copy that hasn't heard of a newer piece, it only sho
     }
 
     wait(1s)
-    expect (step, pillow_shown(tab), tab.stored(:local, key)) == (step, shown, newer)
+    expect (step, pillow_shown(tab), tab.stored(:unsent, key)) == (step, shown, newer)
     expect tab.count(css("dialog")) == 0 and stars(tab) == "☆☆☆"
   }
 }
@@ -505,7 +507,7 @@ test "a copy that was frozen shows the newer piece as soon as it's in sight" {
   (newer, shown) = spoiled_twist()
   tab = open_game()
   tab.hide()
-  tab.store(:local, key, newer, is_heard: false)
+  tab.store(:unsent, key, newer, is_heard: false)
   tab.show()
   expect pillow_shown(tab) == shown
 }

@@ -1,5 +1,6 @@
 // The piece that's on the pillow, and the clock that moves it.
 import router
+import storage
 import widgets/dialog
 import ./bench
 import ./collection
@@ -147,10 +148,13 @@ action catch_up() {
   @took_over = false
 }
 
+// This also hears of a piece that's put back after the browser was killed.
+live other_tabs = storage.watch(cover.key, on.outside_change: _ = is_up_to_date())
+
 // A tab that's frozen doesn't hear of another's saves, so it looks again when it's shown.
-task follow_other_tabs {
+task look_when_shown {
   loop {
-    await Window.wait_for(["storage", "visibilitychange", "pageshow"])
+    await Window.wait_for(["visibilitychange", "pageshow"])
     _ = is_up_to_date()
   }
 }

@@ -183,7 +183,7 @@ fn expect_only_starting_again_discards(tab: BrowserTab, is_half_made: Bool = tru
     tab.press(key)
   }
 
-  tab.store(:local, "pace", `"gentle"`)
+  tab.store(:unsent, "pace", `"gentle"`)
   tab.hide()
   tab.show()
   wait(10m)

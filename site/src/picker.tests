@@ -67,9 +67,9 @@ test "a pattern's best stars outlast a worse try and a reload" {
 
 test "saved stars that make no sense are ignored" {
   tab = open_game()
-  tab.store(:local, "progress", `{"best":{"Twist":1}}`)
+  tab.store(:unsent, "progress", `{"best":{"Twist":1}}`)
   expect tab.texts(css("nav .stars"))[0] == "★☆☆"
-  tab.store(:local, "progress", `{"best":{"Twist":9}}`)
+  tab.store(:unsent, "progress", `{"best":{"Twist":9}}`)
   tab.reload()
   expect tab.texts(css("nav .stars"))[0] == "☆☆☆"
 }

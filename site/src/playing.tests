@@ -12,7 +12,7 @@ import ./track
 pub fn open_game() -> BrowserTab {
   tab = open_tab("/")
   tab.set_frame_rate(15)
-  tab.store(:local, "sound", "false")
+  tab.store(:unsent, "sound", "false")
   tab
 }
 
@@ -113,7 +113,7 @@ pub fn open_doily(tab: BrowserTab) {
 // Puts a pattern in the browser's store, as another tab would. `place` also gives it its key.
 pub fn store_pattern(tab: BrowserTab, place: u32, name: Str, threads: Str, stars: Int = 0) {
   kept = Kept { name, threads: tracks(threads), stars, place }
-  tab.store(:local, "pattern/{place}", json.encode(kept))
+  tab.store(:unsent, "pattern/{place}", json.encode(kept))
   wait_for_the_list(tab)
 }
 

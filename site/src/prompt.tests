@@ -70,7 +70,7 @@ test "at each stage and size, the buttons and hints are in sight and cover no bo
   tab = open_blank_tab()
   if is_phone { tab.add_touch_screen() }
   tab.visit("/")
-  tab.store(:local, "sound", "false")
+  tab.store(:unsent, "sound", "false")
   expect_room_for_bobbins(tab, sizes)
   be_shown(tab, 1)
   expect_room_for_bobbins(tab, sizes)
