@@ -1,7 +1,7 @@
 import test_tabs { BrowserTab, css, open_blank_tab, open_tab, role, wait }
 import ./playing {
   be_shown, bobbin, keep_as, lay, open_doily, open_game, own_patterns, points_of, prick,
-  store_pattern, threads_on_the_card, wait_for_the_hem,
+  store_pattern, threads_on_the_card, wait_for_the_hem, wait_for_the_list,
 }
 import ./point { Point }
 import ./pricked { cloth, mine, too_tight, tracks }
@@ -216,6 +216,64 @@ test "a changed name or thread is asked about before it's lost, and the pattern 
   tab.click("Stay")
   tab.reload()
   expect tab.browser_messages() == ["Leave site?"] and own_patterns(tab) == ["Cloth ★★☆"]
+}
+
+const short_cloth = "F0 F12, H0 H12, E0 I4 D12"
+
+fn redraw_the_third(tab: BrowserTab, holes: Str) {
+  tab.click("Remove thread 3")
+  prick(tab, holes)
+}
+
+// The first tab has Cloth's card open, while the second changes its threads and earns three stars.
+fn open_an_older_card() -> (BrowserTab, BrowserTab) {
+  (tab, other) = (open_game(), open_game())
+  store_pattern(tab, 1, "Cloth", cloth)
+  for each in [tab, other] {
+    wait_for_the_list(each)
+    each.click("Change or share Cloth")
+  }
+
+  redraw_the_third(other, "E0 I4 D12")
+  other.click("Keep it")
+  other.click("Cloth")
+  for thread in 0..3 { lay(other, short_cloth, thread, "ouou") }
+  other.click("Pull the pins")
+  expect own_patterns(other) == ["Cloth ★★★"]
+  (tab, other)
+}
+
+// The threads that a pattern has now. This leaves its card closed.
+fn threads_of(tab: BrowserTab, name: Str) -> Text {
+  wait_for_the_list(tab)
+  tab.click("Change or share {name}")
+  shown = threads_on_the_card(tab)
+  tab.click("Close")
+  shown
+}
+
+test "changing only the name keeps the threads and stars that another tab has given a pattern" {
+  set_time_limit(240s)
+  (tab, _) = open_an_older_card()
+  keep_as(tab, "Linen")
+  expect own_patterns(tab) == ["Linen ★★★"] and tab.count(css("dialog")) == 0
+  expect threads_of(tab, "Linen") == short_cloth
+}
+
+test "threads that another tab has changed are replaced only after a yes" {
+  set_time_limit(240s)
+  (tab, other) = open_an_older_card()
+  redraw_the_third(tab, "I0 E4 I8 E12")
+  tab.click("Keep it")
+  expect tab.is_visible("Replace the other tab's threads?")
+  tab.click("Stay")
+  expect own_patterns(other) == ["Cloth ★★★"] and threads_of(other, "Cloth") == short_cloth
+  expect threads_on_the_card(tab) == "F0 F12, H0 H12, I0 E4 I8 E12"
+
+  tab.click("Keep it")
+  tab.click("Replace them")
+  expect own_patterns(other) == ["Cloth ☆☆☆"] and tab.count(css("dialog")) == 0
+  expect threads_of(other, "Cloth") == "F0 F12, H0 H12, I0 E4 I8 E12"
 }
 
 const awkward_name = "Zoë & <b>#1/2"
