@@ -1,3 +1,4 @@
+import json
 import test_tabs { BrowserTab, css, open_blank_tab, open_tab, role, wait }
 import ./playing {
   be_shown, bobbin, keep_as, lay, open_doily, open_game, own_patterns, points_of, prick,
@@ -5,6 +6,7 @@ import ./playing {
 }
 import ./point { Point }
 import ./pricked { cloth, mine, too_tight, tracks }
+import ./shelf { Kept }
 
 with test_tabs
 
@@ -274,6 +276,35 @@ test "threads that another tab has changed are replaced only after a yes" {
   tab.click("Replace them")
   expect own_patterns(other) == ["Cloth ☆☆☆"] and tab.count(css("dialog")) == 0
   expect threads_of(other, "Cloth") == "F0 F12, H0 H12, I0 E4 I8 E12"
+}
+
+test "whatever two tabs do to a pattern, a card undoes nothing of the other's without a question" {
+  set_time_limit(300s)
+  (my_name, their_name) = (each("Cloth", "Mine"), each("Cloth", "Theirs"))
+  (my_third, their_third) =
+    (each("E0 I4 E8 I12", "E0 I4 D12", "I0 E4 I8 E12"), each("E0 I4 E8 I12", "E0 I4 D12"))
+  (mine_now, theirs_now) = ("F0 F12, H0 H12, {my_third}", "F0 F12, H0 H12, {their_third}")
+  tab = open_game()
+  store_pattern(tab, 1, "Cloth", cloth, stars: 1)
+  tab.click("Change or share Cloth")
+  redraw_the_third(tab, my_third)
+  theirs = Kept { name: their_name, threads: tracks(theirs_now), stars: 3, place: 1 }
+  tab.store(:unsent, "pattern/1", json.encode(theirs), is_heard: each(true, false))
+  keep_as(tab, my_name)
+  wait(1s)
+
+  clashes = mine_now != cloth and theirs_now != cloth and mine_now != theirs_now
+  expect tab.is_visible("Replace the other tab's threads?") == clashes
+  if clashes {
+    expect tab.stored(:unsent, "pattern/1") == json.encode(theirs)
+    tab.click("Replace them")
+  }
+
+  listed_name = if my_name == "Cloth" { their_name } else { my_name }
+  listed_threads = if mine_now == cloth { theirs_now } else { mine_now }
+  stars = if listed_threads == theirs_now { "★★★" } else { "☆☆☆" }
+  expect own_patterns(tab) == ["{listed_name} {stars}"]
+  expect threads_of(tab, listed_name) == listed_threads
 }
 
 const awkward_name = "Zoë & <b>#1/2"
