@@ -107,7 +107,12 @@ keep, is left out, though it isn't erased.
 
 The pencil on a pattern's picture opens it, to change, share or delete. Renaming it keeps its stars,
 and changing its threads clears them. The card asks before it deletes a pattern, or closes with
-anything unkept on it, such as a link's pattern. If two tabs change one pattern, the later wins.
+anything unkept on it, such as a link's pattern.
+
+**Keep it** stores only what was changed on the card, so another tab's new name or threads stay, and
+its stars with its threads. If both have changed the threads, differently, it asks first, and
+**Stay** stores nothing. If both have changed the name, the later wins. A pattern that another tab
+has deleted is kept afresh, as the card shows it.
 
 Opening the card pauses a run, and the game's keys do nothing while it's open. A piece goes on as it
 began, on this visit or a later one, even if its pattern is changed or deleted. Its stars are kept
@@ -251,11 +256,12 @@ until the page is left.
 **Your own patterns keep to the limits and the rules for stars that are given above.**
 
 - Proved: at most 24 are listed, and no name is listed twice. A change keeps the stars just if the
-  threads are the same. The page deletes a pattern only after a yes.
+  threads are the same. It stores only what was changed on the card, and is refused just if it and
+  another tab have changed the threads differently. The page deletes a pattern only after a yes.
 - Checked at run time: that each thread keeps to the rules for picks, whenever one is made or read,
   and that a piece's pattern still has the same threads before its stars count.
 - Only tested: that comparison of threads, dropping holes, the length of a name, the order of the
-  list, and storing and loading.
+  list, storing and loading, and that the card remembers how it opened, and asks after that refusal.
 
 **The page never tells one way for a crossing and scores it against the other,** within the limit of
 the labels that's given above.

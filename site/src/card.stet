@@ -25,6 +25,9 @@ pub var name = ""
 // The pattern's id, which is a fresh one unless it's been kept before.
 var id = ""
 
+// What the card showed when it was opened.
+var opened = blank
+
 // Why the last press of Keep it came to nothing.
 var setback: Refusal? = none
 
@@ -108,6 +111,7 @@ fn open(pattern_id: Str, shown: Design) {
   controls.release_all()
   @draft = Draft.of(shown.threads) else panic("it's been drawn before")
   @id = pattern_id
+  @opened = shown
   set_name(shown.name)
   @is_open = true
 }
@@ -130,10 +134,31 @@ pub fn mirror(thread: Int) { @draft.mirror(thread) }
 pub action keep() {
   skip if running
 
-  // The name and the room can't be judged until it's known which stored patterns count.
-  await until @verdict is not none and not collection.is_rehearsing
-  some(:playable(found)) = @verdict else return
-  @setback = collection.keep(@id, @drawn.name, found)
+  var replaced = copy @opened
+  loop {
+    // The name and the room can't be judged until it's known which stored patterns count.
+    await until @verdict is not none and not collection.is_rehearsing
+    some(:playable(found)) = @verdict else return
+    outcome = collection.keep(@id, replaced, @drawn.name, found)
+    some(:changed_elsewhere(theirs)) = outcome else {
+      @setback = outcome
+      break
+    }
+
+    if not await dialog.confirm(
+      "Replace the other tab's threads?",
+      detail: "{Refusal.changed_elsewhere(theirs).words()} Keeping yours will clear its stars.",
+      accept: "Replace them",
+      decline: "Stay",
+      is_destructive: true,
+    ) {
+      return
+    }
+
+    // The yes is for those threads only, and the other tab may have changed them again.
+    replaced.threads = theirs
+  }
+
   if @setback is not none { return Window.focus("pattern-name") }
   shut()
   if collection.patterns.find_where(each => each.id == @id) is some(place) {

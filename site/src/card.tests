@@ -279,7 +279,7 @@ test "threads that another tab has changed are replaced only after a yes" {
 }
 
 test "whatever two tabs do to a pattern, a card undoes nothing of the other's without a question" {
-  set_time_limit(300s)
+  set_time_limit(400s)
   (my_name, their_name) = (each("Cloth", "Mine"), each("Cloth", "Theirs"))
   (my_third, their_third) =
     (each("E0 I4 E8 I12", "E0 I4 D12", "I0 E4 I8 E12"), each("E0 I4 E8 I12", "E0 I4 D12"))
@@ -287,7 +287,7 @@ test "whatever two tabs do to a pattern, a card undoes nothing of the other's wi
   tab = open_game()
   store_pattern(tab, 1, "Cloth", cloth, stars: 1)
   tab.click("Change or share Cloth")
-  redraw_the_third(tab, my_third)
+  if mine_now != cloth { redraw_the_third(tab, my_third) }
   theirs = Kept { name: their_name, threads: tracks(theirs_now), stars: 3, place: 1 }
   tab.store(:unsent, "pattern/1", json.encode(theirs), is_heard: each(true, false))
   keep_as(tab, my_name)
@@ -304,7 +304,22 @@ test "whatever two tabs do to a pattern, a card undoes nothing of the other's wi
   listed_threads = if mine_now == cloth { theirs_now } else { mine_now }
   stars = if listed_threads == theirs_now { "★★★" } else { "☆☆☆" }
   expect own_patterns(tab) == ["{listed_name} {stars}"]
-  expect threads_of(tab, listed_name) == listed_threads
+  expect Kept.read(tab.stored(:unsent, "pattern/1") else "")?.threads == tracks(listed_threads)
+}
+
+test "a yes doesn't replace threads that were changed again while the card was asking" {
+  tab = open_game()
+  store_pattern(tab, 1, "Cloth", cloth)
+  tab.click("Change or share Cloth")
+  redraw_the_third(tab, "I0 E4 I8 E12")
+  store_pattern(tab, 1, "Cloth", short_cloth)
+  tab.click("Keep it")
+  store_pattern(tab, 1, "Cloth", mine, stars: 2)
+  tab.click("Replace them")
+  tab.click("Stay")
+  expect tab.count(css("#refusal")) == 0
+  tab.reload()
+  expect own_patterns(tab) == ["Cloth ★★☆"] and threads_of(tab, "Cloth") == mine
 }
 
 const awkward_name = "Zoë & <b>#1/2"

@@ -59,13 +59,16 @@ fn write(id: Str, kept: Kept?) -> Bool {
 // An id is never used twice, so a new pattern can't be taken for one that was deleted.
 pub fn new_id() -> Text { prefix + page.uuid() }
 
-// Adds a pattern, or changes the one that has this id. Returns none if it's been kept. The caller
-// has to wait until no stored pattern is being rehearsed.
-pub fn keep(id: Str, name: Str, playable: Playable) -> Refusal? {
+// Adds a pattern, or changes the one that has this id, from a card that was opened on `opened`.
+// Returns none if it's been kept. The caller has to wait until no stored pattern is being rehearsed.
+pub fn keep(id: Str, opened: Design, name: Str, playable: Playable) -> Refusal? {
   if @shelf.refusal(id, name) is some(refusal) { return refusal }
   place = @stored.values().last()?.place.saturating_add(1) else 0
   var kept = read(id) else Kept { name, threads: playable.threads, stars: 0, place }
-  kept.change_to(Design { name, threads: playable.threads })
+  if not kept.revise(opened, Design { name, threads: playable.threads }) {
+    return :changed_elsewhere(kept.threads)
+  }
+
   if write(id, kept) { none } else { :no_storage }
 }
 

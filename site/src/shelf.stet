@@ -24,13 +24,33 @@ pub fn Kept.read(text: Str) -> Kept? {
 
 pub fn Kept.design(self) -> Design { Design { name: @name, threads: @threads } }
 
-pub fn Kept.change_to(edit self, design: Design) {
-  claim @design() == design and @place == old @place
-  claim @stars == if design.threads == old @threads { old @stars } else { 0 }
+// Takes just what was changed on a card that showed `opened`, since another tab may have changed
+// the rest. Returns false, and takes nothing, if both have changed the threads, differently.
+pub fn Kept.revise(edit self, opened: Design, drawn: Design) -> Bool {
+  spec is_redrawn = drawn.threads != opened.threads
+  claim result
+    == (not is_redrawn or old @threads == opened.threads or old @threads == drawn.threads)
+  claim if result {
+    @threads == (if is_redrawn { drawn.threads } else { old @threads })
+      and @name == (if drawn.name != opened.name { drawn.name } else { old @name })
+      and @place == old @place
+  } else {
+    self == old self
+  }
 
-  if design.threads != @threads { @stars = 0 }
-  @name = design.name
-  @threads = design.threads
+  claim @stars == if @threads == old @threads { old @stars } else { 0 }
+
+  // No threads are lost but those that the card was opened on.
+  claim @threads == old @threads or old @threads == opened.threads
+
+  if drawn.threads != opened.threads and drawn.threads != @threads {
+    if @threads != opened.threads { return false }
+    @threads = drawn.threads
+    @stars = 0
+  }
+
+  if drawn.name != opened.name { @name = drawn.name }
+  true
 }
 
 // Takes the stars of a piece that was begun on `worked`, which this pattern may no longer be.
@@ -45,7 +65,13 @@ fn Kept.has_routes_of(self, pattern: Pattern) -> Bool {
   @threads.filter_map(each => each.route()) == pattern.routes
 }
 
-pub type Refusal = no_name | long_name | name_taken(by: Text) | full | no_storage
+pub type Refusal =
+  | no_name
+  | long_name
+  | name_taken(by: Text)
+  | full
+  | no_storage
+  | changed_elsewhere(to: List<Track>)
 
 pub fn Refusal.words(self) -> Text {
   match self {
@@ -54,6 +80,7 @@ pub fn Refusal.words(self) -> Text {
     :name_taken(by) => "There's already a pattern named “{by}”. Choose another name."
     :full => "This browser can't keep more than {most_patterns} patterns. Delete one to make room."
     :no_storage => "This browser couldn't keep it. Its storage is full, or turned off."
+    :changed_elsewhere(_) => "Another tab has changed this pattern's threads since you opened it."
   }
 }
 

@@ -39,11 +39,12 @@ test "there's room for 24, which can still be changed" {
 test "renaming keeps the stars, and changing the threads clears them" {
   var kept = Kept { name: "Cloth", threads: tracks(cloth), stars: 1, place: 0 }
   worked = track.pattern_of(tracks(cloth))
-  kept.change_to(Design { name: "Linen", threads: tracks(cloth) })
+  expect kept.revise(kept.design(), Design { name: "Linen", threads: tracks(cloth) })
   expect kept.stars == 1
   for stars in [3, 2] { kept.earn(worked, stars) }
   expect kept.stars == 3
-  kept.change_to(Design { name: "Linen", threads: tracks("H0 H12, F0 F12, E0 I4 E8 I12") })
+  reordered = tracks("H0 H12, F0 F12, E0 I4 E8 I12")
+  expect kept.revise(kept.design(), Design { name: "Linen", threads: reordered })
   kept.earn(worked, 3)
   expect kept.stars == 0
 }
