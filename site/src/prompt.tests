@@ -1,5 +1,5 @@
 import test_tabs { BoundingBox, BrowserTab, css, open_blank_tab, wait }
-import ./playing { be_shown, open_game, wait_for_the_hem }
+import ./playing { be_shown, lay_twist, open_doily, open_game, wait_for_the_hem }
 
 with test_tabs
 
@@ -86,4 +86,41 @@ test "at each stage and size, the buttons and hints are in sight and cover no bo
   tab.click("Pull the pins")
   wait(4s)
   expect_room_for_bobbins(tab, sizes)
+}
+
+fn expect_room_to_play(tab: BrowserTab, width: Int, height: Int) {
+  box = tab.bounding_box(css("#pillow"))
+  is_in_sight = box.x >= 0.0
+    and box.y >= 0.0
+    and box.x + box.width <= F64(width)
+    and box.y + box.height <= F64(height)
+  expect (width, height, box.width >= 200.0, is_in_sight) == (width, height, true, true)
+  expect not tab.overflows_horizontally(css("html"))
+}
+
+test "on a split screen, the pillow is whole and large enough, and the twist is played to its doily" {
+  set_time_limit(240s)
+  (width, height) = each((412, 400), (360, 340), (320, 320))
+  tab = open_blank_tab()
+  tab.add_touch_screen()
+  tab.resize(width, height)
+  tab.visit("/")
+  tab.store(:unsent, "sound", "false")
+  tab.set_frame_rate(10)
+  expect_room_to_play(tab, width, height)
+  lay_twist(tab, "ouo")
+  expect_room_to_play(tab, width, height)
+  open_doily(tab)
+  expect tab.texts(css("dialog h2")) == ["Your Twist ★★★"]
+  expect not tab.overflows_horizontally(css("html, dialog"))
+  tab.click("On to Plait")
+  expect_room_to_play(tab, width, height)
+}
+
+test "on a phone and a wide screen, the pillow is as large as there's room for" {
+  tab = open_game()
+  for (width, wanted) in [(390, 361.2), (1280, 717.6)] {
+    tab.resize(width, 800)
+    expect tab.bounding_box(css("#pillow")).width.is_near(wanted, 0.1)
+  }
 }
