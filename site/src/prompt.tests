@@ -124,3 +124,15 @@ test "on a phone and a wide screen, the pillow is as large as there's room for" 
     expect tab.bounding_box(css("#pillow")).width.is_near(wanted, 0.1)
   }
 }
+
+// The sizes lie on each side of the style sheet's thresholds, and of square.
+test "in any window from 320 by 320 up, the pillow is whole and at least 200 wide" {
+  set_time_limit(240s)
+  tab = open_game()
+  for width in [320, 321, 360, 412, 480, 515, 544, 545, 600, 800, 1088, 1089, 1920] {
+    for height in [320, 340, 400, 544, 545, 800, 1400, width, max(width - 1, 320)] {
+      tab.resize(width, height)
+      expect_room_to_play(tab, width, height)
+    }
+  }
+}
