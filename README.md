@@ -20,6 +20,9 @@ The game is written in Stet, whose pages are experimental. It has only been trie
 | Go over, and not under | Hold Space, ↑ or W | Hold the button | Hold the pad, a second touch or a lift key |
 | Pause | Esc | Leave the window | Leave the window |
 
+In any window of at least 320 by 320, the pillow is at least 200 pixels wide and fits whole, with no
+scrolling sideways. On a split screen, the panel and the title go below it.
+
 A pen that hovers does nothing. The only pen that's been tried is Chromium's simulated one.
 
 Follow the dots, pass outside the pin that has the arrow, and then cut back. **Show me** lays a

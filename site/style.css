@@ -69,3 +69,15 @@ dialog { overflow-wrap: anywhere; }
 
   h1 { text-align: center; }
 }
+
+/* On a split screen there's no room beside the pillow, and the title would push the pad from sight. */
+@media (max-width: 34rem) and (max-height: 34rem) {
+  .table {
+    grid-template: "stage" "panel" "title" "patterns" / minmax(0, 1fr);
+    gap: 0.9rem;
+    padding: 1.5rem 0.9rem 0.9rem;
+  }
+
+  .stage { justify-self: center; width: min(100%, 66dvh); }
+  h1 { text-align: center; }
+}

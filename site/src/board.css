@@ -1,6 +1,7 @@
 #pillow {
   display: block;
   width: 100%;
+  scroll-margin-top: 1.5rem;
   user-select: none;
   -webkit-user-select: none;
   border-radius: 5%;
@@ -50,5 +51,6 @@
 
 #lift-pad.raised { background: var(--over); }
 @media (pointer: coarse) { #lift-pad.needed { display: block; } }
+@media (max-width: 34rem) and (max-height: 34rem) { #lift-pad { order: -2; padding: 0.5rem; } }
 
 .unpinned :global(.loose) { stroke-width: 3; stroke-opacity: 0.7; transition: 0.6s 1.1s; }

@@ -25,3 +25,6 @@ kbd {
 }
 
 @media (pointer: coarse) { kbd { display: none; } }
+
+/* The pillow has room on each side here, and a second line would cover the pad. */
+@media (max-width: 34rem) and (max-height: 34rem) { .coach { white-space: nowrap; } }

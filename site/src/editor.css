@@ -112,7 +112,7 @@ form {
 form > * { margin: 0; }
 #refusal { grid-column: 1 / -1; font-weight: 600; line-height: 1.25; color: #a12f2a; }
 
-@media (orientation: portrait) {
+@media (orientation: portrait), (max-width: 28rem) {
   .editor { width: min(100vw, 70dvh); max-width: none; max-height: 100dvh; }
   .desk { display: block; height: auto; }
   .mount { padding: 0.35rem; }

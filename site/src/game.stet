@@ -176,6 +176,9 @@ pub fn show_me() {
   @took_over = @piece.phase is :running(_)
   bench.hand_to_the_guide()
   go()
+
+  // On a split screen, the button is a long way below the pillow.
+  Window.scroll_into_view("pillow")
 }
 
 pub fn pause() {

@@ -62,9 +62,12 @@ test "at each stage and size, the buttons and hints are in sight and cover no bo
   set_time_limit(180s)
   is_phone = each(false, true)
   sizes: List<(Int, Int)> = if is_phone {
-    [(390, 800), (360, 640), (320, 568), (760, 360), (568, 320), (820, 1180)]
+    [
+      (390, 800), (360, 640), (320, 568), (760, 360), (568, 320), (820, 1180), (412, 400),
+      (360, 340), (320, 320),
+    ]
   } else {
-    [(1280, 800), (1920, 1080), (1366, 640), (1000, 700), (390, 800)]
+    [(1280, 800), (1920, 1080), (1366, 640), (1000, 700), (390, 800), (320, 320)]
   }
 
   tab = open_blank_tab()
@@ -108,13 +111,17 @@ test "on a split screen, the pillow is whole and large enough, and the twist is 
   tab.store(:unsent, "sound", "false")
   tab.set_frame_rate(10)
   expect_room_to_play(tab, width, height)
+  pad = tab.bounding_box(css("#lift-pad"))
+  expect pad.y + pad.height <= F64(height)
   lay_twist(tab, "ouo")
   expect_room_to_play(tab, width, height)
   open_doily(tab)
   expect tab.texts(css("dialog h2")) == ["Your Twist ★★★"]
   expect not tab.overflows_horizontally(css("html, dialog"))
-  tab.click("On to Plait")
-  expect_room_to_play(tab, width, height)
+  for label in ["On to Plait", "Show me"] {
+    tab.click(label)
+    expect_room_to_play(tab, width, height)
+  }
 }
 
 test "on a phone and a wide screen, the pillow is as large as there's room for" {
