@@ -65,7 +65,7 @@ bobbin back at the last of those.
 
 A whole browser that's killed keeps whatever was saved more than five seconds before: the piece,
 stars, patterns, pace and sound. For a moment after it's opened again, it may show something older.
-That needs IndexedDB, without which it can lose a minute of saves.
+A browser that has IndexedDB turned off can lose a minute of saves.
 
 Every other copy of the page, in a tab or reached by Back, shows each save, still and silent. If it
 had missed one, the next thing that you do to its piece only shows the newer. A question about
@@ -125,6 +125,17 @@ as it now is, or Twist if it's gone. Early in a visit, they wait for it to be re
 A kept pattern has a link, which holds its name and threads after the `#`. Opening that shows them
 on the card, and keeps nothing. A damaged link says so.
 
+## Left as they are
+
+The owner has settled that these stay.
+
+- A failed save erases that tab's older copy.
+- A bobbin that grazes a knot can cross twice.
+- Stars go by crossings alone, so a piece that misses a pin can earn three and still sag.
+- By touch, a visit's first notes can come late.
+- Three threads can meet at one point, and their crossings there are taken in whichever order they
+  fall.
+
 ## The rules
 
 The proofs cover the game's records of wraps, crossings and scores, so long as the code doesn't
@@ -182,9 +193,9 @@ half made, which it is from when its first thread is tied off until its pins are
 
 **No older copy of the page takes away newer threads or crossings without asking.**
 
-- Proved: a piece is stored only just after a check of the store has passed. A copy looks for a
-  newer piece before it stores its own or takes stars for it. It takes up a stored piece only after
-  finding that its own isn't half made or is kept, or getting a yes.
+- Checked at run time: that the store holds what this copy last saw, each time that it saves.
+- Proved: no save skips that check, and no stars are taken without a look for a newer piece. A copy
+  takes up a stored piece only after finding that its own isn't half made or is kept, or on a yes.
 - Only tested: that those checks give the right answers, and that a copy then shows the newer piece.
 - A browser has no lock on its store. So if two copies save within a few milliseconds of each other,
   the later save wins in both.
