@@ -70,7 +70,7 @@ dialog { overflow-wrap: anywhere; }
   h1 { text-align: center; }
 }
 
-/* On a split screen there's no room beside the pillow, and the title would push the pad from sight. */
+/* A split screen has no room beside the pillow, and the title would push the pad out of sight. */
 @media (max-width: 34rem) and (max-height: 34rem) {
   .table {
     grid-template: "stage" "panel" "title" "patterns" / minmax(0, 1fr);

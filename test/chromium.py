@@ -12,8 +12,8 @@ import time
 # The page gets a frame only when a test gives it one, so each run goes the same way.
 STEPPED_FRAMES = """
 localStorage.setItem("sound", "false");
-if (location.search == "?fresh")
-  for (const key of Object.keys(localStorage)) if (key.endsWith("/piece")) localStorage.removeItem(key);
+for (const key of Object.keys(localStorage))
+  if (location.search == "?fresh" && key.endsWith("/piece")) localStorage.removeItem(key);
 let now = 0, waiting = [];
 window.requestAnimationFrame = callback => waiting.push(callback);
 window.frames_pass = async count => {

@@ -43,17 +43,16 @@ fn unmade(pattern: Pattern, lace: Lace) -> List<Placed> {
 // The one that the page tells the player to make now. That's the highest, unless the bobbin is in
 // reach of several. It's then the one on the nearest thread, since that's the first to be crossed.
 pub fn next_request(pattern: Pattern, lace: Lace) -> Placed? {
-  (end, made) = (lace.working().end, lace.placed())
-  due = upcoming(pattern, lace).filter(request => tally.is_in_turn(request, pattern.requests, made))
-  nearest = due
-    .filter(request => tally.is_in_reach(end, request))
-    .min_by(
-      request => (
-        course.x_at(lace.threads[request.crossing.earlier()].course(), end.y) - end.x
-      ).abs()
-    )
+  due = upcoming(pattern, lace)
+    .filter(each => tally.is_in_turn(each, pattern.requests, lace.ledger))
+  near = due.filter(each => tally.is_in_reach(lace.working().end, each))
+  near.min_by(each => gap_to(lace, each.crossing.earlier())) else due.first()
+}
 
-  nearest else due.first()
+// How far the bobbin is from a laid thread, along its own row.
+fn gap_to(lace: Lace, laid: Int) -> F64 {
+  end = lace.working().end
+  (course.x_at(lace.threads[laid].course(), end.y) - end.x).abs()
 }
 
 // The stretch of a laid thread to aim for, and its middle.

@@ -1,5 +1,6 @@
 // Compares the crossings that were made with the ones that a pattern asks for.
 import ./lace { Placed }
+import ./ledger { Ledger }
 import ./pillow
 import ./point { Point }
 
@@ -81,9 +82,9 @@ fn is_outward(crossings: [Placed], index: Int) -> Bool {
 }
 
 // Whether the next crossing of a request's two threads would swap their sides the way that it does.
-pub fn is_in_turn(request: Placed, requests: [Placed], made: [Placed]) -> Bool {
+pub fn is_in_turn(request: Placed, requests: [Placed], ledger: Ledger) -> Bool {
   earlier = requests.count(each => has_same_threads(each, request) and each.at.y < request.at.y)
-  earlier % 2 == made.count(each => has_same_threads(each, request)) % 2
+  earlier % 2 == ledger.between(request.crossing.above, request.crossing.below).size % 2
 }
 
 pub type Stars = Int where 0 <= it <= 3
