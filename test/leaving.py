@@ -34,8 +34,15 @@ class Leaving(unittest.TestCase):
     def status(self):
         return self.tab.texts("aside [role=status]")[0].split(".")[0]
 
+    def comes_to(self, read, expected):
+        for _ in range(100):
+            if read() == expected:
+                break
+            time.sleep(0.1)
+        self.assertEqual(read(), expected)
+
     def back(self):
-        self.tab.read("history.back()")
+        self.tab.send("Runtime.evaluate", expression="history.back()")
         self.tab.receive(lambda message: message.get("method") == "Page.frameNavigated")
         time.sleep(0.5)
 
@@ -46,6 +53,7 @@ class Leaving(unittest.TestCase):
         self.press("nav [aria-label=Spider]")
         self.be_shown(1)
         tab.read("notes = 0; window.is_the_older_copy = true")
+        time.sleep(3)  # Chromium doesn't freeze a page that's still writing to IndexedDB.
         tab.visit(ADDRESS.replace("127.0.0.1", "localhost") + "icon.svg")
         tab.open(is_fresh=False)
         self.be_shown(4)
@@ -54,7 +62,7 @@ class Leaving(unittest.TestCase):
         self.back()
         self.back()
         self.assertTrue(tab.read("window.is_the_older_copy"))
-        self.assertEqual(self.status(), "Thread 6 of 6")
+        self.comes_to(self.status, "Thread 6 of 6")
         self.assertEqual(tab.read("moving()"), [])
         tab.wait(20)
         self.assertEqual((tab.shapes(), tab.read("notes")), (before, 0))
@@ -68,7 +76,6 @@ class Leaving(unittest.TestCase):
         time.sleep(5)
         self.tab.kill()
         self.start()
-        time.sleep(1)
 
     def use_up_the_prompt_write(self):
         """Chromium writes a site's localStorage to disk five seconds after its first change, and
@@ -102,7 +109,7 @@ class Leaving(unittest.TestCase):
         self.zigzag("ArrowRight", "ArrowLeft", "ouo")
         self.tab.click("Pull the pins")
         self.kill_after_five_seconds()
-        self.assertEqual(self.tab.texts("#best-0, #next-step"), ["★★★", "Make it a doily"])
+        self.comes_to(lambda: self.tab.texts("#best-0, #next-step"), ["★★★", "Make it a doily"])
 
         self.use_up_the_prompt_write()
         self.keep_cloth()
@@ -110,7 +117,7 @@ class Leaving(unittest.TestCase):
         self.be_shown(5)
         before = self.tab.shapes()
         self.kill_after_five_seconds()
-        self.assertEqual((self.status(), self.tab.shapes()), ("Thread 6 of 6", before))
+        self.comes_to(lambda: (self.status(), self.tab.shapes()), ("Thread 6 of 6", before))
         self.assertEqual(len(self.tab.texts("aside .note")), 1)
         self.tab.wait_for("#entry-6", pause=0.1)
         self.assertEqual(self.tab.texts("#best-0, #entry-6 strong"), ["★★★", "Cloth"])
