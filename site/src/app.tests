@@ -1,4 +1,5 @@
 import test_tabs { BrowserTab, css, role, wait }
+import ./pillow
 import ./playing { bobbin, hold, lay_twist, open_game, points_of, wait_for_the_hem, zigzag }
 import ./point { Point }
 
@@ -19,6 +20,22 @@ test "the bobbin waits to be let go, and then the keys steer it" {
   expect bobbin(tab).x < 450.0
   hold(tab, ["right"], 1200ms)
   expect bobbin(tab).x > 540.0
+}
+
+test "S lets the bobbin go, but not with Ctrl, Alt or Meta, and then D swings it and W lifts it" {
+  tab = open_game()
+  for keys in ["ctrl+s", "alt+s", "meta+s"] {
+    tab.press(keys)
+    expect tab.is_visible("Let go")
+  }
+
+  waiting = bobbin(tab)
+  tab.press("s")
+  expect not tab.is_visible("Let go")
+  hold(tab, ["d"], 1s)
+  expect bobbin(tab).x > waiting.x + pillow.spacing and not tab.is_visible(css(".lifted"))
+  tab.key_down("w")
+  expect tab.is_visible(css(".lifted"))
 }
 
 test "the later of two arrow keys wins" {

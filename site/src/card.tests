@@ -322,6 +322,22 @@ test "a yes doesn't replace threads that were changed again while the card was a
   expect own_patterns(tab) == ["Cloth ★★☆"] and threads_of(tab, "Cloth") == mine
 }
 
+test "a pattern that another tab has deleted is kept afresh, last and without its stars" {
+  (tab, other) = (open_game(), open_game())
+  store_pattern(tab, 1, "Cloth", cloth, stars: 3)
+  store_pattern(tab, 2, "Mine", mine)
+  tab.click("Change or share Cloth")
+  wait_for_the_list(other)
+  expect tab.is_visible("Delete") and tab.is_visible("Copy link")
+  for label in ["Change or share Cloth", "Delete", "Delete it"] { other.click(label) }
+  expect threads_on_the_card(tab) == cloth
+  expect not tab.is_visible("Delete") and not tab.is_visible("Copy link")
+
+  tab.click("Keep it")
+  expect tab.count(css("dialog")) == 0
+  for each in [tab, other] { expect own_patterns(each) == ["Mine ☆☆☆", "Cloth ☆☆☆"] }
+}
+
 const awkward_name = "Zoë & <b>#1/2"
 
 fn link_to(name: Str, threads: Str) -> Text {

@@ -1,7 +1,7 @@
 import json
 import test_tabs { BrowserTab, css, open_tab, wait }
 import ./piece { Piece }
-import ./playing { be_shown, keep_as, lay_twist, own_patterns, prick }
+import ./playing { be_shown, keep_as, lay_twist, open_game, own_patterns, prick }
 import ./pricked { cloth, mine, tracks }
 import ./sampler
 import ./shelf { Kept }
@@ -43,6 +43,18 @@ test "all that an earlier version stored comes back, and opening it stores nothi
   expect tab.texts(css("nav .stars"))[..3] == ["★☆☆", "★★☆", "☆☆☆"]
   expect tab.texts(css("aside h2, aside [aria-pressed=true]")) == ["Plait", "Gentle"]
   expect not tab.is_checked("Sound") and tab.stored_keys(:unsent).is_empty()
+}
+
+test "the stars that an earlier version stored outlast a worse piece" {
+  tab = open_game()
+  tab.store(:local, "progress", `{"best":{"Twist":3}}`)
+  reload(tab)
+  lay_twist(tab, "uuu")
+  tab.click("Pull the pins")
+  expect tab.texts(css(".figures dd")) == ["1 of 3", "2", "0 of 8"]
+  expect tab.texts(css("nav .stars"))[0] == "★★★"
+  reload(tab)
+  expect tab.texts(css("nav .stars"))[0] == "★★★"
 }
 
 // A kill can put all of `:local` back as it was a minute before.

@@ -40,12 +40,17 @@ test "after a late start, the coach still says to go over until the first crossi
   expect tab.texts(css("nav .stars"))[0] == "★★★"
 }
 
-test "Show me goes over too, when it takes over after a late start" {
+test "Show me goes over too, when it takes over after a late start, even if it's then paused" {
   tab = open_game()
   zigzag(tab, "left", "right", "uuu")
   tab.press("down")
   wait(2s)
   tab.click("Show me")
+  if each(false, true) {
+    tab.press("escape")
+    tab.click("Carry on")
+  }
+
   wait_for_the_hem(tab)
   expect tab.texts(css(".figures dd")) == ["3 of 3"]
 }

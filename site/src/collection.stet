@@ -60,7 +60,8 @@ fn write(id: Str, kept: Kept?) -> Bool {
 pub fn new_id() -> Text { prefix + page.uuid() }
 
 // Adds a pattern, or changes the one that has this id, from a card that was opened on `opened`.
-// Returns none if it's been kept. The caller has to wait until no stored pattern is being rehearsed.
+// Returns none if it's been kept. The caller has to wait until no stored pattern is being
+// rehearsed.
 pub fn keep(id: Str, opened: Design, name: Str, playable: Playable) -> Refusal? {
   if @shelf.refusal(id, name) is some(refusal) { return refusal }
   place = @stored.values().last()?.place.saturating_add(1) else 0

@@ -1,5 +1,7 @@
 import test_tabs { css, role, wait }
-import ./playing { be_shown, lay_twist, open_doily, open_game, own_patterns, store_pattern, zigzag }
+import ./playing {
+  be_shown, keep_as, lay_twist, open_doily, open_game, own_patterns, prick, store_pattern, zigzag,
+}
 import ./pricked { cloth, mine, too_tight }
 
 with test_tabs
@@ -52,6 +54,19 @@ test "Show me works a stored pattern without a fault, even a tight one" {
   tab.click("Pull the pins")
   expect tab.texts(role(:status)) == ["It holds! Every strand is woven in."]
   expect tab.texts(css(".figures dd")).join(", ") == figures
+}
+
+// The usual swing would miss two of its crossings, and still leave it holding in one piece.
+test "Show me has its steadier hand for a pattern that needs it only for three stars" {
+  set_time_limit(120s)
+  tab = open_game()
+  tab.click("Prick your own")
+  prick(tab, "G0 B5 E9 C12, F0 C3 B7 F12, B0 G6 I8 E12")
+  keep_as(tab, "Narrow")
+  tab.click("Narrow")
+  be_shown(tab, 3)
+  tab.click("Pull the pins")
+  expect tab.texts(css(".figures div")) == ["Crossed as asked 6 of 6", "Strands that hold 15 of 15"]
 }
 
 test "a stored pattern that's damaged, or couldn't be kept, is left out, and the rest stay" {

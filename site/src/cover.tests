@@ -134,6 +134,33 @@ test "a paused thread comes back just where it was, and waits to be carried on" 
   expect bobbin(tab).y > paused.y + 50.0
 }
 
+// An earlier build stored this for the piece above. Players have such texts, so don't renew it.
+const stored_mid_run = """
+  hMwMOiwUhnjohKhu4J741_DypAOtQgZVOv6Ci634suIAAAAAAKBxQOIAAAAAACBxQOIAAAAAAAAiQOIAAAAAAAAoQIKLrfiy
+  4gAAAAAAIH9A4gAAAAAAoH5A4gAAAAAAAChA4gAAAAAAACJAgout-LLiAAAAAAAgf0DiAAAAAAAgcUDiAAAAAAAAIkDiAAAA
+  AAAAIkCCi634suIAAAAAAKBxQOIAAAAAAKB-QOIAAAAAAAAiQOIAAAAAAAAiQKIEJB8qU6tpduaCi634suIAAAAAAKBxQOIA
+  AAAAABCGQGCjAout-LLiAAAAAAAgf0DiAAAAAAAATUDiAAAAAAAQcUDiAAAAAAAgcUDiAAAAAACwf0DiAAAAAACgfkCCcGeF
+  jmLBqiWC5ElQ2sA6_gDBqiWC5ElQ2sAGVQEAgout-LLiWiKGOPoTf0DiCdZt38cea0BgoQKLrfiy4gAAAAAAoHFA4gAAAAAA
+  AE1AgnBnhY5gAKQCi634suIAAAAAAKBxQOIAAAAAACBxQOIAAAAAACB_QOIAAAAAAKB-QOIAAAAAACB_QOIAAAAAACBxQOIA
+  AAAAAKBxQOIAAAAAAKB-QIGHe6ECoVIrmAEA4IeMFd8wfjxwQkNO2F3416IBaGikAout-LLiAAAAAAAgf0DiAAAAAAAATUDi
+  AAAAAACgcUDiAAAAAAAgcUDiAAAAAAAgf0DiAAAAAACgfkDiAAAAAACgcUDiAAAAAAAQhkCkAout-LLiAAAAAACgcUDiAAAA
+  AAAATUDiAAAAAAAgf0DiAAAAAAAgcUDiAAAAAACgcUDiAAAAAACgfkDiAAAAAAAgf0DiAAAAAAAQhkBFVHdpc3SjAq1CP8iC
+  i634suIAAAAAAGB4QOL2KFyPwjVkQIKhUiuYAAGCi634suIAAAAAAGB4QOIAAAAAAOB3QIKhUiuYAQCCi634suL______194
+  QOLC9Shcj9KCQIKhUiuYAAFYN1R3byB0aHJlYWRzLiBTd2luZyB3aWRlIG9mIGVhY2ggcGluLCBhbmQgdGhlbiBjdXQgYmFj
+  ay4ARVR3aXN0pAKLrfiy4gAAAAAAoHFA4gAAAAAAIHFA4gAAAAAAIH9A4gAAAAAAoH5A4gAAAAAAIH9A4gAAAAAAIHFA4gAA
+  AAAAoHFA4gAAAAAAoH5AwTKjhHcSBDhcqwC8wKiIgout-LLiAAAAAAAgf0DiAAAAAAAQhkDi7v______B0Diwx6f_NyPBkBw
+  hie4
+  """
+
+test "a piece that has been stored goes on opening" {
+  tab = open_game()
+  tab.store(:unsent, key, stored_mid_run.replace("\n", ""), is_heard: false)
+  reload(tab)
+  expect tab.has_text(role(:status), "Thread 2 of 2.") and tab.is_visible("Carry on")
+  expect tab.texts(css(".figures div")) == ["Crossed as asked 0 of 3", "Wrong way up 1"]
+  expect bobbin(tab) == Point(497.2, 217.0)
+}
+
 test "a crossing isn't undone by a reload, or by a tab that's killed without warning" {
   tab = open_mid_run()
   stored = tab.stored(:unsent, key)
@@ -160,6 +187,18 @@ test "help that's asked for in a run is remembered at once, and the guide carrie
   other.click("Carry on")
   wait_for_the_hem(other)
   expect playing.points_of(other, "#pillow .thread-0").has(Point(507.0, 490.0))
+}
+
+test "Show me goes by the labels when it takes over a late bobbin that has been brought back" {
+  tab = open_game()
+  zigzag(tab, "left", "right", "uuu")
+  tab.press("down")
+  wait(2s)
+  tab.press("escape")
+  reload(tab)
+  tab.click("Show me")
+  wait_for_the_hem(tab)
+  expect tab.texts(css(".figures dd")) == ["3 of 3"]
 }
 
 test "a laid thread isn't lost just because a bobbin's place can't be stored" {
