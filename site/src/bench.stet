@@ -6,30 +6,42 @@ import ./pattern { Pattern }
 import ./piece { Piece }
 import ./run { Hand }
 import ./sampler
+import ./sitting { Sitting, resting_time }
 
 pub var piece = opening_piece()
+pub var sitting = Sitting(@piece)
 
 fn opening_piece() -> Piece { cover.bring_back() else Piece(sampler.patterns[0]) }
 
+fn set_out(take next: Piece) {
+  @sitting = Sitting(next)
+  @piece = next
+}
+
 pub fn begin(pattern: Pattern) {
-  @piece = Piece(pattern)
+  set_out(Piece(pattern))
   keep()
 }
 
 pub fn take_newer() {
-  if cover.take_newer() is some(newer) { @piece = newer }
+  if cover.take_newer() is some(newer) { set_out(newer) }
 }
 
 pub fn hand_to_the_guide() {
+  @sitting.took_over = @piece.phase is :running(_)
   @piece.hand_to_the_guide()
   keep()
 }
 
+// Lets a waiting bobbin go, or a paused one go on.
 pub fn release() {
+  @sitting.is_paused = false
   if @piece.phase != :ready { return }
   @piece.release()
   keep_the_bobbins_place()
 }
+
+pub fn stop_the_bobbin() { @sitting.is_paused = @piece.phase is :running(_) }
 
 pub fn advance(hand: Hand) {
   if @piece.phase is not :running(_) { return }
@@ -42,6 +54,9 @@ pub fn pull_pins() {
   @piece.pull_pins()
   keep()
 }
+
+// It stops at the same moment whenever the last frame comes, so it always hangs the same way.
+pub fn hang_for(seconds: F64) { @sitting.seconds_unpinned = min(seconds, resting_time) }
 
 // If this can't be stored, the older copy will do, since it has every crossing and laid thread.
 pub fn keep_the_bobbins_place() { _ = cover.keep(@piece) }

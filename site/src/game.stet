@@ -12,35 +12,25 @@ import ./pattern { Pattern }
 import ./run { Hand, tick }
 import ./sag
 import ./sampler
+import ./sitting { pulling_time, resting_time }
 import ./speaker
 import ./strands
 import ./tally { Tally }
 import ./tune { Sounding }
-
-// The seconds that the pins take to come out, and that the lace then takes to come to rest.
-const pulling_time = 1.1
-const settling_time = 2.0
-const resting_time: F64 = pulling_time + settling_time
-
-// A piece that's been brought back is still, until the player asks.
-pub var is_paused = bench.piece.phase is :running(_)
-var seconds_unpinned = if bench.piece.phase is :unpinned { resting_time } else { 0.0 }
-
-// A bobbin that's handed over part way down may be anywhere, so the guide then goes by the labels.
-var took_over = false
 
 // How often another copy of the page has been found to have a newer piece.
 var times_overtaken = 0
 
 pub live piece = bench.piece
 pub live chosen = @piece.pattern
+pub live is_paused = bench.sitting.is_paused
 pub live is_moving = @piece.phase is :running(_) and not @is_paused
 pub live was_helped = @piece.was_helped()
 pub live is_guided = @piece.is_guided()
 
 pub live hand = if not @is_guided {
   controls.hand
-} else if @took_over {
+} else if bench.sitting.took_over {
   Hand { ..guide.hand(@chosen, @piece.lace), is_lifted: @next_request?.crossing.pass() == :over }
 } else {
   guide.hand(@chosen, @piece.lace)
@@ -48,11 +38,10 @@ pub live hand = if not @is_guided {
 
 pub live woven = strands.of(@piece.lace)
 pub live is_unpinned = @piece.phase == :unpinned
-
-pub live is_at_rest = @seconds_unpinned >= resting_time
+pub live is_at_rest = bench.sitting.seconds_unpinned >= resting_time
 
 pub live shown = if @is_unpinned {
-  sag.hang(@woven, sag.progress_at(@seconds_unpinned - pulling_time))
+  sag.hang(@woven, sag.progress_at(bench.sitting.seconds_unpinned - pulling_time))
 } else {
   @woven
 }
@@ -112,8 +101,6 @@ fn ask_and_begin(id: Str) {
 
 fn begin(pattern: Pattern) {
   bench.begin(pattern)
-  @is_paused = false
-  @seconds_unpinned = 0.0
   Window.scroll("html", 0, 0)
   Window.focus("next-step")
 }
@@ -130,7 +117,7 @@ action catch_up() {
   skip if running
 
   @times_overtaken += 1
-  @is_paused = @piece.phase is :running(_)
+  bench.stop_the_bobbin()
   if @piece.is_half_made() and not cover.is_kept() {
     if not await dialog.confirm(
       "Leave this piece?",
@@ -143,9 +130,6 @@ action catch_up() {
   }
 
   bench.take_newer()
-  @is_paused = @piece.phase is :running(_)
-  @seconds_unpinned = if @is_unpinned { resting_time } else { 0.0 }
-  @took_over = false
 }
 
 // This also hears of a piece that's put back after the browser was killed.
@@ -167,13 +151,11 @@ pub fn go() {
   controls.forget_target()
   speaker.wake()
   bench.release()
-  @is_paused = false
 }
 
 // Has the guide lay the rest of the working thread.
 pub fn show_me() {
   if not is_up_to_date() { return }
-  @took_over = @piece.phase is :running(_)
   bench.hand_to_the_guide()
   go()
 
@@ -183,7 +165,7 @@ pub fn show_me() {
 
 pub fn pause() {
   if not @is_moving or not is_up_to_date() { return }
-  @is_paused = true
+  bench.stop_the_bobbin()
   bench.keep_the_bobbins_place()
 }
 
@@ -208,9 +190,7 @@ task let_it_hang {
   start = await Window.next_frame()
   loop {
     now = await Window.next_frame()
-
-    // It stops at the same moment whenever the last frame comes, so it always hangs the same way.
-    @seconds_unpinned = min((now - start) / 1000.0, resting_time)
+    bench.hang_for((now - start) / 1000.0)
   }
 }
 
