@@ -8,6 +8,7 @@ import ./chest
 import ./coach { Coach }
 import ./collection
 import ./controls
+import ./copies
 import ./cover
 import ./editor { Editor }
 import ./game
@@ -32,11 +33,11 @@ claim never uses Piece.from_stored except [cover.bring_back]
 claim never uses cover.bring_back except [
   bench.opening_piece,
   cover.report_damage,
-  cover.has_newer,
+  cover.look,
   cover.take_newer,
 ]
 
-claim never uses cover.take_newer except [game.catch_up]
+claim never uses cover.take_newer except [copies.catch_up]
 
 // It replaces a half-made piece that isn't kept only if the player agrees.
 claim before bench.take_newer() {
@@ -44,8 +45,8 @@ claim before bench.take_newer() {
 }
 
 // A copy of the page looks for a newer piece before it stores its own, or takes stars for it.
-claim before cover.keep(_) { cover.has_newer returned false }
-claim before collection.record(_, _) { cover.has_newer returned false }
+claim before cover.keep(_) { cover.look returned :as_seen | :emptied_or_damaged }
+claim before collection.record(_, _) { cover.look returned :as_seen | :emptied_or_damaged }
 
 // Whichever control it is, a half-made piece goes only if the player agrees.
 claim before game.begin(_) {

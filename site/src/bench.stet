@@ -20,7 +20,7 @@ fn set_out(take next: Piece) {
 
 pub fn begin(pattern: Pattern) {
   set_out(Piece(pattern))
-  keep()
+  cover.keep_or_forget(@piece)
 }
 
 pub fn take_newer() {
@@ -30,7 +30,7 @@ pub fn take_newer() {
 pub fn hand_to_the_guide() {
   @sitting.took_over = @piece.phase is :running(_)
   @piece.hand_to_the_guide()
-  keep()
+  cover.keep_or_forget(@piece)
 }
 
 // Lets a waiting bobbin go, or a paused one go on.
@@ -47,12 +47,14 @@ pub fn advance(hand: Hand) {
   if @piece.phase is not :running(_) { return }
   before = @piece.lace.ledger.crossings.size
   @piece.advance(hand)
-  if @piece.phase is not :running(_) or @piece.lace.ledger.crossings.size > before { keep() }
+  if @piece.phase is not :running(_) or @piece.lace.ledger.crossings.size > before {
+    cover.keep_or_forget(@piece)
+  }
 }
 
 pub fn pull_pins() {
   @piece.pull_pins()
-  keep()
+  cover.keep_or_forget(@piece)
 }
 
 // It stops at the same moment whenever the last frame comes, so it always hangs the same way.
@@ -60,8 +62,3 @@ pub fn hang_for(seconds: F64) { @sitting.seconds_unpinned = min(seconds, resting
 
 // If this can't be stored, the older copy will do, since it has every crossing and laid thread.
 pub fn keep_the_bobbins_place() { _ = cover.keep(@piece) }
-
-// Follows a step that can't be undone. If that can't be stored, the older copy mustn't come back.
-fn keep() {
-  if not cover.keep(@piece) { cover.forget() }
-}

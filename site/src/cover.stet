@@ -18,13 +18,12 @@ fn is_unchanged() -> Bool { chest.get(key) == @seen }
 
 pub fn bring_back() -> Piece? { Piece.from_stored(try chest.get(key)) }
 
-// Whether another copy of the page has stored a piece since this one last looked. If the store has
-// only been emptied or damaged, this tab's piece stays, but is no longer kept.
-pub fn has_newer() -> Bool {
-  if is_unchanged() { return false }
-  if bring_back() is not none { return true }
-  pass_over()
-  false
+// What's in the store, against what this tab last saw there.
+pub type Found = as_seen | newer_piece | emptied_or_damaged
+
+pub fn look() -> Found {
+  if is_unchanged() { return :as_seen }
+  if bring_back() is none { :emptied_or_damaged } else { :newer_piece }
 }
 
 // Makes the stored piece this tab's own.
@@ -35,7 +34,7 @@ pub fn take_newer() -> Piece? {
   newer
 }
 
-// Lets this tab's next save replace what's stored.
+// This tab's piece then counts as unkept, and its next save replaces what's stored.
 pub fn pass_over() {
   @seen = chest.get(key)
   @holds_ours = false
@@ -66,8 +65,13 @@ pub fn keep(piece: Piece) -> Bool {
   true
 }
 
-// Leaves another tab's piece alone.
-pub fn forget() {
+// For a step that can't be undone. If that can't be stored, the older copy mustn't come back.
+pub fn keep_or_forget(piece: Piece) {
+  if not keep(piece) { forget() }
+}
+
+// Erases this tab's piece, and leaves another's alone.
+fn forget() {
   claim before Storage.set(_, written, _) { written == "piece" }
 
   if @holds_ours and is_unchanged() {

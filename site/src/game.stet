@@ -1,12 +1,10 @@
 // The piece that's on the pillow, and the clock that moves it.
-import router
-import storage
-import widgets/dialog
 import ./bench
 import ./collection
 import ./controls
-import ./cover
+import ./copies
 import ./guide
+import ./leaving
 import ./memory
 import ./pattern { Pattern }
 import ./run { Hand, tick }
@@ -17,9 +15,6 @@ import ./speaker
 import ./strands
 import ./tally { Tally }
 import ./tune { Sounding }
-
-// How often another copy of the page has been found to have a newer piece.
-var times_overtaken = 0
 
 pub live piece = bench.piece
 pub live chosen = @piece.pattern
@@ -70,11 +65,11 @@ pub live next_gate = if @piece.has_thread_to_lay() {
 pub action start_over(id: Text) {
   restart if running
 
-  if not is_up_to_date() { return }
+  if copies.reconcile() == :overtaken { return }
 
   // A question about this piece is withdrawn if another copy of the page replaces it.
-  before = @times_overtaken
-  await race(() => await ask_and_begin(id), () => { await until @times_overtaken > before })
+  before = copies.times_overtaken
+  await race(() => await ask_and_begin(id), () => { await until copies.times_overtaken > before })
 }
 
 fn ask_and_begin(id: Str) {
@@ -84,19 +79,10 @@ fn ask_and_begin(id: Str) {
   await until collection.find(id) is not none or not collection.is_rehearsing
   pause()
 
-  if @piece.is_half_made() {
-    detail = "The threads that you've laid will be taken off the pillow."
-    if not await dialog.confirm(
-      "Leave this piece?",
-      detail: detail,
-      accept: "Leave it",
-      decline: "Stay",
-    ) {
-      return
-    }
-  }
-
-  if is_up_to_date() { begin(collection.find(id) else sampler.patterns[0]) }
+  detail = "The threads that you've laid will be taken off the pillow."
+  if @piece.is_half_made() and not await leaving.ask(detail) { return }
+  if copies.reconcile() == :overtaken { return }
+  begin(collection.find(id) else sampler.patterns[0])
 }
 
 fn begin(pattern: Pattern) {
@@ -105,47 +91,9 @@ fn begin(pattern: Pattern) {
   Window.focus("next-step")
 }
 
-// A browser has one piece. If another copy of the page has a newer, this has it shown and returns
-// false, since whatever the player just did was meant for the older.
-fn is_up_to_date() -> Bool {
-  if not cover.has_newer() { return true }
-  catch_up()
-  false
-}
-
-action catch_up() {
-  skip if running
-
-  @times_overtaken += 1
-  bench.stop_the_bobbin()
-  if @piece.is_half_made() and not cover.is_kept() {
-    if not await dialog.confirm(
-      "Leave this piece?",
-      detail: "This browser couldn't keep it, and has since kept another tab's. If you stay and work on this one, it will replace that.",
-      accept: "Leave it",
-      decline: "Stay",
-    ) {
-      return cover.pass_over()
-    }
-  }
-
-  bench.take_newer()
-}
-
-// This also hears of a piece that's put back after the browser was killed.
-live other_tabs = storage.watch(cover.key, on.outside_change: _ = is_up_to_date())
-
-// A tab that's frozen doesn't hear of another's saves, so it looks again when it's shown.
-task look_when_shown {
-  loop {
-    await Window.wait_for(["visibilitychange", "pageshow"])
-    _ = is_up_to_date()
-  }
-}
-
 // Lets a waiting bobbin go, or a paused one go on.
 pub fn go() {
-  if @is_moving or not is_up_to_date() { return }
+  if @is_moving or copies.reconcile() == :overtaken { return }
 
   // The mouse may have been left anywhere, so it steers only once it moves again.
   controls.forget_target()
@@ -155,7 +103,7 @@ pub fn go() {
 
 // Has the guide lay the rest of the working thread.
 pub fn show_me() {
-  if not is_up_to_date() { return }
+  if copies.reconcile() == :overtaken { return }
   bench.hand_to_the_guide()
   go()
 
@@ -164,24 +112,18 @@ pub fn show_me() {
 }
 
 pub fn pause() {
-  if not @is_moving or not is_up_to_date() { return }
+  if not @is_moving or copies.reconcile() == :overtaken { return }
   bench.stop_the_bobbin()
   bench.keep_the_bobbins_place()
 }
 
 pub fn pull_pins() {
-  if not is_up_to_date() { return }
+  if copies.reconcile() == :overtaken { return }
 
   // The stars go first, since a piece that's stored with its pins out can't earn them again.
   if not @piece.was_helped() { collection.record(@chosen, @score.stars()) }
   bench.pull_pins()
   speaker.play(tune.flourish(@piece, pulling_time))
-}
-
-task ask_before_leaving {
-  run while @piece.is_half_made() and not cover.is_kept()
-
-  await router.ask_before_leaving("Leave this piece?")
 }
 
 task let_it_hang {
@@ -200,7 +142,7 @@ task swing {
   var last_frame = await Window.next_frame(), seconds_due = 0.0
   loop {
     now = await Window.next_frame()
-    if not is_up_to_date() { return }
+    if copies.reconcile() == :overtaken { return }
 
     // A hidden tab gets no frames, and the bobbin shouldn't leap when it's shown again.
     seconds_due += min(now - last_frame, 100.0) / 1000.0 * memory.pace.rate
