@@ -13,7 +13,7 @@ pub view Coach() {
       :left => <span><kbd>"←"</kbd> " Swing left"</span>
       :right => <span><kbd>"→"</kbd> " Swing right"</span>
     }
-    if game.next_request is some(next) {
+    if game.ahead.next_request is some(next) {
       match next.crossing.pass() {
         :over => <span class="over"><kbd>"Space"</kbd> " Hold to go over"</span>
         :under => <span class="under">"Don't lift, and slip under"</span>
@@ -24,6 +24,6 @@ pub view Coach() {
 
 // The bobbin heads for the outside of each pin, and back from the last.
 fn heading() -> Side {
-  if game.next_gate is some(gate) { return gate.side }
+  if game.ahead.next_gate is some(gate) { return gate.side }
   if game.piece.route().gates().last()?.side == :left { :right } else { :left }
 }

@@ -1,4 +1,5 @@
 // The marks on the pillow that say what the pattern wants, and how each crossing turned out.
+import ./ahead
 import ./game
 import ./guide
 import ./label
@@ -9,10 +10,10 @@ import ./strokes { moved_to }
 
 // These lie on the cloth, beneath the threads.
 pub view Chalk() {
-  if game.next_request is some(next) {
+  if game.ahead.next_request is some(next) {
     <path class="glow wants-{next.crossing.pass().name}" d={strokes.path(aim(next).stretch)}/>
   }
-  if game.next_gate is some(gate) {
+  if game.ahead.next_gate is some(gate) {
     <g class="gate" transform="{moved_to(gate.pin)} scale({gate.side.sign} 1)">
       <circle r="17"/>
       <path d="M2 -28A{guide.berth} {guide.berth} 0 0 1 10 26m6 -10l-6 10l11 3"/>
@@ -22,7 +23,7 @@ pub view Chalk() {
 
 // These lie on top of everything. The faults stay once the pins are out, to show why the lace sags.
 pub view Marks() {
-  live marks = game.upcoming.map(request => aim(request).middle)
+  live marks = game.ahead.requests.map(request => aim(request).middle)
   live labels = label.spread(@marks).map(at => clear_of_the_bobbin(at))
 
   if not game.is_unpinned {
@@ -31,19 +32,19 @@ pub view Marks() {
     }
   }
   <Faults crossings={game.score.flipped + game.score.stray}/>
-  for i, request in game.upcoming key "{request.at.y}" {
+  for i, request in game.ahead.requests key "{request.at.y}" {
     <Tie mark={@marks[i]} to={@labels[i]} level={request.crossing.pass()}/>
   }
-  for i, request in game.upcoming key "{request.at.y}" {
+  for i, request in game.ahead.requests key "{request.at.y}" {
     <Request
       at={@labels[i]}
       level={request.crossing.pass()}
-      is_next={request == game.next_request}
+      is_next={request == game.ahead.next_request}
     />
   }
 }
 
-fn aim(request: Placed) -> guide.Aim { guide.aim(game.chosen, game.piece.lace, request) }
+fn aim(request: Placed) -> ahead.Aim { ahead.aim(game.chosen, game.piece.lace, request) }
 
 fn clear_of_the_bobbin(at: Point) -> Point {
   working = game.piece.lace.working()

@@ -1,4 +1,5 @@
 // The piece that's on the pillow, and the clock that moves it.
+import ./ahead { Ahead }
 import ./bench
 import ./collection
 import ./controls
@@ -7,7 +8,7 @@ import ./guide
 import ./leaving
 import ./memory
 import ./pattern { Pattern }
-import ./run { Hand, tick }
+import ./run { tick }
 import ./sag
 import ./sampler
 import ./sitting { pulling_time, resting_time }
@@ -23,12 +24,10 @@ pub live is_moving = @piece.phase is :running(_) and not @is_paused
 pub live was_helped = @piece.was_helped()
 pub live is_guided = @piece.is_guided()
 
-pub live hand = if not @is_guided {
-  controls.hand
-} else if bench.sitting.took_over {
-  Hand { ..guide.hand(@chosen, @piece.lace), is_lifted: @next_request?.crossing.pass() == :over }
+pub live hand = if @is_guided {
+  guide.hand(@chosen, @piece.lace, bench.sitting.took_over)
 } else {
-  guide.hand(@chosen, @piece.lace)
+  controls.hand
 }
 
 pub live woven = strands.of(@piece.lace)
@@ -42,24 +41,7 @@ pub live shown = if @is_unpinned {
 }
 
 pub live score = Tally.of(@piece.pattern.requests, @piece.lace.placed())
-
-pub live upcoming = if @piece.has_thread_to_lay() {
-  guide.upcoming(@piece.pattern, @piece.lace)
-} else {
-  []
-}
-
-pub live next_request = if @piece.has_thread_to_lay() {
-  guide.next_request(@piece.pattern, @piece.lace)
-} else {
-  none
-}
-
-pub live next_gate = if @piece.has_thread_to_lay() {
-  guide.next_gate(@piece.pattern, @piece.lace)
-} else {
-  none
-}
+pub live ahead = if @piece.has_thread_to_lay() { Ahead.of(@chosen, @piece.lace) } else { Ahead {} }
 
 // Clears the pillow for a new piece. app.stet says which controls may, and when they have to ask.
 pub action start_over(id: Text) {

@@ -1,7 +1,7 @@
 // A pattern gives each thread a route. Its pins, and the crossings that it asks for, follow from
 // those.
 import ./course
-import ./lace { Placed }
+import ./lace { Lace, Placed }
 import ./ledger { Crossing }
 import ./pillow
 import ./point { Point }
@@ -77,4 +77,13 @@ fn weave(courses: [List<Point>]) -> List<Placed> {
 // The crossings that are to be made during this thread's run, from the top down.
 pub fn Pattern.requests_for(self, thread: Int) -> List<Placed> {
   @requests.filter(request => request.crossing.later() == thread)
+}
+
+// The working thread's next gate. One stays open until the thread is long enough to catch its pin.
+pub fn Pattern.next_gate(self, lace: Lace) -> Gate? {
+  gates = @routes[lace.threads.size - 1].gates()
+  (pivot, end) = (lace.working().pivot(), lace.working().end)
+  gates.first_where(
+    gate => gate.pin.y > pivot.y and pivot.distance_to(gate.pin) > pivot.distance_to(end)
+  )
 }

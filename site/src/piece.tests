@@ -85,7 +85,7 @@ test "a piece that's stored in the middle of a run goes on just as it would have
 
 fn follow_the_guide(edit piece: Piece) {
   piece.release()
-  piece.advance(guide.hand(piece.pattern, piece.lace))
+  piece.advance(guide.rehearsed_hand(piece.pattern, piece.lace))
 }
 
 test "a piece that's full of knots is read back" {
@@ -155,7 +155,10 @@ fn steered_wildly(seed: u32, source: Source = :sampler) -> Piece {
     }
 
     ticks = if piece.phase is :ready { 1 } else { ticks + 1 }
-    if is_following and ticks % 10 == 0 { hand.steering = guide.hand(pattern, piece.lace).steering }
+    if is_following and ticks % 10 == 0 {
+      hand.steering = guide.rehearsed_hand(pattern, piece.lace).steering
+    }
+
     advance_soundly(edit piece, hand, ticks)
   }
 
@@ -178,7 +181,7 @@ fn traced(seed: u32, source: Source = :sampler) -> Piece {
       ticks += 1
       advance_soundly(
         edit piece,
-        if working == 0 { guide.hand(pattern, piece.lace) } else { hand },
+        if working == 0 { guide.rehearsed_hand(pattern, piece.lace) } else { hand },
         ticks,
       )
     }

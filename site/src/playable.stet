@@ -38,7 +38,7 @@ fn rehearse(pattern: Pattern) -> Piece {
   var piece = Piece(pattern), seconds = 0.0
   while piece.has_thread_to_lay() and seconds < patience * F64(pattern.routes.size) {
     piece.release()
-    piece.advance(guide.hand(piece.pattern, piece.lace))
+    piece.advance(guide.rehearsed_hand(piece.pattern, piece.lace))
     seconds += run.tick
   }
 

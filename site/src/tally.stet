@@ -1,6 +1,5 @@
 // Compares the crossings that were made with the ones that a pattern asks for.
 import ./lace { Placed }
-import ./ledger { Ledger }
 import ./pillow
 import ./point { Point }
 
@@ -39,10 +38,10 @@ pub fn Tally.of(requests: [Placed], made: [Placed]) -> Tally {
   }
 
   var tally = Tally {}
-  var unclaimed = List.filled_by(made.size, i => (made[i], is_outward(made, i)))
+  var unclaimed = List.filled_by(made.size, i => (made[i], is_outward(made[i], made[..i])))
   for i, request in requests {
     index = unclaimed.find_where(
-      ((each, outward)) => outward == is_outward(requests, i) and is_near(each, request)
+      ((each, outward)) => outward == is_outward(request, requests[..i]) and is_near(each, request)
     ) else {
       tally.unmade.push(request)
       continue
@@ -77,14 +76,14 @@ fn has_same_threads(one: Placed, other: Placed) -> Bool {
 
 // Two threads swap sides, and swap back, by turns. That tells apart the two crossings that lie just
 // above and just below a shared pin.
-fn is_outward(crossings: [Placed], index: Int) -> Bool {
-  crossings[..index].count(each => has_same_threads(each, crossings[index])) % 2 == 0
+fn is_outward(crossing: Placed, earlier: [Placed]) -> Bool {
+  earlier.count(each => has_same_threads(each, crossing)) % 2 == 0
 }
 
 // Whether the next crossing of a request's two threads would swap their sides the way that it does.
-pub fn is_in_turn(request: Placed, requests: [Placed], ledger: Ledger) -> Bool {
-  earlier = requests.count(each => has_same_threads(each, request) and each.at.y < request.at.y)
-  earlier % 2 == ledger.between(request.crossing.above, request.crossing.below).size % 2
+pub fn is_in_turn(request: Placed, requests: [Placed], made: [Placed]) -> Bool {
+  higher = requests.filter(each => each.at.y < request.at.y)
+  is_outward(request, higher) == is_outward(request, made)
 }
 
 pub type Stars = Int where 0 <= it <= 3

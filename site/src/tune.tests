@@ -10,7 +10,7 @@ test "the twist plays a note for each pin, a high one for over and a low one for
   while piece.has_thread_to_lay() {
     before = Sounding.of(piece)
     piece.release()
-    piece.advance(guide.hand(piece.pattern, piece.lace))
+    piece.advance(guide.rehearsed_hand(piece.pattern, piece.lace))
     steps.append(since(before, piece).map(note => note.step))
   }
 
