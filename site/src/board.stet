@@ -42,7 +42,8 @@ pub view Board() {
         <Knots thread={thread} number={number}/>
       }
     }
-    <cues.Marks/>
+    <cues.Rings/>
+    <cues.Labels/>
     if game.hand.is_lifted { <WorkingBobbin/> }
   </svg>
 }

@@ -29,7 +29,7 @@ test "after a late start, the coach still says to go over until the first crossi
   tab.press("down")
   wait(each(1600ms, 2s, 2200ms))
   while tab.count(css("#pillow .right, #pillow .fault")) == 0 {
-    expect tab.texts(css(".request")) == ["over", "under", "over"]
+    expect tab.texts(css(".label")) == ["over", "under", "over"]
     expect tab.has_text(css(".coach"), "Hold to go over")
     obey(tab, 100ms)
   }

@@ -14,7 +14,7 @@ test "a stored pattern plays as the twist does, and has stars of its own" {
   expect tab.texts(css("nav [aria-pressed=true] strong, aside h2")) == ["Mine", "Mine"]
   zigzag(tab, "left", "right", "uuu")
   expect tab.texts(role(:status)) == ["Thread 2 of 2. Go over, under, over."]
-  expect tab.texts(css(".request")) == ["over", "under", "over"]
+  expect tab.texts(css(".label")) == ["over", "under", "over"]
   zigzag(tab, "right", "left", "ouo")
   open_doily(tab)
   expect tab.texts(css(".figures dd")) == ["3 of 3", "8 of 8"]

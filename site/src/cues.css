@@ -8,15 +8,15 @@
 .gate circle { fill: #fff; fill-opacity: 0.16; }
 
 /* Over is filled and under is hollow, so that they differ by more than their color. */
-.request rect { fill: #111b3b; stroke: currentColor; stroke-width: 2; }
-.request text { fill: currentColor; font: 700 15px system-ui, sans-serif; text-anchor: middle; }
-.request.wants-over rect { fill: currentColor; }
-.request.wants-over text { fill: #111b3b; }
+.label rect { fill: #111b3b; stroke: currentColor; stroke-width: 2; }
+.label text { fill: currentColor; font: 700 15px system-ui, sans-serif; text-anchor: middle; }
+.label.wants-over rect { fill: currentColor; }
+.label.wants-over text { fill: #111b3b; }
 
 /* label.stet leaves room for a label at its largest. */
-.request > * { scale: calc(0.82 * var(--enlarged, 1)); }
-.request.next > * { scale: var(--enlarged, 1); }
-@media (max-width: 34rem), (max-height: 34rem) { .request { --enlarged: 1.45; } }
+.label > * { scale: calc(0.82 * var(--enlarged, 1)); }
+.label.next > * { scale: var(--enlarged, 1); }
+@media (max-width: 34rem), (max-height: 34rem) { .label { --enlarged: 1.45; } }
 
 .tie path { stroke: currentColor; stroke-width: 2.5; }
 .tie circle { fill: currentColor; stroke: #111b3b; stroke-width: 1.5; }

@@ -1,4 +1,4 @@
-// The marks on the pillow that say what the pattern wants, and how each crossing turned out.
+// What's drawn on the pillow to say what the pattern wants, and how each crossing turned out.
 import ./ahead
 import ./game
 import ./guide
@@ -21,23 +21,28 @@ pub view Chalk() {
   }
 }
 
-// These lie on top of everything. The faults stay once the pins are out, to show why the lace sags.
-pub view Marks() {
-  live marks = game.ahead.requests.map(request => aim(request).middle)
-  live labels = label.spread(@marks).map(at => clear_of_the_bobbin(at))
-
+// The faults stay once the pins are out, to show why the lace sags.
+pub view Rings() {
   if not game.is_unpinned {
     for i, made in game.score.right key i {
       <circle class="right" transform={moved_to(made.at)} r="12"/>
     }
   }
   <Faults crossings={game.score.flipped + game.score.stray}/>
-  for i, request in game.ahead.requests key "{request.at.y}" {
-    <Tie mark={@marks[i]} to={@labels[i]} level={request.crossing.pass()}/>
+}
+
+// A mark is the place where a crossing is asked for, and its label says "over" or "under".
+pub view Labels() {
+  live requests = game.ahead.requests
+  live marks = @requests.map(request => aim(request).middle)
+  live places = label.spread(@marks).map(at => clear_of_the_bobbin(at))
+
+  for i, request in @requests key "{request.at.y}" {
+    <Tie mark={@marks[i]} to={@places[i]} level={request.crossing.pass()}/>
   }
-  for i, request in game.ahead.requests key "{request.at.y}" {
-    <Request
-      at={@labels[i]}
+  for i, request in @requests key "{request.at.y}" {
+    <Label
+      at={@places[i]}
       level={request.crossing.pass()}
       is_next={request == game.ahead.next_request}
     />
@@ -59,8 +64,8 @@ view Tie(mark: Point, to: Point, level: Level) {
   </g>
 }
 
-view Request(at: Point, level: Level, is_next: Bool) {
-  <g class="request wants-{level.name}" class.next={is_next} transform={moved_to(at)}>
+view Label(at: Point, level: Level, is_next: Bool) {
+  <g class="label wants-{level.name}" class.next={is_next} transform={moved_to(at)}>
     <rect x="-32" y="-12" width="64" height="24" rx="12"/>
     <text y="5">{level.name}</text>
   </g>

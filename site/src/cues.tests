@@ -20,18 +20,18 @@ test "the arrow goes round the outside of the next pin" {
   expect tab.attribute(css(".gate"), "transform") == "translate(498 490) scale(1 1)"
 }
 
-test "a run's crossings are listed and marked, and each mark goes once it's made" {
+test "a run's crossings are listed and labeled, and each label goes once it's made" {
   tab = open_game()
   expect tab.texts(role(:status)) == ["Thread 1 of 2. Follow the dots round the pins."]
-  expect tab.count(css(".request")) == 0
+  expect tab.count(css(".label")) == 0
   zigzag(tab, "left", "right", "uuu")
   expect tab.texts(role(:status)) == ["Thread 2 of 2. Go over, under, over."]
   expect tab.attribute(css(".route.current"), "d") == "M282 58L507 274L273 490L498 706"
-  expect tab.texts(css(".request")) == ["over", "under", "over"]
+  expect tab.texts(css(".label")) == ["over", "under", "over"]
   tab.click("Let go")
   hold(tab, ["right", "space"], 3s)
-  expect tab.texts(css(".request")) == ["under", "over"]
-  expect place_of(tab, ".request.next") == Point(390.0, 382.0)
+  expect tab.texts(css(".label")) == ["under", "over"]
+  expect place_of(tab, ".label.next") == Point(390.0, 382.0)
   expect tab.is_visible(css(".glow.wants-under"))
   expect tab.texts(css(".figures div")) == ["Crossed as asked 1 of 3"]
 }
@@ -110,7 +110,7 @@ test "swinging back doesn't undo a crossing, but ties a knot and makes another" 
   expect tab.texts(css(".figures .bad")) == ["Wrong way up 1", "Not asked for 1", "Missed 2"]
 }
 
-test "the two marks at a shared pin leave it, and each other, in sight" {
+test "the two labels at a shared pin leave it, and each other, in sight" {
   tab = open_game()
   tab.click("Fishnet")
   for _ in 0..2 {
@@ -119,11 +119,11 @@ test "the two marks at a shared pin leave it, and each other, in sight" {
   }
 
   // The first shared pin is at y = 220.
-  expect place_of(tab, ".request.next").y.round() == 177.0
-  expect place_of(tab, ".request.next + .request").y.round() == 263.0
+  expect place_of(tab, ".label.next").y.round() == 177.0
+  expect place_of(tab, ".label.next + .label").y.round() == 263.0
 }
 
-test "each mark lies on the thread that's to be crossed" {
+test "each label lies on the thread that's to be crossed" {
   tab = open_game()
   tab.click("Plait")
   for _ in 0..2 {
@@ -132,8 +132,8 @@ test "each mark lies on the thread that's to be crossed" {
   }
 
   // The third thread crosses the first at column 1 of row 4, and the second at column -1 of row 6.
-  expect place_of(tab, ".request.next").distance_to(Point(444.0, 274.0)) < 8.0
-  expect place_of(tab, ".request.next + .request").distance_to(Point(336.0, 382.0)) < 8.0
+  expect place_of(tab, ".label.next").distance_to(Point(444.0, 274.0)) < 8.0
+  expect place_of(tab, ".label.next + .label").distance_to(Point(336.0, 382.0)) < 8.0
 }
 
 fn middle_of(box: BoundingBox) -> Point { Point(box.x + box.width / 2.0, box.y + box.height / 2.0) }
@@ -150,9 +150,9 @@ test "no label hides the ring as the twist's bobbin crosses, on a wide screen or
   tab.resize(each(1280, 390), 800)
   be_shown(tab, 1)
   tab.click("Show me")
-  while tab.count(css(".request")) > 0 {
+  while tab.count(css(".label")) > 0 {
     ring = tab.bounding_box(css(".ring"))
-    for box in tab.bounding_boxes(css(".request rect")) {
+    for box in tab.bounding_boxes(css(".label rect")) {
       expect gap(middle_of(ring), middle_of(box), box.width, box.height) > ring.width / 2.0
     }
 
@@ -167,8 +167,8 @@ fn expect_labels_clear(tab: BrowserTab) {
   transform = tab.attribute(css("#working .bobbin"), "transform") else panic("it has a transform")
   degrees = transform.cut_last('(').1?.strip_suffix(")")?.to_float() else panic("it's rotated")
   (neck, along) = (bobbin(tab), Point.toward(-degrees.to_radians()))
-  for i in 0..tab.count(css(".request")) {
-    label = place_of(tab, ":nth-child({i + 1} of .request)")
+  for i in 0..tab.count(css(".label")) {
+    label = place_of(tab, ":nth-child({i + 1} of .label)")
     expect 47.0 <= label.x <= 733.0
     expect gap(neck, label, 96.0, 38.0) > 17.0
     for distance in -10..=70 by 10 {
@@ -184,7 +184,7 @@ test "in any pattern, however it's steered, the bobbin and the labels keep clear
   tab = open_game()
   tab.click(pattern.name)
   be_shown(tab, pattern.routes.size - 1)
-  expect tab.count(css(".request")) > 0
+  expect tab.count(css(".label")) > 0
   expect_labels_clear(tab)
   tab.click(if is_guided { "Show me" } else { "Let go" })
   var key = "left"
@@ -203,8 +203,8 @@ test "a label that has given way to the bobbin is tied to its crossing by a line
   be_shown(tab, 1)
   tab.click("Show me")
   while bobbin(tab).y < 360.0 { wait(100ms) }
-  label = place_of(tab, ".request.next")
-  expect tab.texts(css(".request.next")) == ["under"] and label.x < 340.0
+  label = place_of(tab, ".label.next")
+  expect tab.texts(css(".label.next")) == ["under"] and label.x < 340.0
   expect points_of(tab, ".tie.wants-under path") == [Point(390.0, 382.0), label]
 }
 
@@ -220,8 +220,8 @@ test "in a pricked pattern whose crossings are close, the labels keep clear of e
   while tab.count(css("#next-step")) == 0 {
     expect_labels_clear(tab)
     rows = List.filled_by(
-      tab.count(css(".request")),
-      i => place_of(tab, ":nth-child({i + 1} of .request)").y,
+      tab.count(css(".label")),
+      i => place_of(tab, ":nth-child({i + 1} of .label)").y,
     )
 
     expect every i in 1..rows.size { rows[i] - rows[i - 1] > 37.8 }
@@ -240,7 +240,7 @@ test "someone who swings wide, and lifts just as the next label says, makes no f
       tab,
       route,
       0.75 * pillow.spacing,
-      () => tab.texts(css(".request.next")) == ["over"],
+      () => tab.texts(css(".label.next")) == ["over"],
     )
   }
 

@@ -50,7 +50,7 @@ fn expect_room_for_bobbins(tab: BrowserTab, sizes: [(Int, Int)]) {
       if is_at_hem { BoundingBox { ..box, x: 0.0, width: window.width } } else { box }
     })
 
-    for box in tab.bounding_boxes(css(".stage > :not(svg, p), .stage > p > *, .request rect")) {
+    for box in tab.bounding_boxes(css(".stage > :not(svg, p), .stage > p > *, .label rect")) {
       expect (width, box, taken.filter(other => other.overlaps(box))) == (width, box, [])
       expect box.x >= 0.0 and box.x + box.width <= window.width
       expect box.y >= 0.0 and box.y + box.height <= window.height
