@@ -1,10 +1,9 @@
 import json
-import test_tabs { BrowserTab, css, open_blank_tab, open_tab, role, wait }
+import test_tabs { BrowserTab, css, open_tab, wait }
 import ./playing {
-  be_shown, bobbin, keep_as, lay, open_doily, open_game, own_patterns, points_of, prick,
-  store_pattern, threads_on_the_card, wait_for_the_hem, wait_for_the_list,
+  be_shown, bobbin, keep_as, lay, open_doily, open_game, open_on_a_phone, own_patterns,
+  pillow_shown, prick, store_pattern, threads_on_the_card, wait_for_the_list,
 }
-import ./point { Point }
 import ./pricked { cloth, mine, too_tight, tracks }
 import ./shelf { Kept }
 
@@ -65,10 +64,7 @@ test "the cloth can be drawn and kept by keys alone" {
 
 test "the cloth can be drawn and kept by a finger on a phone" {
   set_time_limit(180s)
-  tab = open_blank_tab()
-  tab.add_touch_screen()
-  tab.resize(390, 800)
-  tab.visit("/")
+  tab = open_on_a_phone(height: 800)
   tab.tap("Prick your own")
   for hole in cloth.replace(",", "").words() { tab.tap(hole) }
   expect threads_on_the_card(tab) == cloth and not tab.overflows_horizontally(css("dialog"))
@@ -88,14 +84,6 @@ test "the cloth can be drawn and kept by a finger on a phone" {
   expect own_patterns(tab) == ["Cloth ☆☆☆"] and not tab.overflows_horizontally(css("html"))
 }
 
-// The piece as it's drawn, and all that's said of it.
-fn piece_shown(tab: BrowserTab) -> (List<Point>, List<Text>) {
-  (
-    points_of(tab, "#pillow .layer-under .edge") + [bobbin(tab)],
-    tab.texts(css("aside h2, aside dl")),
-  )
-}
-
 test "a piece goes on as it began while its pattern is changed, and then earns it no stars" {
   set_time_limit(400s)
   tab = open_game()
@@ -112,15 +100,15 @@ test "a piece goes on as it began while its pattern is changed, and then earns i
   tab.click("Let go")
   wait(200ms)
   tab.click("Change or share Linen")
-  paused = piece_shown(tab)
+  paused = pillow_shown(tab)
   tab.type("Name", "")
   for key in "a space s a d space s a w".words() { tab.press(key) }
   wait(1s)
-  expect tab.value("Name") == "a sad saw" and piece_shown(tab) == paused
+  expect tab.value("Name") == "a sad saw" and pillow_shown(tab) == paused
   for _ in 0..2 { tab.click("Take back") }
   prick(tab, "D12")
   keep_as(tab, "Linen")
-  expect own_patterns(tab) == ["Linen ☆☆☆"] and piece_shown(tab) == paused
+  expect own_patterns(tab) == ["Linen ☆☆☆"] and pillow_shown(tab) == paused
 
   lay(tab, cloth, 2, "ououou")
   open_doily(tab)
@@ -398,8 +386,8 @@ test "a link's threads are judged as any others are" {
 
 test "a damaged link says so, and the game still plays" {
   whole = link_to("Cloth", cloth)
-  tab = open_tab(
-    each(
+  tab = open_game(
+    address: each(
       whole.first_bytes(whole.size - 1),
       whole.first_bytes(5),
       "{whole}%",
@@ -408,8 +396,6 @@ test "a damaged link says so, and the game still plays" {
     )
   )
 
-  tab.store(:unsent, "sound", "false")
-  tab.set_frame_rate(15)
   expect tab.count(css("dialog")) == 0
   tab.press("down")
   wait(2s)
@@ -426,7 +412,7 @@ test "a link that's pasted in pauses the run, and asks before it replaces what's
   tab.click("Let go")
   wait(1s)
   tab.visit(link_to("Cloth", cloth))
-  paused = piece_shown(tab)
+  paused = pillow_shown(tab)
   tab.visit(link_to("Mine", mine))
   wait(1s)
   tab.click("Stay")
@@ -435,5 +421,5 @@ test "a link that's pasted in pauses the run, and asks before it replaces what's
   wait(1s)
   tab.click("Discard it")
   wait(1s)
-  expect threads_on_the_card(tab) == mine and piece_shown(tab) == paused and bobbin(tab).y > 100.0
+  expect threads_on_the_card(tab) == mine and pillow_shown(tab) == paused and bobbin(tab).y > 100.0
 }

@@ -1,7 +1,9 @@
 import json
 import test_tabs { BrowserTab, css, open_tab, wait }
 import ./piece { Piece }
-import ./playing { be_shown, keep_as, lay_twist, open_game, own_patterns, prick }
+import ./playing {
+  be_shown, keep_as, lay_twist, open_game, own_patterns, prick, reload, twist_stars,
+}
 import ./pricked { cloth, mine, tracks }
 import ./sampler
 import ./shelf { Kept }
@@ -22,11 +24,6 @@ fn open_older_browser() -> BrowserTab {
   tab.store(:local, "sound", "false")
   reload(tab)
   tab
-}
-
-fn reload(tab: BrowserTab) {
-  tab.reload()
-  tab.set_frame_rate(15)
 }
 
 fn remembered(tab: BrowserTab) -> (List<Text>, List<Text>, Bool) {
@@ -52,9 +49,9 @@ test "the stars that an earlier version stored outlast a worse piece" {
   lay_twist(tab, "uuu")
   tab.click("Pull the pins")
   expect tab.texts(css(".figures dd")) == ["1 of 3", "2", "0 of 8"]
-  expect tab.texts(css("nav .stars"))[0] == "★★★"
+  expect twist_stars(tab) == "★★★"
   reload(tab)
-  expect tab.texts(css("nav .stars"))[0] == "★★★"
+  expect twist_stars(tab) == "★★★"
 }
 
 // A kill can put all of `:local` back as it was a minute before.

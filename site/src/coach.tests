@@ -1,5 +1,5 @@
 import test_tabs { BrowserTab, css, wait }
-import ./playing { hold, open_game, wait_for_the_hem, zigzag }
+import ./playing { hold, open_game, twist_stars, wait_for_the_hem, zigzag }
 
 with test_tabs
 
@@ -17,7 +17,7 @@ test "someone who only does what the coach says, a little late, earns three star
   }
 
   tab.click("Pull the pins")
-  expect tab.texts(css("nav .stars"))[0] == "★★★"
+  expect twist_stars(tab) == "★★★"
   tab.click("Plait")
   expect not tab.is_visible(css(".coach"))
 }
@@ -37,7 +37,7 @@ test "after a late start, the coach still says to go over until the first crossi
   while not tab.is_visible("Pull the pins") { obey(tab, 200ms) }
   tab.click("Pull the pins")
   expect tab.texts(css(".figures dd")) == ["3 of 3", "8 of 8"]
-  expect tab.texts(css("nav .stars"))[0] == "★★★"
+  expect twist_stars(tab) == "★★★"
 }
 
 test "Show me goes over too, when it takes over after a late start, even if it's then paused" {

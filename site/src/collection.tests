@@ -1,6 +1,7 @@
-import test_tabs { css, role, wait }
+import test_tabs { css, role }
 import ./playing {
-  be_shown, keep_as, lay_twist, open_doily, open_game, own_patterns, prick, store_pattern, zigzag,
+  be_shown, keep_as, lay_twist, open_doily, open_game, own_patterns, prick, store_pattern,
+  twist_stars, zigzag,
 }
 import ./pricked { cloth, mine, too_tight }
 
@@ -21,7 +22,7 @@ test "a stored pattern plays as the twist does, and has stars of its own" {
   expect tab.texts(css("dialog h2, dialog footer button"))
     == ["Your Mine ★★★", "Back", "Save picture", "Try again"]
   tab.reload()
-  expect own_patterns(tab) == ["Mine ★★★"] and tab.texts(css("nav .stars"))[0] == "☆☆☆"
+  expect own_patterns(tab) == ["Mine ★★★"] and twist_stars(tab) == "☆☆☆"
 }
 
 test "the spider's doily leads on to the first that was kept, and that to the next" {
@@ -114,7 +115,7 @@ test "a piece keeps its stars through a renaming, but not if its threads change 
   expect tab.texts(css("dialog h2")) == ["Your Mine ★★★"]
   tab.click("Try again")
   expect own_patterns(tab) == listed and tab.texts(css("aside h2")) == [fresh]
-  expect tab.texts(css("nav .stars"))[0] == "☆☆☆"
+  expect twist_stars(tab) == "☆☆☆"
 }
 
 test "the page says so if it can't keep a pattern's stars" {

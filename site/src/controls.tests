@@ -1,5 +1,5 @@
-import test_tabs { BrowserTab, css, open_blank_tab, wait }
-import ./playing { bobbin, hold, open_game, wait_for_the_hem }
+import test_tabs { css, wait }
+import ./playing { bobbin, hold, open_game, open_on_a_phone, wait_for_the_hem }
 
 with test_tabs
 
@@ -34,15 +34,6 @@ test "a mouse that was left on the pillow doesn't steer a run that a key starts"
   tab.press("down")
   wait(1s)
   expect bobbin(tab).x == 498.0 and bobbin(tab).y > 100.0
-}
-
-fn open_on_a_phone() -> BrowserTab {
-  tab = open_blank_tab()
-  tab.add_touch_screen()
-  tab.resize(390, 760)
-  tab.visit("/")
-  tab.set_frame_rate(15)
-  tab
 }
 
 test "on a phone, one finger leads and another lifts" {

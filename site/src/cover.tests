@@ -1,34 +1,15 @@
 import random
 import test_tabs { BrowserTab, css, open_blank_tab, open_tab, role, wait }
 import ./playing {
-  be_shown, bobbin, keep_as, lay, prick, own_patterns, store_pattern, hold, lay_twist, open_doily,
-  open_game, wait_for_the_hem, zigzag,
+  be_shown, bobbin, drawn, hold, keep_as, lay, lay_twist, load, open_doily, open_game, own_patterns,
+  pillow_shown, place_of, points_of, prick, reload, store_pattern, twist_stars, wait_for_the_hem,
+  zigzag,
 }
 import ./point { Point }
 import ./pricked { cloth, mine }
 import ./seal
 
 with test_tabs
-
-fn reload(tab: BrowserTab) {
-  tab.reload()
-  tab.set_frame_rate(15)
-}
-
-// The line of each thread, ring and bobbin on the pillow, and all that's said beside it.
-fn pillow_shown(tab: BrowserTab) -> List<Text?> {
-  drawn(tab, "#pillow .layer-under", "d")
-    + drawn(tab, "#pillow .layer-over", "d")
-    + drawn(tab, "#pillow", "transform")
-    + tab.texts(css("aside, #next-step")).map(text => some(text))
-}
-
-fn drawn(tab: BrowserTab, parent: Str, attribute: Str) -> List<Text?> {
-  List.filled_by(
-    tab.count(css("{parent} > [{attribute}]")),
-    i => tab.attribute(css("{parent} > :nth-child({i + 1} of [{attribute}])"), attribute),
-  )
-}
 
 fn expect_the_same_after_a_reload(tab: BrowserTab) {
   before = pillow_shown(tab)
@@ -38,8 +19,6 @@ fn expect_the_same_after_a_reload(tab: BrowserTab) {
   expect pillow_shown(tab) == before and tab.browser_messages().is_empty()
 }
 
-fn stars(tab: BrowserTab) -> Text { tab.texts(css("nav .stars"))[0] }
-
 test "a thread lies where it did after a reload, and the piece is carried on" {
   tab = open_game()
   zigzag(tab, "left", "right", "uuu")
@@ -47,7 +26,7 @@ test "a thread lies where it did after a reload, and the piece is carried on" {
   expect tab.texts(role(:status)) == ["Thread 2 of 2. Go over, under, over."]
   zigzag(tab, "right", "left", "ouo")
   tab.click("Pull the pins")
-  expect tab.texts(css(".figures dd")) == ["3 of 3", "8 of 8"] and stars(tab) == "★★★"
+  expect tab.texts(css(".figures dd")) == ["3 of 3", "8 of 8"] and twist_stars(tab) == "★★★"
 }
 
 test "a piece is there when its tab has been closed and another opened" {
@@ -65,13 +44,13 @@ test "a laid piece comes back with its faults, and an unpinned one at rest with 
   lay_twist(tab, "ouu")
   expect_the_same_after_a_reload(tab)
   expect tab.texts(css(".figures div")) == ["Crossed as asked 2 of 3", "Wrong way up 1"]
-  expect playing.place_of(tab, "#pillow .fault").y.is_near(602.0, 1.0)
+  expect place_of(tab, "#pillow .fault").y.is_near(602.0, 1.0)
 
   open_doily(tab)
   doily = drawn(tab, "#wedge-yours", "d")
   tab.click("Back")
   expect_the_same_after_a_reload(tab)
-  expect tab.has_text(role(:status), "It sags in places.") and stars(tab) == "★★☆"
+  expect tab.has_text(role(:status), "It sags in places.") and twist_stars(tab) == "★★☆"
   expect tab.texts(css(".figures dd")) == ["2 of 3", "1", "4 of 8"]
   tab.click("Make it a doily")
   expect doily.size > 2 and drawn(tab, "#wedge-yours", "d") == doily
@@ -85,10 +64,10 @@ test "a piece that had help still keeps no stars, and the next has had none" {
   expect tab.is_visible(note)
   zigzag(tab, "right", "left", "ouo")
   open_doily(tab)
-  expect tab.texts(css(".figures dd")) == ["3 of 3", "8 of 8"] and stars(tab) == "☆☆☆"
+  expect tab.texts(css(".figures dd")) == ["3 of 3", "8 of 8"] and twist_stars(tab) == "☆☆☆"
   tab.click("Try again")
   reload(tab)
-  expect not tab.is_visible(note) and stars(tab) == "☆☆☆"
+  expect not tab.is_visible(note) and twist_stars(tab) == "☆☆☆"
 }
 
 test "the pattern that was last chosen comes back, and its piece is left only after a yes" {
@@ -186,7 +165,7 @@ test "help that's asked for in a run is remembered at once, and the guide carrie
   expect other.is_visible(css(".note")) and other.is_disabled("Show me")
   other.click("Carry on")
   wait_for_the_hem(other)
-  expect playing.points_of(other, "#pillow .thread-0").has(Point(507.0, 490.0))
+  expect points_of(other, "#pillow .thread-0").has(Point(507.0, 490.0))
 }
 
 test "Show me goes by the labels when it takes over a late bobbin that has been brought back" {
@@ -217,8 +196,7 @@ test "a piece can be finished in a browser that stores nothing" {
   tab = open_blank_tab()
   tab.store(:local, "sound", "false")
   tab.set_storage_full(true)
-  tab.visit("/")
-  tab.set_frame_rate(15)
+  load(tab)
   lay_twist(tab, "ouo")
   tab.click("Pull the pins")
   expect tab.texts(css(".figures dd")) == ["3 of 3", "8 of 8"]
@@ -274,7 +252,7 @@ test "a damaged piece is reported once, and leaves the stars and patterns as the
     reload(tab)
     expect tab.count(css(".toast", showing: "Your piece couldn't be brought back")) == 1
     expect tab.texts(css("aside h2")) == ["Twist"] and tab.has_text(role(:status), "Thread 1 of 2.")
-    expect stars(tab) == "★★★" and own_patterns(tab) == ["Cloth ☆☆☆"]
+    expect twist_stars(tab) == "★★★" and own_patterns(tab) == ["Cloth ☆☆☆"]
     reload(tab)
     expect tab.count(css(".toast")) == 0
   }
@@ -320,7 +298,7 @@ test "a piece of an own pattern earns its stars after a reload, and only as its 
   lay_twist(tab, "ouo")
   reload(tab)
   tab.click("Pull the pins")
-  expect own_patterns(tab) == ["Mine ★★★"] and stars(tab) == "☆☆☆"
+  expect own_patterns(tab) == ["Mine ★★★"] and twist_stars(tab) == "☆☆☆"
 
   // Changing its threads, and changing them back, clears its stars.
   store_pattern(tab, 1, "Mine", mine, stars: 0)
@@ -341,15 +319,9 @@ test "starting again before an own pattern has been rehearsed doesn't take it fo
   expect tab.texts(css("aside h2")) == [chosen]
 }
 
-fn open_another() -> BrowserTab {
-  tab = open_tab("/")
-  tab.set_frame_rate(15)
-  tab
-}
-
 test "a tab that's only opened and closed doesn't put back its older copy" {
   tab = open_mid_run()
-  idle = open_another()
+  idle = open_game()
   tab.press("down")
   wait_for_the_hem(tab)
   idle.hide()
@@ -362,7 +334,7 @@ test "a tab that's only opened and closed doesn't put back its older copy" {
 
 test "of two tabs that run one thread at once, the first to cross goes on, and the other stops" {
   set_time_limit(120s)
-  (early, late) = (open_game(), open_another())
+  (early, late) = (open_game(), open_game())
   zigzag(late, "left", "right", "uuu")
   early.click("Let go")
   early.key_down("right")
@@ -385,7 +357,7 @@ fn open_unkept_and_another() -> (BrowserTab, BrowserTab) {
   tab.set_storage_full(true)
   zigzag(tab, "left", "right", "uuu")
   tab.set_storage_full(false)
-  other = open_another()
+  other = open_game()
   other.click("Plait")
   (tab, other)
 }
@@ -423,7 +395,7 @@ test "a tab that can't store its piece doesn't erase another's" {
 }
 
 test "a question about leaving a piece goes when another tab replaces that piece" {
-  (tab, other) = (open_game(), open_another())
+  (tab, other) = (open_game(), open_game())
   be_shown(tab, 1)
   other.click("Plait")
   expect other.is_visible("Leave this piece?")
@@ -433,7 +405,7 @@ test "a question about leaving a piece goes when another tab replaces that piece
 
 test "a piece whose pins are pulled in another tab is shown at rest" {
   set_time_limit(120s)
-  (tab, other) = (open_game(), open_another())
+  (tab, other) = (open_game(), open_game())
   lay_twist(tab, "ouu")
   tab.click("Pull the pins")
   at_once = pillow_shown(other)
@@ -454,7 +426,7 @@ test "the browser asks again if its store is cleared, even while the tab was fro
 test "a second tab can't retry a thread that was spoiled in the first" {
   first = open_game()
   zigzag(first, "left", "right", "uuu")
-  second = open_another()
+  second = open_game()
   zigzag(first, "right", "left", "uuu")
   expect second.texts(css("#next-step")) == ["Pull the pins"]
   first.close()
@@ -464,13 +436,13 @@ test "a second tab can't retry a thread that was spoiled in the first" {
   expect second.is_visible("Leave this piece?")
   second.click("Stay")
   second.click("Pull the pins")
-  expect stars(second) == "★☆☆"
+  expect twist_stars(second) == "★☆☆"
 }
 
 test "whichever of three tabs is used, and however, the others show the same piece" {
   set_time_limit(180s)
   var rng = random.new(each(0..4))
-  var tabs: List<BrowserTab> = [open_game(), open_another(), open_another()]
+  var tabs: List<BrowserTab> = [open_game(), open_game(), open_game()]
   for _ in 0..16 {
     at = rng.below(3)
     tab = tabs[at]
@@ -482,7 +454,7 @@ test "whichever of three tabs is used, and however, the others show the same pie
       1 => {
         before = tab.stored(:unsent, key)
         tab.close()
-        tabs[at] = open_another()
+        tabs[at] = open_game()
         expect tabs[at].stored(:unsent, key) == before and tabs[at].browser_messages().is_empty()
       }
       2 => if tab.is_enabled("Show me") { tab.click("Show me") }
@@ -497,9 +469,7 @@ test "whichever of three tabs is used, and however, the others show the same pie
 
 // The piece that's stored by another browser, and all that it shows.
 fn spoiled_twist() -> (Text?, List<Text?>) {
-  tab = open_tab("/", browser: "other")
-  tab.store(:unsent, "sound", "false")
-  tab.set_frame_rate(15)
+  tab = open_game(browser: "other")
   lay_twist(tab, "uuu")
   (tab.stored(:unsent, key), pillow_shown(tab))
 }
@@ -538,7 +508,7 @@ test "whatever is done in a copy that hasn't heard of a newer piece, it only sho
 
     wait(1s)
     expect (step, pillow_shown(tab), tab.stored(:unsent, key)) == (step, shown, newer)
-    expect tab.count(css("dialog")) == 0 and stars(tab) == "☆☆☆"
+    expect tab.count(css("dialog")) == 0 and twist_stars(tab) == "☆☆☆"
   }
 }
 

@@ -113,10 +113,7 @@ test "swinging back doesn't undo a crossing, but ties a knot and makes another" 
 test "the two labels at a shared pin leave it, and each other, in sight" {
   tab = open_game()
   tab.click("Fishnet")
-  for _ in 0..2 {
-    tab.click("Show me")
-    wait_for_the_hem(tab)
-  }
+  be_shown(tab, 2)
 
   // The first shared pin is at y = 220.
   expect place_of(tab, ".label.next").y.round() == 177.0
@@ -126,10 +123,7 @@ test "the two labels at a shared pin leave it, and each other, in sight" {
 test "each label lies on the thread that's to be crossed" {
   tab = open_game()
   tab.click("Plait")
-  for _ in 0..2 {
-    tab.click("Show me")
-    wait_for_the_hem(tab)
-  }
+  be_shown(tab, 2)
 
   // The third thread crosses the first at column 1 of row 4, and the second at column -1 of row 6.
   expect place_of(tab, ".label.next").distance_to(Point(444.0, 274.0)) < 8.0

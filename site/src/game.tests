@@ -1,9 +1,8 @@
 import test_tabs { BrowserTab, css, open_tab, role, wait }
 import ./playing {
-  bobbin, follow_the_dots, hold, lay_twist, open_doily, open_game, points_of, be_shown,
-  wait_for_the_hem, zigzag,
+  be_shown, bobbin, follow_the_dots, hold, lay_twist, open_doily, open_game, pillow_shown,
+  points_of, twist_stars, wait_for_the_hem, zigzag,
 }
-import ./point { Point }
 import ./sampler { patterns }
 
 with test_tabs
@@ -48,11 +47,9 @@ test "a plait holds only if its third thread is woven in" {
   (third, figure, firm) = each(("Show me", "13 of 13", true), ("Let go", "0 of 7", false))
   tab = open_game()
   tab.click("Plait")
-  for button in ["Show me", "Show me", third] {
-    tab.click(button)
-    wait_for_the_hem(tab)
-  }
-
+  be_shown(tab, 2)
+  tab.click(third)
+  wait_for_the_hem(tab)
   tab.click("Pull the pins")
   expect tab.texts(css(".figures div")).last() == "Strands that hold {figure}"
   expect tab.count(css("#pillow .layer-under .thread")) == 3
@@ -101,12 +98,12 @@ test "the guide lays a thread whatever keys are held, and that piece's stars are
   expect tab.is_disabled("Show me")
   tab.click("Pull the pins")
   expect tab.texts(css(".figures dd")) == ["3 of 3", "8 of 8"]
-  expect tab.texts(css("nav .stars"))[0] == "☆☆☆" and tab.is_visible(css(".note"))
+  expect twist_stars(tab) == "☆☆☆" and tab.is_visible(css(".note"))
 
   tab.click("Start again")
   lay_twist(tab, "ouo")
   tab.click("Pull the pins")
-  expect tab.texts(css("nav .stars"))[0] == "★★★" and not tab.is_visible(css(".note"))
+  expect twist_stars(tab) == "★★★" and not tab.is_visible(css(".note"))
 }
 
 test "the thread after a guided one is the player's again" {
@@ -159,23 +156,14 @@ test "the browser asks before a reload loses a half-made piece, and only then" {
   expect tab.browser_messages() == if asks and is_full { ["Leave site?"] } else { [] }
 }
 
-// The threads as they're drawn, and the count of crossings.
-fn lace_shown(tab: BrowserTab) -> (List<Point>, List<Point>, List<Text>) {
-  (
-    points_of(tab, "#pillow .layer-under .edge"),
-    points_of(tab, "#pillow .layer-over .edge"),
-    tab.texts(css(".figures div")),
-  )
-}
-
 // The panel's buttons are read from the page, so one that's added later is tried too.
 fn expect_only_starting_again_discards(tab: BrowserTab, is_half_made: Bool = true) {
-  before = lace_shown(tab)
+  before = pillow_shown(tab)
   labels = tab.texts(css("aside button")).filter(label => label is not "Start again" | "Show me")
   expect labels.has("Brisk")
   for label in labels + ["Sound", "Sound"] {
     tab.click(label)
-    expect (label, lace_shown(tab)) == (label, before)
+    expect (label, pillow_shown(tab)) == (label, before)
   }
 
   tab.focus("Steady")
@@ -187,14 +175,14 @@ fn expect_only_starting_again_discards(tab: BrowserTab, is_half_made: Bool = tru
   tab.hide()
   tab.show()
   wait(10m)
-  expect lace_shown(tab) == before
+  expect pillow_shown(tab) == before
 
   tab.click("Start again")
   if is_half_made { tab.click("Leave it") }
   expect tab.has_text(role(:status), "Thread 1 of") and tab.count(css("#pillow .right")) == 0
 }
 
-test "a piece is kept by someone who only ever presses what the page gives the focus to" {
+test "a piece isn't discarded by someone who only ever presses what the page gives the focus to" {
   set_time_limit(120s)
   key = each("enter", "space")
   tab = open_game()
@@ -212,20 +200,16 @@ test "a piece is kept by someone who only ever presses what the page gives the f
     == ["Thread 1 of 2", "Thread 2 of 2", "Every thread is laid", "It all falls loose"]
 }
 
-test "a piece is kept while a bobbin waits" {
+test "only Start again discards a piece while a bobbin waits" {
   set_time_limit(120s)
   tab = open_game()
   tab.click("Plait")
-  for _ in 0..2 {
-    tab.click("Show me")
-    wait_for_the_hem(tab)
-  }
-
+  be_shown(tab, 2)
   expect tab.count(css("#pillow .right")) == 2
   expect_only_starting_again_discards(tab)
 }
 
-test "a piece is kept during a run, and while that's paused" {
+test "only Start again discards a piece during a run, and while that's paused" {
   set_time_limit(120s)
   tab = open_game()
   zigzag(tab, "left", "right", "uuu")
@@ -245,12 +229,12 @@ test "carrying on after a pause keeps the run's crossings" {
   tab.press("down")
   hold(tab, ["right", "space"], 3s)
   tab.press("escape")
-  paused = lace_shown(tab)
+  paused = pillow_shown(tab, said: ".figures")
   tab.click(each("Carry on", "Show me"))
-  expect lace_shown(tab) == paused and tab.count(css("#pillow .right")) == 1
+  expect pillow_shown(tab, said: ".figures") == paused and tab.count(css("#pillow .right")) == 1
 }
 
-test "a piece is kept once it's laid, and once its pins are out" {
+test "only Start again discards a piece once it's laid, and once its pins are out" {
   set_time_limit(120s)
   tab = open_game()
   lay_twist(tab, "ouu")

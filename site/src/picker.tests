@@ -1,5 +1,5 @@
 import test_tabs { css, role, wait }
-import ./playing { bobbin, hold, lay_twist, open_doily, open_game, zigzag }
+import ./playing { bobbin, hold, lay_twist, open_doily, open_game, twist_stars, zigzag }
 import ./point { Point }
 
 with test_tabs
@@ -68,8 +68,8 @@ test "a pattern's best stars outlast a worse try and a reload" {
 test "saved stars that make no sense are ignored" {
   tab = open_game()
   tab.store(:unsent, "progress", `{"best":{"Twist":1}}`)
-  expect tab.texts(css("nav .stars"))[0] == "★☆☆"
+  expect twist_stars(tab) == "★☆☆"
   tab.store(:unsent, "progress", `{"best":{"Twist":9}}`)
   tab.reload()
-  expect tab.texts(css("nav .stars"))[0] == "☆☆☆"
+  expect twist_stars(tab) == "☆☆☆"
 }

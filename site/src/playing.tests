@@ -1,6 +1,6 @@
 // Steps and readings that the page tests share.
 import json
-import test_tabs { BrowserTab, becomes_true, css, open_tab, wait }
+import test_tabs { BrowserTab, becomes_true, css, open_blank_tab, wait }
 import ./guide
 import ./pattern { Route }
 import ./point { Point }
@@ -8,12 +8,34 @@ import ./pricked { tracks }
 import ./shelf { Kept }
 import ./track
 
-// The simulated browser has no sound, and is far quicker than Chromium.
-pub fn open_game() -> BrowserTab {
-  tab = open_tab("/")
-  tab.set_frame_rate(15)
+// Every frame has to be run, so the tests have few. A page forgets its rate each time it's loaded.
+const frames_a_second = 15
+
+// This turns the sound off, since the simulated browser has none, and is far quicker than Chromium.
+pub fn open_game(address: Str = "/", browser: Str = "tab") -> BrowserTab {
+  tab = open_blank_tab(browser: browser)
+  load(tab, address: address)
   tab.store(:unsent, "sound", "false")
   tab
+}
+
+// A touch screen needs Chromium anyway, so the sound stays on.
+pub fn open_on_a_phone(width: Int = 390, height: Int = 760) -> BrowserTab {
+  tab = open_blank_tab()
+  tab.add_touch_screen()
+  tab.resize(width, height)
+  load(tab)
+  tab
+}
+
+pub fn load(tab: BrowserTab, address: Str = "/") {
+  tab.visit(address)
+  tab.set_frame_rate(frames_a_second)
+}
+
+pub fn reload(tab: BrowserTab) {
+  tab.reload()
+  tab.set_frame_rate(frames_a_second)
 }
 
 // Reads an element's place back from its transform.
@@ -37,6 +59,25 @@ fn read_point(pair: Str) -> Point {
 }
 
 pub fn bobbin(tab: BrowserTab) -> Point { place_of(tab, "#working .bobbin") }
+
+// Each thread, pin, ring, label and bobbin on the pillow, and the words of whatever `said` selects.
+pub fn pillow_shown(tab: BrowserTab, said: Str = "aside, #next-step") -> List<Text?> {
+  drawn(tab, "#pillow .layer-under", "d")
+    + drawn(tab, "#pillow .layer-over", "d")
+    + drawn(tab, "#pillow", "transform")
+    + drawn(tab, "#working", "transform")
+    + tab.texts(css(said)).map(text => some(text))
+}
+
+// Reads an attribute from each of an element's children that has it.
+pub fn drawn(tab: BrowserTab, parent: Str, attribute: Str) -> List<Text?> {
+  List.filled_by(
+    tab.count(css("{parent} > [{attribute}]")),
+    i => tab.attribute(css("{parent} > :nth-child({i + 1} of [{attribute}])"), attribute),
+  )
+}
+
+pub fn twist_stars(tab: BrowserTab) -> Text { tab.texts(css("nav .stars"))[0] }
 
 pub fn hold(tab: BrowserTab, keys: [Str], time: Duration) {
   for key in keys { tab.key_down(key) }
@@ -73,7 +114,7 @@ pub fn be_shown(tab: BrowserTab, threads: Int) {
   }
 
   tab.click("Steady")
-  tab.set_frame_rate(15)
+  tab.set_frame_rate(frames_a_second)
 }
 
 // Lays a thread of any pattern, by leading the mouse this far outside each pin in turn.

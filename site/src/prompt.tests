@@ -1,5 +1,5 @@
-import test_tabs { BoundingBox, BrowserTab, css, open_blank_tab, wait }
-import ./playing { be_shown, lay_twist, open_doily, open_game, wait_for_the_hem }
+import test_tabs { BoundingBox, BrowserTab, css, wait }
+import ./playing { be_shown, lay_twist, open_doily, open_game, open_on_a_phone, wait_for_the_hem }
 
 with test_tabs
 
@@ -70,10 +70,7 @@ test "at each stage and size, the buttons and hints are in sight and cover no bo
     [(1280, 800), (1920, 1080), (1366, 640), (1000, 700), (390, 800), (320, 320)]
   }
 
-  tab = open_blank_tab()
-  if is_phone { tab.add_touch_screen() }
-  tab.visit("/")
-  tab.store(:unsent, "sound", "false")
+  tab = if is_phone { open_on_a_phone() } else { open_game() }
   expect_room_for_bobbins(tab, sizes)
   be_shown(tab, 1)
   expect_room_for_bobbins(tab, sizes)
@@ -104,11 +101,7 @@ fn expect_room_to_play(tab: BrowserTab, width: Int, height: Int) {
 test "on a split screen, the pillow is whole and large enough, and the twist is played to its doily" {
   set_time_limit(240s)
   (width, height) = each((412, 400), (360, 340), (320, 320))
-  tab = open_blank_tab()
-  tab.add_touch_screen()
-  tab.resize(width, height)
-  tab.visit("/")
-  tab.store(:unsent, "sound", "false")
+  tab = open_on_a_phone(width: width, height: height)
   tab.set_frame_rate(10)
   expect_room_to_play(tab, width, height)
   pad = tab.bounding_box(css("#lift-pad"))
