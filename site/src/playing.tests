@@ -77,6 +77,14 @@ pub fn drawn(tab: BrowserTab, parent: Str, attribute: Str) -> List<Text?> {
   )
 }
 
+pub fn expect_the_same_after_a_reload(tab: BrowserTab) {
+  before = pillow_shown(tab)
+  reload(tab)
+  expect pillow_shown(tab) == before
+  wait(5s)
+  expect pillow_shown(tab) == before and tab.browser_messages().is_empty()
+}
+
 pub fn twist_stars(tab: BrowserTab) -> Text { tab.texts(css("nav .stars"))[0] }
 
 pub fn hold(tab: BrowserTab, keys: [Str], time: Duration) {
@@ -102,6 +110,15 @@ pub fn zigzag(tab: BrowserTab, out: Str, back: Str, lifts: Str) {
 pub fn lay_twist(tab: BrowserTab, lifts: Str) {
   zigzag(tab, "left", "right", "uuu")
   zigzag(tab, "right", "left", lifts)
+}
+
+// Stops a little way past the twist's first crossing, which is made the wrong way up.
+pub fn open_mid_run() -> BrowserTab {
+  tab = open_game()
+  zigzag(tab, "left", "right", "uuu")
+  tab.press("down")
+  hold(tab, ["right"], 3s)
+  tab
 }
 
 // Has the guide lay some threads, in as few frames as it can.
