@@ -11,9 +11,6 @@ import time
 
 # The page gets a frame only when a test gives it one, so each run goes the same way.
 STEPPED_FRAMES = """
-localStorage.setItem("sound", "false");
-for (const key of Object.keys(localStorage))
-  if (location.search == "?fresh" && key.endsWith("/piece")) localStorage.removeItem(key);
 let now = 0, waiting = [];
 window.requestAnimationFrame = callback => waiting.push(callback);
 window.frames_pass = async count => {
@@ -23,6 +20,16 @@ window.frames_pass = async count => {
     await new Promise(done => setTimeout(done));
   }
 };
+"""
+
+MUTED = """
+localStorage.setItem("sound", "false");
+"""
+
+# This runs as the next page opens, since a running page stores its piece as it's left.
+PIECE_ERASED = """
+for (const key of Object.keys(localStorage))
+  if (key.endsWith("/piece")) localStorage.removeItem(key);
 """
 
 # Turns the sound on, counts its notes, and lists what's animated as the pillow is first drawn.
@@ -67,7 +74,8 @@ class Tab:
         target = self.call("Target.createTarget", url="about:blank")
         self.session = self.call("Target.attachToTarget", flatten=True, **target)
         self.call("Page.enable")
-        self.call("Page.addScriptToEvaluateOnNewDocument", source=STEPPED_FRAMES)
+        self.add_script(STEPPED_FRAMES)
+        self.add_script(MUTED)
         self.call("Emulation.setTouchEmulationEnabled", enabled=True, maxTouchPoints=5)
 
     def send(self, method, **params):
@@ -100,13 +108,25 @@ class Tab:
             "Runtime.evaluate", expression=script, awaitPromise=True, returnByValue=True)
         return answer["result"].get("value")
 
+    def add_script(self, source):
+        """Has each page that's opened run this first. Returns what remove_script takes."""
+        return self.call("Page.addScriptToEvaluateOnNewDocument", source=source)
+
+    def remove_script(self, added):
+        self.call("Page.removeScriptToEvaluateOnNewDocument", **added)
+
     def visit(self, address):
         self.send("Page.navigate", url=address)
         self.receive(lambda message: message.get("method") == "Page.loadEventFired")
 
-    def open(self, is_fresh=True):
-        self.visit(self.address + ("?fresh" if is_fresh else ""))
+    def open(self):
+        self.visit(self.address)
         self.wait_for("#next-step")
+
+    def open_fresh_twist(self):
+        erasing = self.add_script(PIECE_ERASED)
+        self.open()
+        self.remove_script(erasing)
 
     def close(self):
         self.session = {}
@@ -140,6 +160,11 @@ class Tab:
     def click(self, label):
         self.read(f"""[...document.querySelectorAll('button')]
           .find(it => it.textContent == '{label}').click()""")
+
+    def be_shown(self, threads):
+        for _ in range(threads):
+            self.click("Show me")
+            self.wait_for("#next-step")
 
     def place(self, x, y):
         """Turns a place on the pillow into one in the window."""

@@ -1,6 +1,6 @@
 #!/usr/bin/env python3
-"""Leaves the built page in ways that a page test can't: by Back, to a copy that Chromium froze, and
-by killing the whole browser."""
+"""Leaves the built page, and comes back. A page test can't see an animation, go Back to a copy
+that's been frozen or kill the whole browser, so this drives Chromium itself."""
 import tempfile
 import time
 import unittest
@@ -20,12 +20,7 @@ class Leaving(unittest.TestCase):
 
     def start(self):
         self.tab = Tab(ADDRESS, self.profile)
-        self.tab.open(is_fresh=False)
-
-    def be_shown(self, threads):
-        for _ in range(threads):
-            self.tab.click("Show me")
-            self.tab.wait_for("#next-step")
+        self.tab.open()
 
     def press(self, selector):
         self.tab.read(f"document.querySelector('{selector}').click()")
@@ -41,6 +36,38 @@ class Leaving(unittest.TestCase):
             time.sleep(0.1)
         self.assertEqual(read(), expected)
 
+    def come_back(self):
+        """Leaves the page, and checks that it opens again on the same pillow, still and silent."""
+        tab = self.tab
+        before = tab.shapes()
+        tab.open()
+        self.assertEqual(tab.read("animations"), [])
+        tab.wait(20)
+        self.assertEqual(tab.shapes(), before)
+        self.assertEqual(tab.read("notes"), 0)
+
+    def test_a_piece_comes_back_still_and_silent_at_every_stage(self):
+        tab = self.tab
+        tab.add_script(WATCHED)
+        tab.be_shown(1)
+        self.come_back()
+
+        # This thread is still running as the page is left.
+        tab.click("Show me")
+        tab.wait_for("#pillow .ping")
+        tab.wait(5)
+        self.come_back()
+        tab.click("Carry on")
+        tab.wait_for("#next-step")
+        self.come_back()
+        tab.click("Pull the pins")
+        tab.wait(1)
+        self.assertIn("pull", " ".join(tab.read("moving()")))
+        self.assertEqual(tab.read("notes"), 6)
+        tab.wait_for("#next-step")
+        self.come_back()
+        self.assertEqual(tab.texts("#next-step"), ["Make it a doily"])
+
     def back(self):
         self.tab.send("Runtime.evaluate", expression="history.back()")
         self.tab.receive(lambda message: message.get("method") == "Page.frameNavigated")
@@ -48,15 +75,15 @@ class Leaving(unittest.TestCase):
 
     def test_a_copy_that_back_leads_to_shows_the_newer_threads_still_and_silent(self):
         tab = self.tab
-        tab.call("Page.addScriptToEvaluateOnNewDocument", source=WATCHED)
-        tab.open(is_fresh=False)
+        tab.add_script(WATCHED)
+        tab.open()
         self.press("nav [aria-label=Spider]")
-        self.be_shown(1)
+        tab.be_shown(1)
         tab.read("notes = 0; window.is_the_older_copy = true")
         time.sleep(3)  # Chromium doesn't freeze a page that's still writing to IndexedDB.
         tab.visit(ADDRESS.replace("127.0.0.1", "localhost") + "icon.svg")
-        tab.open(is_fresh=False)
-        self.be_shown(4)
+        tab.open()
+        tab.be_shown(4)
         before = tab.shapes()
 
         self.back()
@@ -67,8 +94,8 @@ class Leaving(unittest.TestCase):
         tab.wait(20)
         self.assertEqual((tab.shapes(), tab.read("notes")), (before, 0))
 
-        self.be_shown(1)
-        tab.open(is_fresh=False)
+        tab.be_shown(1)
+        tab.open()
         self.assertEqual(self.status(), "Every thread is laid")
         self.assertEqual(tab.texts(".figures dd"), ["18 of 18"])
 
@@ -114,7 +141,7 @@ class Leaving(unittest.TestCase):
         self.use_up_the_prompt_write()
         self.keep_cloth()
         self.press("nav [aria-label=Spider]")
-        self.be_shown(5)
+        self.tab.be_shown(5)
         before = self.tab.shapes()
         self.kill_after_five_seconds()
         self.comes_to(lambda: (self.status(), self.tab.shapes()), ("Thread 6 of 6", before))

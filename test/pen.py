@@ -1,11 +1,10 @@
 #!/usr/bin/env python3
-"""Plays the built page with a pen, and leaves it and comes back. A page test has no pen, and can't
-see an animation, so this drives Chromium itself."""
+"""Plays the built page with a pen. A page test has no pen, so this drives Chromium itself."""
 import random
 import tempfile
 import unittest
 
-from chromium import WATCHED, Tab, serve
+from chromium import Tab, serve
 
 
 class Pen(unittest.TestCase):
@@ -19,9 +18,8 @@ class Pen(unittest.TestCase):
     def first_crossing(self, kind, holds_space=False):
         """Leads the twist's second thread across its first, and says how it went."""
         tab = self.tab
-        tab.open()
-        tab.click("Show me")
-        tab.wait_for("#next-step")
+        tab.open_fresh_twist()
+        tab.be_shown(1)
         if kind == "mouse":
             tab.click("Let go")
         tab.point(kind, "Pressed", tab.place(300, 200))
@@ -49,41 +47,6 @@ class Pen(unittest.TestCase):
     def test_a_mouse_goes_over_with_its_button_held(self):
         self.assertEqual(self.first_crossing("mouse"), "over")
 
-    def come_back(self):
-        """Leaves the page, and checks that it opens again on the same pillow, still and silent."""
-        tab = self.tab
-        before = tab.shapes()
-        tab.open(is_fresh=False)
-        self.assertEqual(tab.read("animations"), [])
-        tab.wait(20)
-        self.assertEqual(tab.shapes(), before)
-        self.assertEqual(tab.read("notes"), 0)
-
-    def test_a_piece_comes_back_still_and_silent_at_every_stage(self):
-        tab = self.tab
-        tab.open()
-        loud = tab.call("Page.addScriptToEvaluateOnNewDocument", source=WATCHED)
-        self.addCleanup(tab.call, "Page.removeScriptToEvaluateOnNewDocument", **loud)
-        tab.click("Show me")
-        tab.wait_for("#next-step")
-        self.come_back()
-
-        # This thread is still running as the page is left.
-        tab.click("Show me")
-        tab.wait_for("#pillow .ping")
-        tab.wait(5)
-        self.come_back()
-        tab.click("Carry on")
-        tab.wait_for("#next-step")
-        self.come_back()
-        tab.click("Pull the pins")
-        tab.wait(1)
-        self.assertIn("pull", " ".join(tab.read("moving()")))
-        self.assertEqual(tab.read("notes"), 6)
-        tab.wait_for("#next-step")
-        self.come_back()
-        self.assertEqual(tab.texts("#next-step"), ["Make it a doily"])
-
     def tap(self, selector):
         at = self.tab.read(f"""(({{x, y, width, height}}) => ({{x: x + width / 2, y: y + height / 2}}))(
           document.querySelector('{selector}').getBoundingClientRect())""")
@@ -93,7 +56,7 @@ class Pen(unittest.TestCase):
 
     def test_a_pen_pricks_a_pattern_that_a_real_worker_rehearses(self):
         tab = self.tab
-        tab.open()
+        tab.open_fresh_twist()
         self.tap("#prick")
         for hole in "F0 F12 H0 H12 E0 I4 E8 I12".split():
             self.tap(f"#hole-{hole}")
@@ -102,14 +65,14 @@ class Pen(unittest.TestCase):
         tab.call("Input.insertText", text="Cloth")
         self.tap(".editor .primary")
         tab.wait_for("#entry-6", pause=0.1)
-        tab.open()
+        tab.open_fresh_twist()
         tab.wait_for("#entry-6", pause=0.1)
         self.assertEqual(tab.texts("#entry-6 strong"), ["Cloth"])
 
     def play(self, seed, has_pen):
         """Takes random steps with two hands and the keys, and lists what shows after each."""
         tab, choose = self.tab, random.Random(seed).choice
-        tab.open()
+        tab.open_fresh_twist()
         spots = [tab.place(x, y) for x in (100, 300, 500, 700) for y in (200, 400, 600)]
         pad = tab.read("""(({x, y}) => ({x: x + 40, y: y + 20}))(
           document.getElementById('lift-pad').getBoundingClientRect())""")
