@@ -12,7 +12,7 @@ import ./game
 import ./playable { Verdict }
 import ./rehearsals
 import ./shelf { Refusal }
-import ./track { Hole }
+import ./track { Hole, Track }
 
 const blank: Design = Design { name: "", threads: [] }
 
@@ -55,9 +55,10 @@ pub live refusal: Refusal? = match collection.shelf.refusal(@id, @name) {
   some(other) => other
 }
 
-pub live kept: Design? = collection.shelf.find(@id)?.design()
+// The pattern as it's now listed, if it is.
+pub live kept_design: Design? = collection.shelf.find(@id)?.design()
 live drawn = Design { name: unicode.trim(@name), threads: @threads }
-pub live has_changes = @is_open and @drawn != (@kept else blank)
+pub live has_changes = @is_open and @drawn != (@kept_design else blank)
 
 task rehearse {
   run while @verdict is none
@@ -134,32 +135,35 @@ pub fn mirror(thread: Int) { @draft.mirror(thread) }
 pub action keep() {
   skip if running
 
-  var replaced = copy @opened
-  loop {
-    // The name and the room can't be judged until it's known which stored patterns count.
-    await until @verdict is not none and not collection.is_rehearsing
-    some(:playable(found)) = @verdict else return
-    outcome = collection.keep(@id, replaced, @drawn.name, found)
-    some(:changed_elsewhere(theirs)) = outcome else {
-      @setback = outcome
-      break
-    }
+  await keep_in_place_of(@opened.threads)
+}
 
-    if not await dialog.confirm(
-      "Replace the other tab's threads?",
-      detail: "{Refusal.changed_elsewhere(theirs).words()} Keeping yours will clear its stars.",
-      accept: "Replace them",
-      decline: "Stay",
-      is_destructive: true,
-    ) {
-      return
+// `replaced` are the only threads that the player has agreed to lose.
+fn keep_in_place_of(replaced: List<Track>) {
+  // The name and the room can't be judged until it's known which stored patterns count.
+  await until @verdict is not none and not collection.is_rehearsing
+  some(:playable(found)) = @verdict else return
+  match collection.keep(@id, Design { name: @opened.name, threads: replaced }, @drawn.name, found) {
+    :done => show_in_the_list()
+    :refused(why) => {
+      @setback = why
+      Window.focus("pattern-name")
     }
-
-    // The yes is for those threads only, and the other tab may have changed them again.
-    replaced.threads = theirs
+    :conflict(theirs) => if await ask_to_replace() { await keep_in_place_of(theirs) }
   }
+}
 
-  if @setback is not none { return Window.focus("pattern-name") }
+fn ask_to_replace() -> Bool {
+  await dialog.confirm(
+    "Replace the other tab's threads?",
+    detail: "Another tab has changed this pattern's threads since you opened it. Keeping yours will clear its stars.",
+    accept: "Replace them",
+    decline: "Stay",
+    is_destructive: true,
+  )
+}
+
+fn show_in_the_list() {
   shut()
   if collection.patterns.find_where(each => each.id == @id) is some(place) {
     Window.scroll_into_view("entry-{place}")
@@ -170,7 +174,7 @@ pub action delete() {
   skip if running
 
   keep.stop()
-  doomed = @kept else return
+  doomed = @kept_design else return
   doomed_id = @id
   if not await dialog.confirm(
     "Delete “{doomed.name}”?",

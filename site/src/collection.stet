@@ -12,6 +12,7 @@ import ./playable { Playable }
 import ./rehearsals
 import ./shelf { Kept, Refusal, Shelf }
 import ./tally { Stars }
+import ./track { Track }
 
 const prefix = "pattern/"
 
@@ -59,18 +60,20 @@ fn write(id: Str, kept: Kept?) -> Bool {
 // An id is never used twice, so a new pattern can't be taken for one that was deleted.
 pub fn new_id() -> Text { prefix + page.uuid() }
 
+// A conflict is when another tab has changed the threads too. Nothing is then stored.
+pub type Keeping = done | refused(Refusal) | conflict(theirs: List<Track>)
+
 // Adds a pattern, or changes the one that has this id, from a card that was opened on `opened`.
-// Returns none if it's been kept. The caller has to wait until no stored pattern is being
-// rehearsed.
-pub fn keep(id: Str, opened: Design, name: Str, playable: Playable) -> Refusal? {
-  if @shelf.refusal(id, name) is some(refusal) { return refusal }
+// The caller has to wait until no stored pattern is being rehearsed.
+pub fn keep(id: Str, opened: Design, name: Str, playable: Playable) -> Keeping {
+  if @shelf.refusal(id, name) is some(refusal) { return :refused(refusal) }
   place = @stored.values().last()?.place.saturating_add(1) else 0
   var kept = read(id) else Kept { name, threads: playable.threads, stars: 0, place }
   if not kept.revise(opened, Design { name, threads: playable.threads }) {
-    return :changed_elsewhere(kept.threads)
+    return :conflict(kept.threads)
   }
 
-  if write(id, kept) { none } else { :no_storage }
+  if write(id, kept) { :done } else { :refused(:no_storage) }
 }
 
 // Returns false if the browser wouldn't do it.

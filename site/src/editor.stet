@@ -19,7 +19,7 @@ pub view Editor() {
     <div class="desk" class.flawed={card.needs_mending}>
       <header>
         <h2>"Prick " <em>"your own"</em></h2>
-        if card.kept is not none {
+        if card.kept_design is not none {
           <button type="button" class="small" on.click={card.delete()}>"Delete"</button>
         }
         <button type="button" class="plain tool" aria-label="Close" on.click={card.close()}>
@@ -41,7 +41,7 @@ pub view Editor() {
           for number, thread in card.threads key number { <Row number={number} thread={thread}/> }
         </ol>
         <Preview/>
-        if card.kept is some(kept) { <Sharing kept={kept}/> }
+        if card.kept_design is some(shared) { <Sharing shared={shared}/> }
       </div>
       <Keeping/>
     </div>
@@ -119,11 +119,11 @@ view Preview() {
   </figure>
 }
 
-view Sharing(kept: Design) {
+view Sharing(shared: Design) {
   var origin = window.origin
   var outcome = ""
 
-  live link = "{@origin}/#{kept.fragment()}"
+  live link = "{@origin}/#{shared.fragment()}"
 
   action copy_link() {
     skip if running

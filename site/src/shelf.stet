@@ -40,9 +40,6 @@ pub fn Kept.revise(edit self, opened: Design, drawn: Design) -> Bool {
 
   claim @stars == if @threads == old @threads { old @stars } else { 0 }
 
-  // No threads are lost but those that the card was opened on.
-  claim @threads == old @threads or old @threads == opened.threads
-
   if drawn.threads != opened.threads and drawn.threads != @threads {
     if @threads != opened.threads { return false }
     @threads = drawn.threads
@@ -65,13 +62,7 @@ fn Kept.has_routes_of(self, pattern: Pattern) -> Bool {
   @threads.filter_map(each => each.route()) == pattern.routes
 }
 
-pub type Refusal =
-  | no_name
-  | long_name
-  | name_taken(by: Text)
-  | full
-  | no_storage
-  | changed_elsewhere(to: List<Track>)
+pub type Refusal = no_name | long_name | name_taken(by: Text) | full | no_storage
 
 pub fn Refusal.words(self) -> Text {
   match self {
@@ -80,7 +71,6 @@ pub fn Refusal.words(self) -> Text {
     :name_taken(by) => "There's already a pattern named “{by}”. Choose another name."
     :full => "This browser can't keep more than {most_patterns} patterns. Delete one to make room."
     :no_storage => "This browser couldn't keep it. Its storage is full, or turned off."
-    :changed_elsewhere(_) => "Another tab has changed this pattern's threads since you opened it."
   }
 }
 
