@@ -1,8 +1,8 @@
 // Why the threads on a card can't be worked as a pattern.
 import ./caught
+import ./fate
 import ./pattern { Pattern }
 import ./pillow
-import ./strands
 import ./track { Hole, Track, turn }
 
 // These are in the order that they're looked for. Threads are numbered from 0.
@@ -66,7 +66,9 @@ fn listed(threads: [Int]) -> Text {
 
 // The first flaw that can be found without a rehearsal. The threads have to be trimmed.
 pub fn first_in(threads: [Track]) -> Flaw? {
-  among_holes(threads) else among_crossings(track.pattern_of(threads))
+  if among_holes(threads) is some(found) { return found }
+  pattern = track.pattern_of(threads)
+  crowding(pattern) else looseness(pattern)
 }
 
 fn among_holes(threads: [Track]) -> Flaw? {
@@ -123,11 +125,10 @@ fn is_in_the_way(pin: Hole, thread: Track) -> Bool {
   }
 }
 
-fn among_crossings(pattern: Pattern) -> Flaw? {
-  count = pattern.routes.size
-  for thread in 0..count {
+fn crowding(pattern: Pattern) -> Flaw? {
+  for thread in 0..pattern.routes.size {
     own = pattern.requests.filter(each => each.crossing.level_of(thread) is not none)
-    crossed = own.map(each => each.crossing.above + each.crossing.below - thread)
+    crossed = own.map(each => each.crossing.other_than(thread))
     for i in 0..own.size {
       for j in 0..own.size {
         if crossed[i] < crossed[j] and own[i].at.distance_to(own[j].at) < pillow.spacing / 2.0 {
@@ -137,16 +138,18 @@ fn among_crossings(pattern: Pattern) -> Flaw? {
     }
   }
 
-  (woven, threads) = (strands.planned(pattern), List.filled_by(count, thread => thread))
-  loose =
-    threads.filter(thread => woven.any(strand => strand.thread == thread and not strand.holds))
-  if not loose.is_empty() { return :sags(loose) }
-
-  asked = pattern.requests.map(request => request.crossing)
-  (pieces, first) = (caught.count_pieces(asked, count), caught.piece_of(asked, 0))
-  if pieces > 1 {
-    return :comes_apart(pieces, threads.filter(thread => not first.has(thread)))
-  }
-
   none
+}
+
+fn looseness(pattern: Pattern) -> Flaw? {
+  threads = List.filled_by(pattern.routes.size, thread => thread)
+  match fate.planned(pattern) {
+    :holds => none
+    :comes_apart(pieces) => {
+      first = caught.piece_of(pattern.crossings(), 0)
+      :comes_apart(pieces, threads.filter(thread => not first.has(thread)))
+    }
+    :sags(loose) => :sags(loose)
+    :falls_loose => :sags(threads)
+  }
 }

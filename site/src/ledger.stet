@@ -20,6 +20,11 @@ pub fn Crossing.level_of(self, thread: Int) -> Level? {
   if @above == thread { :over } else if @below == thread { :under } else { none }
 }
 
+// The thread that this one crosses here.
+pub fn Crossing.other_than(self, thread: Int) -> Int {
+  if @above == thread { @below } else { @above }
+}
+
 // The thread that was there first.
 pub fn Crossing.earlier(self) -> Int { min(@above, @below) }
 

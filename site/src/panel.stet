@@ -1,11 +1,11 @@
 // What's beside the pillow: where the piece has got to, and what to do now.
 import ./board { LiftPad }
 import ./caught
+import ./fate
 import ./game
 import ./lace { Lace }
 import ./memory { Pace }
 import ./piece { Piece }
-import ./strands
 import ./strokes
 
 pub view Panel() {
@@ -55,17 +55,12 @@ fn advice(piece: Piece) -> Text {
 }
 
 fn verdict(lace: Lace) -> Text {
-  woven = strands.of(lace)
-  pieces = caught.count_pieces(lace.ledger.crossings, lace.threads.size)
   how_to_hold = "To hold, a strand has to be over at one end and under at the other."
-  outcome = if not woven.any(strand => strand.holds) {
-    "It all falls loose. {how_to_hold}"
-  } else if not woven.all(strand => strand.holds) {
-    "It sags in places. {how_to_hold}"
-  } else if pieces > 1 {
-    "It holds, but it comes apart in {pieces} pieces."
-  } else {
-    "It holds! Every strand is woven in."
+  outcome = match fate.of(lace) {
+    :holds => "It holds! Every strand is woven in."
+    :comes_apart(pieces) => "It holds, but it comes apart in {pieces} pieces."
+    :sags(_) => "It sags in places. {how_to_hold}"
+    :falls_loose => "It all falls loose. {how_to_hold}"
   }
 
   if not caught.has_loose_crossing(lace.ledger.crossings) { return outcome }

@@ -1,6 +1,7 @@
 import ./helpers { laid }
 import ./point { Point }
 import ./sampler { patterns }
+import ./strands
 import ./tally { Tally }
 
 test "any one wrong crossing in the diamonds is enough to say that it sags" {

@@ -74,6 +74,8 @@ fn weave(courses: [List<Point>]) -> List<Placed> {
   requests.sorted_by(request => request.at.y)
 }
 
+pub fn Pattern.crossings(self) -> List<Crossing> { @requests.map(request => request.crossing) }
+
 // The crossings that are to be made during this thread's run, from the top down.
 pub fn Pattern.requests_for(self, thread: Int) -> List<Placed> {
   @requests.filter(request => request.crossing.later() == thread)

@@ -1,11 +1,11 @@
 // The only way from a card's threads to a pattern that can be played. It's by way of a rehearsal,
 // in which the guide works the whole pattern, just as it will for Show me.
+import ./fate
 import ./flaw { Flaw }
 import ./guide
 import ./pattern { Pattern }
 import ./piece { Piece }
 import ./run
-import ./strands
 import ./tally { Tally }
 import ./track { Track }
 
@@ -46,7 +46,7 @@ fn rehearse(pattern: Pattern) -> Piece {
 }
 
 fn is_faultless(piece: Piece) -> Bool {
-  piece.phase == :laid and score(piece).stars() == 3 and strands.hold_in_one_piece(piece.lace)
+  piece.phase == :laid and score(piece).stars() == 3 and fate.of(piece.lace) == :holds
 }
 
 fn score(piece: Piece) -> Tally { Tally.of(piece.pattern.requests, piece.lace.placed()) }

@@ -2,6 +2,7 @@ import random
 import ./helpers { laid }
 import ./pricked { any_sound_threads, cloth, mine, tracks }
 import ./sampler
+import ./strands
 
 fn pattern(threads: Str) -> Pattern {
   :playable(found) = judge(tracks(threads)) else panic("it's playable")

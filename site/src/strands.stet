@@ -47,17 +47,9 @@ pub fn of(lace: Lace) -> List<Strand> {
   cut_all(lace.threads.map(thread => thread.course()), lace.placed(), lace.ledger.crossings)
 }
 
-pub fn hold_in_one_piece(lace: Lace) -> Bool {
-  claim if result { are_all_caught(lace.ledger.crossings, lace.threads.size) }
-
-  of(lace).all(strand => strand.holds)
-    and caught.count_pieces(lace.ledger.crossings, lace.threads.size) == 1
-}
-
 // The strands of a pattern that's worked without a fault.
 pub fn planned(pattern: Pattern) -> List<Strand> {
-  asked = pattern.requests.map(request => request.crossing)
-  cut_all(pattern.routes.map(route => route.course()), pattern.requests, asked)
+  cut_all(pattern.routes.map(route => route.course()), pattern.requests, pattern.crossings())
 }
 
 fn cut_all(lines: [List<Point>], crossings: [Placed], recorded: [Crossing]) -> List<Strand> {

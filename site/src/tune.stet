@@ -1,7 +1,7 @@
 // The notes that a piece plays as it's made. Pins climb a pentatonic scale as they're wrapped, and
 // come back down it as they're unwrapped.
+import ./fate
 import ./piece { Piece }
-import ./strands
 
 // A step is a place on the scale, and a delay is in seconds.
 pub data Note { step: Int, delay: F64 = 0.0, volume: F64 = 0.12 }
@@ -43,6 +43,6 @@ pub fn since(before: Sounding, piece: Piece) -> List<Note> {
 
 // A run up the scale for lace that holds in one piece, and down it for any other.
 pub fn flourish(piece: Piece, delay: F64) -> List<Note> {
-  direction = if strands.hold_in_one_piece(piece.lace) { 2 } else { -1 }
+  direction = if fate.of(piece.lace) == :holds { 2 } else { -1 }
   List.filled_by(6, i => Note { step: direction * i, delay: delay + 0.09 * F64(i) })
 }

@@ -1,6 +1,7 @@
 import ./guide
 import ./helpers { laid }
 import ./sampler { patterns }
+import ./strands
 
 expect Note { step: 3 }.hertz().is_near(440.0, 0.1)
   and Note { step: -2 }.hertz().is_near(220.0, 0.1)
