@@ -1,4 +1,4 @@
-import test_tabs { BrowserTab, css, wait }
+import test_tabs { BrowserTab, becomes_true, css, wait }
 import ./playing { hold, open_game, twist_stars, wait_for_the_hem, zigzag }
 
 with test_tabs
@@ -20,6 +20,30 @@ test "someone who only does what the coach says, a little late, earns three star
   expect twist_stars(tab) == "★★★"
   tab.click("Plait")
   expect not tab.is_visible(css(".coach"))
+}
+
+// A newcomer takes a moment to see the words.
+fn hold_until(tab: BrowserTab, keys: [Str], words: Str) {
+  for key in keys { tab.key_down(key) }
+  expect becomes_true(10s, () => tab.has_text(css(".stage"), words))
+  wait(300ms)
+  for key in keys { tab.key_up(key) }
+}
+
+test "README.md's first piece goes as it says" {
+  set_time_limit(120s)
+  tab = open_game()
+  tab.press("down")
+  hold_until(tab, ["left"], "Swing right")
+  hold_until(tab, ["right"], "Swing left")
+  hold_until(tab, ["left"], "Let go")
+  tab.press("down")
+  hold_until(tab, ["right", "space"], "Swing left")
+  hold_until(tab, ["left"], "Swing right")
+  hold_until(tab, ["right", "space"], "Pull the pins")
+  tab.click("Pull the pins")
+  expect tab.is_visible("It holds! Every strand is woven in.")
+  expect tab.texts(css(".figures dd")) == ["3 of 3", "8 of 8"] and twist_stars(tab) == "★★★"
 }
 
 test "after a late start, the coach still says to go over until the first crossing is made" {
