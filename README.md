@@ -112,8 +112,8 @@ fault, and the lace holds in one piece. The page makes sure of that for your own
 
 Given a waiting bobbin, **Show me** lifts as it did in the rehearsal, where it gives up a crossing
 one row below its mark. If it takes over a running bobbin, it goes by the labels until the page is
-left. So it can go the wrong way after threads laid by hand, or after a reload in a run that it took
-over.†
+left, or gives way to another tab. So it can go the wrong way after threads laid by hand, or after a
+reload in a run that it took over.†
 
 ### Starting again
 

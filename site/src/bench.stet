@@ -23,9 +23,8 @@ pub fn begin(pattern: Pattern) {
   cover.keep_or_forget(@piece)
 }
 
-pub fn take_newer() {
-  if cover.take_newer() is some(newer) { set_out(newer) }
-}
+// The newer piece may have gone while the player was being asked. This one is then set out again.
+pub fn take_newer() { set_out(cover.take_newer() else @piece) }
 
 pub fn hand_to_the_guide() {
   @sitting.took_over = @piece.phase is :running(_)

@@ -72,6 +72,26 @@ test "a half-made piece that couldn't be kept gives way to another tab's only af
   expect_the_same_after_a_reload(tab)
 }
 
+// As after a reload, Show me no longer goes by the labels, and so misses the late crossing.
+test "after a yes to another tab's piece that has since gone, this one is set out again" {
+  set_time_limit(120s)
+  tab = open_game()
+  tab.set_storage_full(true)
+  zigzag(tab, "left", "right", "uuu")
+  tab.press("down")
+  wait(2s)
+  tab.click("Show me")
+  tab.press("escape")
+  tab.set_storage_full(false)
+  other = open_game()
+  other.click("Plait")
+  other.store(:unsent, key, none)
+  tab.click("Leave it")
+  tab.click("Carry on")
+  wait_for_the_hem(tab)
+  expect tab.texts(css(".figures div")) == ["Crossed as asked 2 of 3", "Wrong way up 1"]
+}
+
 test "a tab that can't store its piece doesn't erase another's" {
   set_time_limit(120s)
   (tab, other) = open_unkept_and_another()
