@@ -142,9 +142,8 @@ test "help that's asked for in a run is remembered at once, and the guide carrie
   tab.click("Let go")
   wait(200ms)
   tab.click("Show me")
-  other = open_tab("/")
+  other = open_game()
   tab.close()
-  other.set_frame_rate(15)
   expect other.is_visible(css(".note")) and other.is_disabled("Show me")
   other.click("Carry on")
   wait_for_the_hem(other)
